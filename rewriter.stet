@@ -2,3 +2,9 @@
 // sequences. It adds checks or counters to a running binary without moving any of its bytes.
 
 pub module
+
+import ./src/isa
+
+pub type Register = isa.Register
+pub type Op = isa.Op
+pub type Form = isa.Form
