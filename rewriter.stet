@@ -3,8 +3,17 @@
 
 pub module
 
+import ./src/assembler
 import ./src/isa
+import ./src/syntax
 
 pub type Register = isa.Register
 pub type Op = isa.Op
 pub type Form = isa.Form
+pub type Program = assembler.Program
+pub type SyntaxError = syntax.SyntaxError
+
+// Assembles a program that will be loaded at `origin`.
+pub fn assemble(text: Str, origin: u32 = 0) -> Program fails SyntaxError {
+  assembler.assemble(text, origin)
+}
