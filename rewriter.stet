@@ -4,9 +4,17 @@
 pub module
 
 import ./src/assembler
+import ./src/core
 import ./src/isa
+import ./src/outcome
 import ./src/syntax
 
+pub type Core = core.Core
+pub type MemorySize = core.MemorySize
+pub type OutsideMemory = core.OutsideMemory
+pub type Outcome = outcome.Outcome
+pub type Stop = outcome.Stop
+pub type Place = outcome.Place
 pub type Register = isa.Register
 pub type Op = isa.Op
 pub type Form = isa.Form

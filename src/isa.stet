@@ -103,6 +103,9 @@ pub table Op | code: u8 | form: Form  | size: u8 {
   ckgeu      | 0x75     | :a_b_imm    | 0
 }
 
+// Arithmetic, loads and jumps write register a. The other classes only read it.
+pub fn Op.writes_a(self) -> Bool { @code >> 4 is 1 | 2 | 3 | 6 }
+
 // A decoded instruction. It can hold more than a word can: private registers, and any 32-bit imm.
 pub data Instruction {
   op: Op,

@@ -1,0 +1,113 @@
+// The processor: its memory, its registers and its place in the program.
+
+import ./cache { Cache, slot, slot_count }
+import ./execute { Ending, Registers }
+import ./isa { Register, word_size }
+import ./outcome { Outcome, Place, Stop }
+
+// Addresses have 32 bits.
+pub type MemorySize = Int where 0 <= it <= 1 << 32
+
+pub data OutsideMemory { address: u32, size: Size }
+
+OutsideMemory is Shown {
+  fn text(self) -> Text { "memory doesn't have {@size} bytes at 0x{@address.hex(4)}" }
+}
+
+pub type Core {
+  pub readonly memory: List<u8>,
+  // Where the next step is.
+  pub readonly place: Place = Place { address: 0 },
+  registers: Registers = [0; slot_count],
+  halt: Outcome? = none,
+  steps: Int = 0,
+  cache: Cache = Cache.new(),
+}
+
+// Makes a core that will start at address 0, with the image there. All else is zero.
+pub fn Core.new(image: [u8], memory_size: MemorySize) -> Core fails OutsideMemory {
+  var core = Core { memory: List.filled(memory_size, u8(0)) }
+  core.write(0, image)
+  core
+}
+
+pub fn Core.register(self, register: Register) -> u32 { @registers[slot(register)] }
+
+// As for an instruction, a write to r0 does nothing.
+pub fn Core.set_register(edit self, register: Register, value: u32) {
+  if register != :r0 { @registers[slot(register)] = value }
+}
+
+pub fn Core.write(edit self, address: u32, bytes: [u8]) fails OutsideMemory {
+  end = Int(address) + bytes.size
+  if end > @memory.size { fail OutsideMemory { address, size: bytes.size } }
+  @memory[address..end].copy_from(bytes)
+  for at in Int(address.round_down(word_size))..end by word_size { @cache.forget(u32(at)) }
+}
+
+// Makes the next run start at this address, even if the core has halted.
+pub fn Core.jump(edit self, address: u32) {
+  @place = Place { address }
+  @halt = none
+}
+
+// Runs until the program stops, or for `max_steps` steps. A halted core stays halted.
+pub fn Core.run(edit self, max_steps: Size) -> Outcome {
+  if @halt is some(outcome) { return outcome }
+  limit = @steps + max_steps
+  while @steps < limit {
+    address = @place.address
+    if execute.access_fault(address, word_size, @memory.size) is some(stop) {
+      return Outcome { stop, place: @place }
+    }
+
+    first = @cache.enter(address, @memory.load_le32(address))
+    ending = execute.run(
+      edit @cache.micros,
+      @cache.places,
+      @cache.starts,
+      edit @registers,
+      edit @memory,
+      first,
+      limit - @steps,
+    )
+
+    @steps = limit - ending.steps_left
+    if @settle(ending) is some(outcome) { return outcome }
+  }
+
+  Outcome { stop: :out_of_steps, place: @place }
+}
+
+// Deals with what ended the inner loop. Returns an outcome if that ends the run too.
+fn Core.settle(edit self, ending: Ending) -> Outcome? {
+  place = @cache.places[ending.index]
+  match ending.event {
+    :paused => @place = place
+    :faulted(stop) => {
+      @place = place
+      return Outcome { stop, place }
+    }
+    :jumped(address) => @finish_step(Place { address })
+    :wrote_code => {
+      @finish_step(@cache.places[ending.index + 1])
+      @cache.clear()
+    }
+    :trapped(code) => {
+      @finish_step(@cache.places[ending.index + 1])
+      return Outcome { stop: :trap(code), place }
+    }
+    :halted(value) => {
+      @finish_step(Place { address: place.address })
+      @halt = Outcome { stop: :halted(value), place }
+      return @halt
+    }
+  }
+
+  none
+}
+
+fn Core.finish_step(edit self, next: Place) {
+  @steps += 1
+  @place = next
+}

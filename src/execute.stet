@@ -1,0 +1,173 @@
+// The inner loop, which runs micro-ops until something needs the core's attention.
+
+import hint
+import ./cache { Micro, slot_count, start_of, unknown }
+import ./isa { Op, word_size }
+import ./outcome { Place, Stop }
+
+pub type Registers = [u32; slot_count]
+
+// Why the loop ended at a micro-op.
+pub type Event =
+  // It hasn't run: there are no steps left, it's a link to code that isn't decoded, or it faulted.
+  | paused
+  | faulted(Stop)
+  // It has run, and the core has to count it and move on.
+  | jumped(u32)
+  | wrote_code
+  | trapped(u32)
+  | halted(u32)
+
+pub data Ending { event: Event, index: Size, steps_left: Int }
+
+pub fn run(
+  edit micros: [Micro],
+  places: [Place],
+  starts: [u32],
+  edit registers: Registers,
+  edit memory: [u8],
+  first: Size,
+  max_steps: Int,
+) -> Ending {
+  hint.no_inline()
+  var index = first, steps_left = max_steps
+  while steps_left > 0 {
+    edit micro = micros[index]
+    op = micro.op else {
+      index = follow(edit micro, starts) catch _ { break }
+      continue
+    }
+
+    index = step(op, edit micro, index, places, starts, edit registers, edit memory) catch event {
+      return Ending { event, index, steps_left }
+    }
+
+    steps_left -= 1
+  }
+
+  Ending { event: :paused, index, steps_left }
+}
+
+// Runs one micro-op, and returns the index of the next.
+inline fn step(
+  op: Op,
+  edit micro: Micro,
+  index: Size,
+  places: [Place],
+  starts: [u32],
+  edit r: Registers,
+  edit memory: [u8],
+) -> Size fails Event {
+  Micro { a, b, c, imm, .. } = micro
+  match op {
+    :illegal => fail :faulted(:illegal_instruction)
+    :nop => {}
+    :halt => fail :halted(r[a])
+    :trap => fail :trapped(imm)
+
+    :add => r[a] = r[b] +% r[c]
+    :bitand => r[a] = r[b] & r[c]
+    :bitor => r[a] = r[b] | r[c]
+    :xor => r[a] = r[b] ^ r[c]
+    :sll => r[a] = r[b] <<% (r[c] & 31)
+    :srl => r[a] = r[b] >> (r[c] & 31)
+    :sra => r[a] = u32.wrap(signed(r[b]) >> (r[c] & 31))
+    :slt => r[a] = u32(Int(signed(r[b]) < signed(r[c])))
+    :sltu => r[a] = u32(Int(r[b] < r[c]))
+    :sub => r[a] = r[b] -% r[c]
+    :mul => r[a] = r[b] *% r[c]
+    :divu => r[a] = r[b] / divisor(r[c])
+    :remu => r[a] = r[b] % divisor(r[c])
+
+    :addi => r[a] = r[b] +% imm
+    :bitandi => r[a] = r[b] & imm
+    :bitori => r[a] = r[b] | imm
+    :xori => r[a] = r[b] ^ imm
+    :slli => r[a] = r[b] <<% (imm & 31)
+    :srli => r[a] = r[b] >> (imm & 31)
+    :srai => r[a] = u32.wrap(signed(r[b]) >> (imm & 31))
+    :slti => r[a] = u32(Int(signed(r[b]) < signed(imm)))
+    :sltui => r[a] = u32(Int(r[b] < imm))
+    :lui => r[a] = imm <<% 16
+
+    :lbu => r[a] = memory[locate(r[b] +% imm, 1, memory.size)]
+    :lhu => r[a] = memory.load_le16(locate(r[b] +% imm, 2, memory.size))
+    :lw => r[a] = memory.load_le32(locate(r[b] +% imm, 4, memory.size))
+    :lb => r[a] = u32.wrap(i8.wrap(memory[locate(r[b] +% imm, 1, memory.size)]))
+    :lh => r[a] = u32.wrap(i16.wrap(memory.load_le16(locate(r[b] +% imm, 2, memory.size))))
+    :sb => store(r[a], r[b] +% imm, 1, starts, edit memory)
+    :sh => store(r[a], r[b] +% imm, 2, starts, edit memory)
+    :sw => store(r[a], r[b] +% imm, 4, starts, edit memory)
+
+    :beq => if r[a] == r[b] { return follow(edit micro, starts) }
+    :bne => if r[a] != r[b] { return follow(edit micro, starts) }
+    :blt => if signed(r[a]) < signed(r[b]) { return follow(edit micro, starts) }
+    :bge => if signed(r[a]) >= signed(r[b]) { return follow(edit micro, starts) }
+    :bltu => if r[a] < r[b] { return follow(edit micro, starts) }
+    :bgeu => if r[a] >= r[b] { return follow(edit micro, starts) }
+    :jal => {
+      r[a] = places[index].address +% word_size
+      return follow(edit micro, starts)
+    }
+    :jalr => {
+      address = r[b] +% imm
+      r[a] = places[index].address +% word_size
+      return look_up(address, starts)
+    }
+
+    :ckeq => verify(r[a] == r[b], imm)
+    :ckne => verify(r[a] != r[b], imm)
+    :cklt => verify(signed(r[a]) < signed(r[b]), imm)
+    :ckge => verify(signed(r[a]) >= signed(r[b]), imm)
+    :ckltu => verify(r[a] < r[b], imm)
+    :ckgeu => verify(r[a] >= r[b], imm)
+  }
+
+  index + 1
+}
+
+inline fn signed(value: u32) -> i32 { i32.wrap(value) }
+
+inline fn divisor(value: u32) -> u32 fails Event {
+  if value == 0 { fail :faulted(:divided_by_zero) }
+  value
+}
+
+inline fn verify(holds: Bool, code: u32) fails Event {
+  if not holds { fail :faulted(:check_failed(code)) }
+}
+
+// Returns why a fetch, a load or a store of `size` bytes can't be made, if it can't.
+pub inline fn access_fault(address: u32, size: u8, memory_size: Size) -> Stop? {
+  if address % size != 0 { return :misaligned(address) }
+  if Int(address) + size > memory_size { return :outside_memory(address) }
+  none
+}
+
+inline fn locate(address: u32, size: u8, memory_size: Size) -> Size fails Event {
+  if access_fault(address, size, memory_size) is some(stop) { fail :faulted(stop) }
+  address
+}
+
+inline fn store(value: u32, address: u32, size: u8, starts: [u32], edit memory: [u8]) fails Event {
+  at = locate(address, size, memory.size)
+  match size {
+    1 => memory[at] = u8.wrap(value)
+    2 => memory.store_le16(at, u16.wrap(value))
+    else => memory.store_le32(at, value)
+  }
+
+  // An aligned store is inside one word.
+  if start_of(starts, address) is not none { fail :wrote_code }
+}
+
+// Returns the index of a fixed target, which is looked up only once.
+inline fn follow(edit micro: Micro, starts: [u32]) -> u32 fails Event {
+  if micro.target == unknown { micro.target = look_up(micro.imm, starts) }
+  micro.target
+}
+
+inline fn look_up(address: u32, starts: [u32]) -> u32 fails Event {
+  if address % word_size != 0 { fail :jumped(address) }
+  start_of(starts, address) else fail :jumped(address)
+}

@@ -1,0 +1,26 @@
+// Where a core is, and why it stopped there.
+
+pub data Place { address: u32 }
+
+Place is Shown {
+  fn text(self) -> Text { "0x{@address.hex(4)}" }
+}
+
+// After `out_of_steps` or `trap`, the next run goes on with the next step. The cases below `halted`
+// are faults: their step had no effect and wasn't counted, and the next run tries it again.
+pub type Stop =
+  | out_of_steps
+  | trap(u32)
+  | halted(u32)
+  | check_failed(u32)
+  | illegal_instruction
+  | divided_by_zero
+  | misaligned(u32)
+  | outside_memory(u32)
+
+// The place is that of the step that stopped the run. For `out_of_steps`, it's the next step's.
+pub data Outcome { stop: Stop, place: Place }
+
+Outcome is Shown {
+  fn text(self) -> Text { "{@stop} at {@place}" }
+}
