@@ -7,6 +7,8 @@ import ./src/assembler
 import ./src/core
 import ./src/isa
 import ./src/outcome
+import ./src/pattern
+import ./src/pattern_table
 import ./src/syntax
 
 pub type Core = core.Core
@@ -15,6 +17,10 @@ pub type OutsideMemory = core.OutsideMemory
 pub type Outcome = outcome.Outcome
 pub type Stop = outcome.Stop
 pub type Place = outcome.Place
+pub type Pattern = pattern.Pattern
+pub type BadPattern = pattern.BadPattern
+pub type RuleId = pattern_table.RuleId
+pub type Refusal = pattern_table.Refusal
 pub type Register = isa.Register
 pub type Op = isa.Op
 pub type Form = isa.Form

@@ -1,0 +1,149 @@
+// The table that picks a rule for a word. It never holds two overlapping patterns without holding
+// their overlap too, though that may be one of the two. So of the patterns that match a word, one
+// is always within all the others.
+
+must not panic
+
+import ./pattern { Pattern, laws_of_overlap }
+
+// A core numbers its rules from 0 as they're installed, and never reuses a number.
+pub type RuleId = distinct Int
+
+pub type PatternTable { pub readonly rules: Map<Pattern, RuleId> = Map() }
+  claim every p, _ in @rules {
+    every q, _ in @rules {
+      if p.overlaps(q) { @rules.has(p.overlap(q)) }
+    }
+  }
+
+pub type Refusal =
+  // That rule already has this pattern.
+  | duplicate(RuleId)
+  // That rule shares these words with the new one, and neither is more specific.
+  | ambiguous(RuleId, Pattern)
+  // The rule to be removed is what settles the overlap of these two.
+  | settles_overlap(RuleId, RuleId)
+  | not_installed
+
+Refusal is Shown {
+  fn text(self) -> Text {
+    match self {
+      :duplicate(other) => "rule {Int(other)} already has this pattern"
+      :ambiguous(other, overlap) =>
+        "it's ambiguous with rule {Int(other)}, so first install a rule for {overlap}"
+      :settles_overlap(a, b) => "without it, rules {Int(a)} and {Int(b)} would be ambiguous"
+      :not_installed => "that rule isn't installed"
+    }
+  }
+}
+
+pub fn PatternTable.new() -> PatternTable {
+  claim result.rules.is_empty()
+
+  PatternTable {}
+}
+
+// Returns the most specific pattern that matches the word.
+pub fn PatternTable.winner(self, word: u32) -> Pattern? {
+  claim if result is some(best) { @rules.has(best) and best.matches(word) }
+  claim every other, _ in @rules {
+    if other.matches(word) { result is some(best) and best.is_within(other) }
+  }
+
+  var best: Pattern? = none
+  for pattern, _ in @rules {
+    invariant if best is some(found) { @rules.has(found) and found.matches(word) }
+    invariant every other, _ in @rules {
+      if not _rest.has(other) and other.matches(word) {
+        best is some(found) and found.is_within(other)
+      }
+    }
+
+    if pattern.matches(word) { best = pattern.overlap(best else pattern) }
+  }
+
+  best
+}
+
+pub fn PatternTable.add(edit self, pattern: Pattern, id: RuleId) fails Refusal {
+  spec before = old @rules
+
+  claim fails
+    == (before.has(pattern) or any other, _ in before { is_ambiguous(pattern, other, before) })
+  claim if succeeds { @rules.get(pattern) == id } else { identical(self, old self) }
+  claim every other: Pattern { other == pattern or @rules.get(other) == before.get(other) }
+
+  if @rules.get(pattern) is some(other_id) { fail :duplicate(other_id) }
+  for other, other_id in @rules {
+    invariant every done, _ in @rules {
+      _rest.has(done)
+        or not pattern.overlaps(done)
+        or pattern.overlap(done) == pattern
+        or @rules.has(pattern.overlap(done))
+    }
+
+    overlap = pattern.overlap(other)
+    if pattern.overlaps(other) and overlap != pattern and not @rules.has(overlap) {
+      prove is_ambiguous(pattern, other, before) by { laws_of_overlap(pattern, other) }
+      fail :ambiguous(other_id, overlap)
+    }
+  }
+
+  prove every other, _ in @rules { not is_ambiguous(pattern, other, before) } by {
+    laws_of_overlap(pattern, other)
+  }
+
+  @rules[pattern] = id
+  prove every p, _ in @rules {
+    every q, _ in @rules {
+      if p.overlaps(q) { @rules.has(p.overlap(q)) }
+    }
+  } by {
+    laws_of_overlap(p, q)
+  }
+}
+
+spec fn is_ambiguous(p: Pattern, q: Pattern, rules: Map<Pattern, RuleId>) -> Bool {
+  p.overlaps(q) and not p.is_within(q) and not q.is_within(p) and not rules.has(p.overlap(q))
+}
+
+pub fn PatternTable.remove(edit self, pattern: Pattern) fails Refusal {
+  spec before = old @rules
+
+  claim fails
+    == (not before.has(pattern) or any p, _ in before {
+      any q, _ in before { settles(pattern, p, q) }
+    })
+
+  claim if succeeds { not @rules.has(pattern) } else { identical(self, old self) }
+  claim every other: Pattern { other == pattern or @rules.get(other) == before.get(other) }
+
+  if not @rules.has(pattern) { fail :not_installed }
+  for p, p_id in @rules {
+    invariant every done, _ in @rules {
+      _rest.has(done) or every q, _ in @rules { not settles(pattern, done, q) }
+    }
+
+    prove every q, _ in @rules {
+      if settles(pattern, p, q) { pattern.is_within(p) }
+    } by {
+      laws_of_overlap(p, q)
+    }
+
+    if p == pattern or not pattern.is_within(p) { continue }
+    for q, q_id in @rules {
+      invariant every done, _ in @rules { _rest.has(done) or not settles(pattern, p, done) }
+
+      if q != pattern and p.overlaps(q) and p.overlap(q) == pattern {
+        prove settles(pattern, p, q)
+        fail :settles_overlap(p_id, q_id)
+      }
+    }
+  }
+
+  @rules.swap_remove(pattern)
+}
+
+spec fn settles(pattern: Pattern, p: Pattern, q: Pattern) -> Bool {
+  p != pattern and q != pattern and p.overlaps(q) and p.overlap(q) == pattern
+}
