@@ -9,6 +9,7 @@ import ./src/isa
 import ./src/outcome
 import ./src/pattern
 import ./src/pattern_table
+import ./src/rule
 import ./src/syntax
 
 pub type Core = core.Core
@@ -19,6 +20,7 @@ pub type Stop = outcome.Stop
 pub type Place = outcome.Place
 pub type Pattern = pattern.Pattern
 pub type BadPattern = pattern.BadPattern
+pub type Rule = rule.Rule
 pub type RuleId = pattern_table.RuleId
 pub type Refusal = pattern_table.Refusal
 pub type Register = isa.Register

@@ -56,7 +56,7 @@ fn load_immediate(statement: Statement, labels: Map<Text, u32>) -> List<u32> {
 fn instruction(statement: Statement, address: u32, labels: Map<Text, u32>) -> Instruction {
   op = statement.op()
   operands = statement.operands_for(op.form)
-  imm = if op.form is :a_target | :a_b_target and labels.get(operands.imm) is some(target) {
+  imm = if op.has_target() and labels.get(operands.imm) is some(target) {
     u32.wrap((Int(target) - Int(address)) / word_size)
   } else {
     value(statement, operands.imm, labels)

@@ -86,13 +86,12 @@ fn Cache.push(edit self, micro: Micro, place: Place) {
 
 fn lower(instruction: Instruction, address: u32) -> Micro {
   op = instruction.op
-  is_relative = op.form is :a_target | :a_b_target
   Micro {
     op,
     a: if op.writes_a() and instruction.a == :r0 { discarded } else { slot(instruction.a) },
     b: slot(instruction.b),
     c: slot(instruction.c),
-    imm: if is_relative { address +% instruction.imm *% word_size } else { instruction.imm },
+    imm: if op.has_target() { address +% instruction.imm *% word_size } else { instruction.imm },
   }
 }
 

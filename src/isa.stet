@@ -103,6 +103,8 @@ pub table Op | code: u8 | form: Form  | size: u8 {
   ckgeu      | 0x75     | :a_b_imm    | 0
 }
 
+pub fn Op.has_target(self) -> Bool { @form is :a_target | :a_b_target }
+
 // Arithmetic, loads and jumps write register a. The other classes only read it.
 pub fn Op.writes_a(self) -> Bool { @code >> 4 is 1 | 2 | 3 | 6 }
 
