@@ -12,6 +12,8 @@ import ./src/pattern_table
 import ./src/rule
 import ./src/syntax
 
+pub type Expansion = outcome.Expansion
+
 pub type Core = core.Core
 pub type MemorySize = core.MemorySize
 pub type OutsideMemory = core.OutsideMemory

@@ -1,9 +1,11 @@
-// The decoder's cache. An instruction is decoded once, when it's first reached, into a micro-op.
-// Instructions that run one after another are stored one after another, so straight-line code runs
-// with no lookups. The cache can be cleared between any two steps with no visible effect.
+// The decoder's cache. A word is decoded once, when it's first reached, into a micro-op for each of
+// its steps. Words that run one after another are stored one after another, so straight-line code
+// and expansions run with no lookups. Clearing the cache between two steps has no visible effect.
 
 import ./isa { Instruction, Op, Register, word_size }
-import ./outcome { Place }
+import ./outcome { Expansion, Place }
+import ./pattern_table { RuleId }
+import ./rule { Rule }
 
 // A position in the register file. Writes to r0 go to `discarded`, which nothing reads.
 pub type Slot = u8 where it < slot_count
@@ -19,7 +21,8 @@ pub data Micro {
   a: Slot = 0,
   b: Slot = 0,
   c: Slot = 0,
-  // In a link, a branch or a jal, this is the address to go to, and `target` is its index.
+  // In a link, a branch or a jal, this is the address to go to, and `target` is its index. A skip
+  // has its target from the start.
   imm: u32 = 0,
   target: u32 = unknown,
 }
@@ -28,7 +31,7 @@ pub type Cache {
   // The last one is always a link, so every step has a micro-op after it.
   pub micros: List<Micro> = [Micro {}],
   pub readonly places: List<Place> = [Place { address: 0 }],
-  // The index of each word's micro-op, up to the highest word that has run.
+  // The index of each word's first micro-op, up to the highest word that has run.
   pub readonly starts: List<u32> = [],
   // The cache starts again when it has this many micro-ops, which bounds its memory.
   capacity: Size,
@@ -57,27 +60,68 @@ pub inline fn start_of(starts: [u32], address: u32) -> u32? {
   if start == unknown { none } else { start }
 }
 
-// Returns the index of the micro-op for the word that's at this address now.
-pub fn Cache.enter(edit self, address: u32, word: u32) -> Size {
-  if start_of(@starts, address) is some(start) { return start }
-  if @micros.size >= @capacity { @clear() }
+// Decodes a word that no rule matches, and returns the index of its micro-op.
+pub fn Cache.add_plain(edit self, address: u32, word: u32) -> Size {
+  start = @begin_word(address)
+  @push(lower(isa.decode(word), address), Place { address })
+  @push_link(address +% word_size)
+  start
+}
 
-  // If the last link leads here, this instruction can take its place.
+// Decodes a word that a rule matches, and returns the index of the first step's micro-op.
+pub fn Cache.add_expanded(edit self, address: u32, word: u32, id: RuleId, rule: Rule) -> Size {
+  start = @begin_word(address)
+  @push_expansion(address, word, id, rule)
+  start
+}
+
+// Returns the index of the next step of an expansion that has begun. The word or the rules may have
+// changed since then, so this never looks at either again.
+pub fn Cache.resume(edit self, address: u32, expansion: Expansion, rule: Rule) -> Size {
+  if start_of(@starts, address) is some(start)
+      and @places[start].expansion == Expansion { ..expansion, step: 0 } {
+    return start + expansion.step
+  }
+
+  // This copy isn't listed in `starts`, so the next visit to the address won't use it.
+  @make_room()
+  start = @micros.size
+  @push_expansion(address, expansion.word, expansion.rule, rule)
+  start + expansion.step
+}
+
+fn Cache.make_room(edit self) {
+  if @micros.size >= @capacity { @clear() }
+}
+
+// Lists the next micro-op as the start of the word at this address.
+fn Cache.begin_word(edit self, address: u32) -> Size {
+  @make_room()
+
+  // If the last link leads here, this word can take its place.
   if @micros.size > 1 and @places[@places.size - 1].address == address {
     _ = @micros.pop()
     _ = @places.pop()
   }
 
-  start = @micros.size
-  @push(lower(isa.decode(word), address), Place { address })
-  next = address +% word_size
-  @push(Micro { imm: next }, Place { address: next })
-
   index = Int(address / word_size)
   if index >= @starts.size { @starts.grow_to(index + 1, unknown) }
-  @starts[index] = u32(start)
-  start
+  @starts[index] = u32(@micros.size)
+  @micros.size
 }
+
+fn Cache.push_expansion(edit self, address: u32, word: u32, id: RuleId, rule: Rule) {
+  start = @micros.size
+  for index, step in rule.steps {
+    var micro = lower(step.fill(word, address), address)
+    if step.skips_to is some(target) { micro.target = u32(start + target) }
+    @push(micro, Place { address, expansion: Expansion { rule: id, word, step: index } })
+  }
+
+  @push_link(address +% word_size)
+}
+
+fn Cache.push_link(edit self, address: u32) { @push(Micro { imm: address }, Place { address }) }
 
 fn Cache.push(edit self, micro: Micro, place: Place) {
   @micros.push(micro)

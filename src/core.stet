@@ -1,9 +1,11 @@
 // The processor: its memory, its registers and its place in the program.
 
-import ./cache { Cache, slot, slot_count }
+import ./cache { Cache, slot, slot_count, start_of }
 import ./execute { Ending, Registers }
 import ./isa { Register, word_size }
 import ./outcome { Outcome, Place, Stop }
+import ./pattern_table { PatternTable, Refusal, RuleId }
+import ./rule { Rule }
 
 // Addresses have 32 bits.
 pub type MemorySize = Int where 0 <= it <= 1 << 32
@@ -16,10 +18,13 @@ OutsideMemory is Shown {
 
 pub type Core {
   pub readonly memory: List<u8>,
-  // Where the next step is.
+  // Where the next step is. It has an expansion only if a step of that has run.
   pub readonly place: Place = Place { address: 0 },
   registers: Registers = [0; slot_count],
   halt: Outcome? = none,
+  patterns: PatternTable = PatternTable.new(),
+  // Every rule by its id, including removed ones, whose expansions may still have to finish.
+  rules: List<Rule> = [],
   steps: Int = 0,
   cache: Cache = Cache.new(),
 }
@@ -45,7 +50,25 @@ pub fn Core.write(edit self, address: u32, bytes: [u8]) fails OutsideMemory {
   for at in Int(address.round_down(word_size))..end by word_size { @cache.forget(u32(at)) }
 }
 
-// Makes the next run start at this address, even if the core has halted.
+// The rule applies from the next instruction that begins.
+pub fn Core.install(edit self, take rule: Rule) -> ignorable RuleId fails Refusal {
+  id = RuleId(@rules.size)
+  @patterns.add(rule.pattern, id)
+  @rules.push(rule)
+  @cache.clear()
+  id
+}
+
+// An expansion of the rule that has already begun still runs to its end.
+pub fn Core.remove(edit self, id: RuleId) fails Refusal {
+  pattern = @rules.get(Int(id))?.pattern else fail :not_installed
+  if @patterns.rules.get(pattern) != id { fail :not_installed }
+  @patterns.remove(pattern)
+  @cache.clear()
+}
+
+// Makes the next run start at this address, even if the core has halted. It abandons an expansion
+// that has begun.
 pub fn Core.jump(edit self, address: u32) {
   @place = Place { address }
   @halt = none
@@ -56,12 +79,7 @@ pub fn Core.run(edit self, max_steps: Size) -> Outcome {
   if @halt is some(outcome) { return outcome }
   limit = @steps + max_steps
   while @steps < limit {
-    address = @place.address
-    if execute.access_fault(address, word_size, @memory.size) is some(stop) {
-      return Outcome { stop, place: @place }
-    }
-
-    first = @cache.enter(address, @memory.load_le32(address))
+    first = @find_next_step() catch stop { return Outcome { stop, place: @place } }
     ending = execute.run(
       edit @cache.micros,
       @cache.places,
@@ -79,13 +97,29 @@ pub fn Core.run(edit self, max_steps: Size) -> Outcome {
   Outcome { stop: :out_of_steps, place: @place }
 }
 
+// Returns the index of the next step's micro-op. This is the only place where a pattern is tried,
+// and it's only tried on a word that was fetched from memory.
+fn Core.find_next_step(edit self) -> Size fails Stop {
+  address = @place.address
+  if @place.expansion is some(expansion) {
+    return @cache.resume(address, expansion, @rules[Int(expansion.rule)])
+  }
+
+  if execute.access_fault(address, word_size, @memory.size) is some(stop) { fail stop }
+  if start_of(@cache.starts, address) is some(start) { return start }
+  word = @memory.load_le32(address)
+  pattern = @patterns.winner(word) else return @cache.add_plain(address, word)
+  id = @patterns.rules[pattern]
+  @cache.add_expanded(address, word, id, @rules[Int(id)])
+}
+
 // Deals with what ended the inner loop. Returns an outcome if that ends the run too.
 fn Core.settle(edit self, ending: Ending) -> Outcome? {
   place = @cache.places[ending.index]
   match ending.event {
-    :paused => @place = place
+    :paused => @move_to(place)
     :faulted(stop) => {
-      @place = place
+      @move_to(place)
       return Outcome { stop, place }
     }
     :jumped(address) => @finish_step(Place { address })
@@ -109,5 +143,10 @@ fn Core.settle(edit self, ending: Ending) -> Outcome? {
 
 fn Core.finish_step(edit self, next: Place) {
   @steps += 1
-  @place = next
+  @move_to(next)
+}
+
+// Until its first step has run, a word isn't tied to a rule, so it sees any change to either.
+fn Core.move_to(edit self, next: Place) {
+  @place = if next.expansion?.step == 0 { Place { address: next.address } } else { next }
 }

@@ -1,9 +1,18 @@
 // Where a core is, and why it stopped there.
 
-pub data Place { address: u32 }
+import ./pattern_table { RuleId }
+
+// The address is always the program's own. Every step of an expansion has the matched word's.
+pub data Place { address: u32, expansion: Expansion? = none }
+
+// The word is the one that was matched, even if memory has changed since. Steps count from 0.
+pub data Expansion { rule: RuleId, word: u32, step: Size }
 
 Place is Shown {
-  fn text(self) -> Text { "0x{@address.hex(4)}" }
+  fn text(self) -> Text {
+    expansion = @expansion else return "0x{@address.hex(4)}"
+    "0x{@address.hex(4)}, step {expansion.step} of rule {Int(expansion.rule)}"
+  }
 }
 
 // After `out_of_steps` or `trap`, the next run goes on with the next step. The cases below `halted`

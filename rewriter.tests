@@ -1,0 +1,96 @@
+fn boot(text: Str) -> Core { Core.new(assemble(text).bytes, 1024) }
+
+fn rule_for(bits: Str, replacement: Str) -> Rule { Rule.new(Pattern.parse(bits), replacement) }
+
+// Runs a program under one rule.
+fn finish(text: Str, bits: Str, replacement: Str) -> Text {
+  var core = boot(text)
+  core.install(rule_for(bits, replacement))
+  "{core.run(1000)}"
+}
+
+test "the most specific rule wins, in either order of installing" {
+  var core = boot("sw r1, r0, 64\nsb r1, r0, 64\nsb r1, r0, 65\nhalt r0")
+  rules = [rule_for("0100", "addi p0, p0, 1"), rule_for("0100 0000", "addi p1, p1, 1")]
+  first = each(0, 1)
+  core.install(rules[first])
+  core.install(rules[1 - first])
+  expect core.run(9).stop == :halted(0)
+  expect core.register(:p0) == 1 and core.register(:p1) == 2
+}
+
+test "a replacement isn't expanded again, by its own rule or another" {
+  var core = boot("addi r1, r1, 1\nhalt r1")
+  core.install(rule_for("0010", "original\naddi r1, r1, 10\nadd r1, r1, r1"))
+  core.install(rule_for("0001", "trap 1"))
+  expect core.run(9).stop == :halted(22)
+}
+
+test "an expanded call returns to the program's own next address" {
+  text = "jal r15, callee\nhalt r15\ncallee: jalr r0, r15, 0"
+  expect finish(text, "0110", "nop\nnop\noriginal") == "halted(4) at 0x0004"
+}
+
+test "a taken jump leaves the expansion, and a skip stays in it" {
+  expect finish("beq r0, r0, 2\nnop\nhalt r0", "0101", "original\ntrap 1") == "halted(0) at 0x0008"
+  expect finish("bne r0, r0, 2", "0101", "original\ntrap 1")
+    == "trap(1) at 0x0000, step 1 of rule 0"
+  expect finish("nop\nhalt r0", "0000 0001", "jal r0, last\ntrap 1\nlast: trap 2")
+    == "trap(2) at 0x0000, step 2 of rule 0"
+  expect finish("nop\nhalt r0", "0000 0001", "jal r0, end\ntrap 1\nend:") == "halted(0) at 0x0004"
+}
+
+test "a rule can give a meaning to an illegal word" {
+  expect finish(".word 0xf0100007\nhalt r1", "1111", "li $a, $imm\nmul $a, $a, $a")
+    == "halted(49) at 0x0004"
+}
+
+test "a rule applies to code that has already run, until it's removed" {
+  var core = boot("top: addi r1, r1, 1\njal r0, top")
+  _ = core.run(4)
+  id = core.install(rule_for("0010", "original imm=100"))
+  _ = core.run(4)
+  core.remove(id)
+  _ = core.run(4)
+  expect core.register(:r1) == 204
+
+  // The old id doesn't remove a later rule that has the same pattern.
+  core.install(rule_for("0010", "original"))
+  expect core.remove(id) fails :not_installed
+  expect core.remove(RuleId(-1)) fails :not_installed
+}
+
+test "a refused rule never runs" {
+  var core = boot("sw r1, r0, 64\nhalt r0")
+  core.install(rule_for("0100", "original"))
+  expect core.install(rule_for("xxxx xxxx 0001", "trap 1")) fails :ambiguous(_, _)
+  expect core.run(9).stop == :halted(0)
+}
+
+test "an expansion that has begun finishes as it was, though its rule and its word change" {
+  var core = boot("top: addi r1, r1, 5\njal r0, top")
+  id = core.install(rule_for("0010", "original\noriginal\noriginal"))
+  _ = core.run(1)
+  core.remove(id)
+  core.install(rule_for("0010", "original imm=100"))
+  core.write(0, assemble("addi r2, r2, 7").bytes)
+  expect core.run(2).place == Place { address: 4 }
+  _ = core.run(2)
+  expect core.register(:r1) == 15 and core.register(:r2) == 100
+}
+
+test "a store that overwrites its own word still finishes its expansion" {
+  expect finish("sw r0, r0, 0", "0100", "original\ntrap $word")
+    == "trap({0x4200_0000}) at 0x0000, step 1 of rule 0"
+}
+
+test "a failed check holds the core there, until the caller mends it or jumps" {
+  var core = boot("nop\nhalt r0")
+  core.install(rule_for("0000 0001", "addi p1, p1, 1\nckne p0, r0, 3"))
+  for _ in 0..2 {
+    expect "{core.run(9)}" == "check_failed(3) at 0x0000, step 1 of rule 0"
+  }
+
+  if each(true, false) { core.set_register(:p0, 1) } else { core.jump(4) }
+  expect core.run(9).stop == :halted(0) and core.register(:p1) == 1
+}
