@@ -5,6 +5,7 @@ pub module
 
 import ./src/assembler
 import ./src/core
+import ./src/counts
 import ./src/isa
 import ./src/outcome
 import ./src/pattern
@@ -20,6 +21,8 @@ pub type OutsideMemory = core.OutsideMemory
 pub type Outcome = outcome.Outcome
 pub type Stop = outcome.Stop
 pub type Place = outcome.Place
+pub type Counts = counts.Counts
+pub type RuleCounts = counts.RuleCounts
 pub type Pattern = pattern.Pattern
 pub type BadPattern = pattern.BadPattern
 pub type Rule = rule.Rule

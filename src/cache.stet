@@ -2,6 +2,7 @@
 // its steps. Words that run one after another are stored one after another, so straight-line code
 // and expansions run with no lookups. Clearing the cache between two steps has no visible effect.
 
+import ./counts { plain_tally, tally_for }
 import ./isa { Instruction, Op, Register, word_size }
 import ./outcome { Expansion, Place }
 import ./pattern_table { RuleId }
@@ -25,6 +26,7 @@ pub data Micro {
   // has its target from the start.
   imm: u32 = 0,
   target: u32 = unknown,
+  tally: u32 = plain_tally,
 }
 
 pub type Cache {
@@ -114,6 +116,7 @@ fn Cache.push_expansion(edit self, address: u32, word: u32, id: RuleId, rule: Ru
   start = @micros.size
   for index, step in rule.steps {
     var micro = lower(step.fill(word, address), address)
+    micro.tally = tally_for(id, index)
     if step.skips_to is some(target) { micro.target = u32(start + target) }
     @push(micro, Place { address, expansion: Expansion { rule: id, word, step: index } })
   }

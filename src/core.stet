@@ -1,6 +1,7 @@
 // The processor: its memory, its registers and its place in the program.
 
 import ./cache { Cache, slot, slot_count, start_of }
+import ./counts { Counts, tallies_needed }
 import ./execute { Ending, Registers }
 import ./isa { Register, word_size }
 import ./outcome { Outcome, Place, Stop }
@@ -25,7 +26,7 @@ pub type Core {
   patterns: PatternTable = PatternTable.new(),
   // Every rule by its id, including removed ones, whose expansions may still have to finish.
   rules: List<Rule> = [],
-  steps: Int = 0,
+  tallies: List<Int> = List.filled(tallies_needed(0), 0),
   cache: Cache = Cache.new(),
 }
 
@@ -55,6 +56,7 @@ pub fn Core.install(edit self, take rule: Rule) -> ignorable RuleId fails Refusa
   id = RuleId(@rules.size)
   @patterns.add(rule.pattern, id)
   @rules.push(rule)
+  @tallies.grow_to(tallies_needed(@rules.size), 0)
   @cache.clear()
   id
 }
@@ -67,6 +69,9 @@ pub fn Core.remove(edit self, id: RuleId) fails Refusal {
   @cache.clear()
 }
 
+// The totals for all runs so far. A removed rule keeps its counts.
+pub fn Core.counts(self) -> Counts { counts.from_tallies(@tallies, @rules.size) }
+
 // Makes the next run start at this address, even if the core has halted. It abandons an expansion
 // that has begun.
 pub fn Core.jump(edit self, address: u32) {
@@ -77,8 +82,8 @@ pub fn Core.jump(edit self, address: u32) {
 // Runs until the program stops, or for `max_steps` steps. A halted core stays halted.
 pub fn Core.run(edit self, max_steps: Size) -> Outcome {
   if @halt is some(outcome) { return outcome }
-  limit = @steps + max_steps
-  while @steps < limit {
+  var steps_left: Int = max_steps
+  while steps_left > 0 {
     first = @find_next_step() catch stop { return Outcome { stop, place: @place } }
     ending = execute.run(
       edit @cache.micros,
@@ -86,11 +91,17 @@ pub fn Core.run(edit self, max_steps: Size) -> Outcome {
       @cache.starts,
       edit @registers,
       edit @memory,
+      edit @tallies,
       first,
-      limit - @steps,
+      steps_left,
     )
 
-    @steps = limit - ending.steps_left
+    steps_left = ending.steps_left
+    if ending.event is not :paused | :faulted(_) {
+      @tallies[@cache.micros[ending.index].tally] += 1
+      steps_left -= 1
+    }
+
     if @settle(ending) is some(outcome) { return outcome }
   }
 
@@ -122,28 +133,23 @@ fn Core.settle(edit self, ending: Ending) -> Outcome? {
       @move_to(place)
       return Outcome { stop, place }
     }
-    :jumped(address) => @finish_step(Place { address })
+    :jumped(address) => @move_to(Place { address })
     :wrote_code => {
-      @finish_step(@cache.places[ending.index + 1])
+      @move_to(@cache.places[ending.index + 1])
       @cache.clear()
     }
     :trapped(code) => {
-      @finish_step(@cache.places[ending.index + 1])
+      @move_to(@cache.places[ending.index + 1])
       return Outcome { stop: :trap(code), place }
     }
     :halted(value) => {
-      @finish_step(Place { address: place.address })
+      @move_to(Place { address: place.address })
       @halt = Outcome { stop: :halted(value), place }
       return @halt
     }
   }
 
   none
-}
-
-fn Core.finish_step(edit self, next: Place) {
-  @steps += 1
-  @move_to(next)
 }
 
 // Until its first step has run, a word isn't tied to a rule, so it sees any change to either.

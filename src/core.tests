@@ -50,7 +50,7 @@ test "a run can be cut into pieces of any size" {
   piece = each(1..40)
   while core.run(piece).stop == :out_of_steps {}
   expect core.run(piece) == Outcome { stop: :halted(55), place: Place { address: 16 } }
-  expect core.steps == 32
+  expect core.counts().steps == 32
 }
 
 test "a run goes on after a trap, and tries a fault again" {
@@ -60,7 +60,7 @@ test "a run goes on after a trap, and tries a fault again" {
   expect "{core.run(9)}" == "divided_by_zero at 0x0004"
   core.set_register(:r1, 6)
   expect "{core.run(9)}" == "halted(1) at 0x0008"
-  expect core.steps == 3
+  expect core.counts().steps == 3
 }
 
 test "code that has run is decoded again when the program or the caller changes it" {

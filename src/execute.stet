@@ -26,6 +26,7 @@ pub fn run(
   starts: [u32],
   edit registers: Registers,
   edit memory: [u8],
+  edit tallies: [Int],
   first: Size,
   max_steps: Int,
 ) -> Ending {
@@ -42,6 +43,7 @@ pub fn run(
       return Ending { event, index, steps_left }
     }
 
+    tallies[micro.tally] += 1
     steps_left -= 1
   }
 
