@@ -2,7 +2,7 @@
 // its steps. Words that run one after another are stored one after another, so straight-line code
 // and expansions run with no lookups. Clearing the cache between two steps has no visible effect.
 
-import ./counts { plain_tally, tally_for }
+import ./counts { Counts }
 import ./isa { Instruction, Op, Register, word_size }
 import ./outcome { Expansion, Place }
 import ./pattern_table { RuleId }
@@ -26,7 +26,8 @@ pub data Micro {
   // has its target from the start.
   imm: u32 = 0,
   target: u32 = unknown,
-  tally: u32 = plain_tally,
+  // A count in each micro-op is faster than a shared one, which every step would wait for.
+  runs: Int = 0,
 }
 
 pub type Cache {
@@ -35,6 +36,8 @@ pub type Cache {
   pub readonly places: List<Place> = [Place { address: 0 }],
   // The index of each word's first micro-op, up to the highest word that has run.
   pub readonly starts: List<u32> = [],
+  // What was run by the micro-ops that have been cleared.
+  earlier: Counts = Counts { instructions: 0, steps: 0, rules: [] },
   // The cache starts again when it has this many micro-ops, which bounds its memory.
   capacity: Size,
 }
@@ -43,12 +46,19 @@ pub fn Cache.new(capacity: Size = 1 << 21) -> Cache { Cache { capacity } }
 
 // Takes time in proportion to the code that was decoded, and not to the size of memory.
 pub fn Cache.clear(edit self) {
-  for place in @places {
+  for index, place in @places {
+    @earlier.record(place, @micros[index].runs)
     if edit @starts.get(place.address / word_size) is some(start) { start = unknown }
   }
 
   @micros.truncate(1)
   @places.truncate(1)
+}
+
+pub fn Cache.counts(self) -> Counts {
+  var totals = @earlier
+  for index, place in @places { totals.record(place, @micros[index].runs) }
+  totals
 }
 
 // Call this when the word at an address changes.
@@ -116,7 +126,6 @@ fn Cache.push_expansion(edit self, address: u32, word: u32, id: RuleId, rule: Ru
   start = @micros.size
   for index, step in rule.steps {
     var micro = lower(step.fill(word, address), address)
-    micro.tally = tally_for(id, index)
     if step.skips_to is some(target) { micro.target = u32(start + target) }
     @push(micro, Place { address, expansion: Expansion { rule: id, word, step: index } })
   }

@@ -1,7 +1,7 @@
 // The processor: its memory, its registers and its place in the program.
 
 import ./cache { Cache, slot, slot_count, start_of }
-import ./counts { Counts, tallies_needed }
+import ./counts { Counts }
 import ./execute { Ending, Registers }
 import ./isa { Register, word_size }
 import ./outcome { Outcome, Place, Stop }
@@ -26,7 +26,6 @@ pub type Core {
   patterns: PatternTable = PatternTable.new(),
   // Every rule by its id, including removed ones, whose expansions may still have to finish.
   rules: List<Rule> = [],
-  tallies: List<Int> = List.filled(tallies_needed(0), 0),
   cache: Cache = Cache.new(),
 }
 
@@ -56,7 +55,6 @@ pub fn Core.install(edit self, take rule: Rule) -> ignorable RuleId fails Refusa
   id = RuleId(@rules.size)
   @patterns.add(rule.pattern, id)
   @rules.push(rule)
-  @tallies.grow_to(tallies_needed(@rules.size), 0)
   @cache.clear()
   id
 }
@@ -69,8 +67,13 @@ pub fn Core.remove(edit self, id: RuleId) fails Refusal {
   @cache.clear()
 }
 
-// The totals for all runs so far. A removed rule keeps its counts.
-pub fn Core.counts(self) -> Counts { counts.from_tallies(@tallies, @rules.size) }
+// The totals for all runs so far. A removed rule keeps its counts. This takes time in proportion
+// to the amount of code that has run.
+pub fn Core.counts(self) -> Counts {
+  var totals = @cache.counts()
+  totals.list_rules(@rules.size)
+  totals
+}
 
 // Makes the next run start at this address, even if the core has halted. It abandons an expansion
 // that has begun.
@@ -91,14 +94,13 @@ pub fn Core.run(edit self, max_steps: Size) -> Outcome {
       @cache.starts,
       edit @registers,
       edit @memory,
-      edit @tallies,
       first,
       steps_left,
     )
 
     steps_left = ending.steps_left
     if ending.event is not :paused | :faulted(_) {
-      @tallies[@cache.micros[ending.index].tally] += 1
+      @cache.micros[ending.index].runs += 1
       steps_left -= 1
     }
 

@@ -1,5 +1,6 @@
-// What a core has done. Each step adds 1 to a single tally, and the counts are sums of those.
+// What a core has done.
 
+import ./outcome { Place }
 import ./pattern_table { RuleId }
 
 // A match is counted when the first step of its expansion has run.
@@ -15,25 +16,20 @@ pub fn Counts.overhead(self) -> Int { @steps - @instructions }
 
 pub fn Counts.of_rule(self, id: RuleId) -> RuleCounts { @rules[Int(id)] }
 
-// The first tally is for words that weren't expanded. Each rule then has one for its first step,
-// and one for all the others. A rule only skips forward, so its first step runs once in a match.
-pub const plain_tally: u32 = 0
-
-pub fn tally_for(id: RuleId, step: Size) -> u32 {
-  u32(2 * Int(id) + if step == 0 { 1 } else { 2 })
+// Makes sure that the first `rule_count` rules are listed.
+internal fn Counts.list_rules(edit self, rule_count: Int) {
+  while @rules.size < rule_count { @rules.push(RuleCounts { matches: 0, steps: 0 }) }
 }
 
-pub fn tallies_needed(rule_count: Size) -> Size { 2 * rule_count + 1 }
+// Records that the step at a place has run this many times.
+internal fn Counts.record(edit self, place: Place, runs: Int) {
+  // A rule only skips forward, so its first step runs exactly once in each match.
+  words = if (place.expansion?.step else 0) == 0 { runs } else { 0 }
+  @instructions += words
+  @steps += runs
 
-pub fn from_tallies(tallies: [Int], rule_count: Size) -> Counts {
-  rules = List.filled_by(rule_count, id => {
-    matches = tallies[tally_for(RuleId(id), 0)]
-    RuleCounts { matches, steps: matches + tallies[tally_for(RuleId(id), 1)] }
-  })
-
-  Counts {
-    instructions: tallies[plain_tally] + rules.sum(rule => rule.matches),
-    steps: tallies.sum(),
-    rules,
-  }
+  id = Int(place.expansion?.rule else return)
+  @list_rules(id + 1)
+  @rules[id].matches += words
+  @rules[id].steps += runs
 }

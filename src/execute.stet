@@ -26,7 +26,6 @@ pub fn run(
   starts: [u32],
   edit registers: Registers,
   edit memory: [u8],
-  edit tallies: [Int],
   first: Size,
   max_steps: Int,
 ) -> Ending {
@@ -43,7 +42,7 @@ pub fn run(
       return Ending { event, index, steps_left }
     }
 
-    tallies[micro.tally] += 1
+    micro.runs += 1
     steps_left -= 1
   }
 
