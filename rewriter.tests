@@ -124,3 +124,53 @@ test "a step that faults isn't counted" {
   for _ in 0..3 { _ = core.run(9) }
   expect core.counts().steps == 1 and core.counts().instructions == 1
 }
+
+// The handler spoils every register that the main code uses, and its store is expanded too.
+const with_handler = """
+           addi r1, r0, 7
+           sw r1, r0, 200
+           lw r2, r0, 200
+           halt r2
+  handler: lw r1, r0, 300
+           addi r1, r1, 1
+           addi r2, r0, -1
+           sw r1, r0, 300
+           iret
+  """
+
+test "an interrupt at any step leaves the expansion to resume at exactly the next" {
+  var core = boot(with_handler)
+  core.install(rule_for("0100", "addi t0, $b, $imm\naddi p0, p0, 1\noriginal b=t0, imm=0\nnop"))
+  _ = core.run(each(0..7))
+  before = core.place
+  core.interrupt(16)
+  expect core.run(8).place == before and not core.is_in_handler()
+
+  expect core.run(99).stop == :halted(7)
+  expect core.memory.le32(300) == 1 and core.register(:p0) == 2
+  expect core.counts().steps == 15 and core.counts().interrupts == 1
+}
+
+test "interrupts that arrive during a handler wait their turn, and none is lost" {
+  var core = boot("halt r0\ntrap 1\niret\ntrap 2\niret")
+  core.interrupt(12)
+  expect core.run(9).stop == :trap(2)
+  core.interrupt(4)
+  core.interrupt(12)
+  expect core.is_in_handler() and core.pending_interrupts() == 2
+  expect core.run(9).stop == :trap(1)
+  expect core.run(9).stop == :trap(2)
+  expect core.run(9).stop == :halted(0)
+
+  // A halted core doesn't take one.
+  core.interrupt(4)
+  expect core.run(9).stop == :halted(0) and core.pending_interrupts() == 1
+}
+
+test "a handler that overwrites the interrupted word doesn't change its expansion" {
+  var core = boot("addi r1, r1, 5\nhalt r1\nsw r0, r0, 0\niret")
+  core.install(rule_for("0010", "original\noriginal"))
+  _ = core.run(1)
+  core.interrupt(8)
+  expect core.run(9).stop == :halted(10) and core.memory.le32(0) == 0
+}

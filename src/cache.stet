@@ -37,7 +37,7 @@ pub type Cache {
   // The index of each word's first micro-op, up to the highest word that has run.
   pub readonly starts: List<u32> = [],
   // What was run by the micro-ops that have been cleared.
-  earlier: Counts = Counts { instructions: 0, steps: 0, rules: [] },
+  earlier: Counts = Counts { instructions: 0, steps: 0, interrupts: 0, rules: [] },
   // The cache starts again when it has this many micro-ops, which bounds its memory.
   capacity: Size,
 }

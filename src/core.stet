@@ -2,7 +2,8 @@
 
 import ./cache { Cache, slot, slot_count, start_of }
 import ./counts { Counts }
-import ./execute { Ending, Registers }
+import ./execute { Event, Registers }
+import ./interrupts { Interrupts }
 import ./isa { Register, word_size }
 import ./outcome { Outcome, Place, Stop }
 import ./pattern_table { PatternTable, Refusal, RuleId }
@@ -23,6 +24,8 @@ pub type Core {
   pub readonly place: Place = Place { address: 0 },
   registers: Registers = [0; slot_count],
   halt: Outcome? = none,
+  interrupts: Interrupts = Interrupts.new(),
+  interrupts_taken: Int = 0,
   patterns: PatternTable = PatternTable.new(),
   // Every rule by its id, including removed ones, whose expansions may still have to finish.
   rules: List<Rule> = [],
@@ -70,13 +73,21 @@ pub fn Core.remove(edit self, id: RuleId) fails Refusal {
 // The totals for all runs so far. A removed rule keeps its counts. This takes time in proportion
 // to the amount of code that has run.
 pub fn Core.counts(self) -> Counts {
-  var totals = @cache.counts()
+  var totals = Counts { ..@cache.counts(), interrupts: @interrupts_taken }
   totals.list_rules(@rules.size)
   totals
 }
 
+// Has the code at this address run before the next step, even in the middle of an expansion. Its
+// `iret` puts back the place and the r and t registers. If a handler is running, this one waits.
+pub fn Core.interrupt(edit self, handler: u32) { @interrupts.raise(handler) }
+
+pub fn Core.pending_interrupts(self) -> Size { @interrupts.pending() }
+
+pub fn Core.is_in_handler(self) -> Bool { @interrupts.is_in_handler() }
+
 // Makes the next run start at this address, even if the core has halted. It abandons an expansion
-// that has begun.
+// that has begun, but doesn't end a handler.
 pub fn Core.jump(edit self, address: u32) {
   @place = Place { address }
   @halt = none
@@ -87,6 +98,7 @@ pub fn Core.run(edit self, max_steps: Size) -> Outcome {
   if @halt is some(outcome) { return outcome }
   var steps_left: Int = max_steps
   while steps_left > 0 {
+    if @interrupts.enter(edit @place, @registers) { @interrupts_taken += 1 }
     first = @find_next_step() catch stop { return Outcome { stop, place: @place } }
     ending = execute.run(
       edit @cache.micros,
@@ -99,12 +111,14 @@ pub fn Core.run(edit self, max_steps: Size) -> Outcome {
     )
 
     steps_left = ending.steps_left
-    if ending.event is not :paused | :faulted(_) {
+    is_stray = ending.event == :returned and not @is_in_handler()
+    event = if is_stray { Event.faulted(:iret_outside_handler) } else { ending.event }
+    if event is not :paused | :faulted(_) {
       @cache.micros[ending.index].runs += 1
       steps_left -= 1
     }
 
-    if @settle(ending) is some(outcome) { return outcome }
+    if @settle(event, ending.index) is some(outcome) { return outcome }
   }
 
   Outcome { stop: :out_of_steps, place: @place }
@@ -127,21 +141,22 @@ fn Core.find_next_step(edit self) -> Size fails Stop {
 }
 
 // Deals with what ended the inner loop. Returns an outcome if that ends the run too.
-fn Core.settle(edit self, ending: Ending) -> Outcome? {
-  place = @cache.places[ending.index]
-  match ending.event {
+fn Core.settle(edit self, event: Event, index: Size) -> Outcome? {
+  place = @cache.places[index]
+  match event {
     :paused => @move_to(place)
     :faulted(stop) => {
       @move_to(place)
       return Outcome { stop, place }
     }
     :jumped(address) => @move_to(Place { address })
+    :returned => @interrupts.leave(edit @place, edit @registers)
     :wrote_code => {
-      @move_to(@cache.places[ending.index + 1])
+      @move_to(@cache.places[index + 1])
       @cache.clear()
     }
     :trapped(code) => {
-      @move_to(@cache.places[ending.index + 1])
+      @move_to(@cache.places[index + 1])
       return Outcome { stop: :trap(code), place }
     }
     :halted(value) => {

@@ -38,6 +38,7 @@ test stop_of {
   "trap 9"                              => :trap(9)
   "ckne r0, r0, 7"                      => :check_failed(7)
   "nop"                                 => :illegal_instruction
+  "iret"                                => :iret_outside_handler
   "remu r1, r1, r0"                     => :divided_by_zero
   "lw r1, r0, 2"                        => :misaligned(2)
   "jalr r0, r0, 2"                      => :misaligned(2)

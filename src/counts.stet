@@ -10,7 +10,7 @@ pub data RuleCounts { matches: Int, steps: Int }
 pub fn RuleCounts.overhead(self) -> Int { @steps - @matches }
 
 // `instructions` counts the program's own words, whether or not they were expanded.
-pub data Counts { instructions: Int, steps: Int, rules: List<RuleCounts> }
+pub data Counts { instructions: Int, steps: Int, interrupts: Int, rules: List<RuleCounts> }
 
 pub fn Counts.overhead(self) -> Int { @steps - @instructions }
 

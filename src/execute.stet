@@ -14,6 +14,7 @@ pub type Event =
   | faulted(Stop)
   // It has run, and the core has to count it and move on.
   | jumped(u32)
+  | returned
   | wrote_code
   | trapped(u32)
   | halted(u32)
@@ -65,6 +66,7 @@ inline fn step(
     :nop => {}
     :halt => fail :halted(r[a])
     :trap => fail :trapped(imm)
+    :iret => fail :returned
 
     :add => r[a] = r[b] +% r[c]
     :bitand => r[a] = r[b] & r[c]

@@ -56,6 +56,7 @@ pub table Op | code: u8 | form: Form  | size: u8 {
   nop        | 0x01     | :bare       | 0
   halt       | 0x02     | :a          | 0
   trap       | 0x03     | :imm        | 0
+  iret       | 0x04     | :bare       | 0
   add        | 0x10     | :a_b_c      | 0
   bitand     | 0x11     | :a_b_c      | 0
   bitor      | 0x12     | :a_b_c      | 0

@@ -23,6 +23,7 @@ pub type Stop =
   | halted(u32)
   | check_failed(u32)
   | illegal_instruction
+  | iret_outside_handler
   | divided_by_zero
   | misaligned(u32)
   | outside_memory(u32)

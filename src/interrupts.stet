@@ -1,0 +1,54 @@
+// Interrupts are taken in the order that they arrive, between any two steps, and one at a time.
+
+must only panic explicitly
+
+import ./cache { slot, slot_count }
+import ./execute { Registers }
+import ./outcome { Place }
+
+// All that the interrupted code needs to go on, including its place inside an expansion.
+data Suspended { place: Place, registers: Registers }
+
+pub type Interrupts { handlers: Deque<u32> = Deque(), suspended: Suspended? = none }
+
+pub fn Interrupts.new() -> Interrupts { Interrupts {} }
+
+pub fn Interrupts.raise(edit self, handler: u32) { @handlers.push_back(handler) }
+
+pub fn Interrupts.pending(self) -> Size { @handlers.size }
+
+pub fn Interrupts.is_in_handler(self) -> Bool { @suspended is not none }
+
+// Moves to the next waiting handler, unless one is running. Returns whether it did.
+pub fn Interrupts.enter(edit self, edit place: Place, registers: Registers) -> Bool {
+  claim result == (old @suspended is none and old @handlers.size > 0)
+  claim if result {
+    @suspended == Suspended { place: old place, registers }
+      and place.expansion is none
+      and [place.address] + @handlers.items() == (old @handlers).items()
+  } else {
+    identical(self, old self) and place == old place
+  }
+
+  if @is_in_handler() { return false }
+  address = @handlers.pop_front() else return false
+  @suspended = Suspended { place, registers }
+  place = Place { address }
+  true
+}
+
+// The handler's own instructions may be expanded, so the scratch registers have to be put back
+// along with the program's. The p registers aren't, or a counter would lose the handler's share.
+pub fn Interrupts.leave(edit self, edit place: Place, edit registers: Registers) {
+  require @is_in_handler()
+
+  claim @suspended is none and identical(@handlers, old @handlers)
+  claim old @suspended is some(saved) and place == saved.place and every i in 0..slot_count {
+    registers[i] == if 16 <= i < 24 { (old registers)[i] } else { saved.registers[i] }
+  }
+
+  var saved = @suspended.take() else never
+  saved.registers[slot(:p0)..slot(:t0)].copy_from(registers[slot(:p0)..slot(:t0)])
+  registers = saved.registers
+  place = saved.place
+}
