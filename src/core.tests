@@ -1,4 +1,7 @@
+import random { Rng }
 import ./assembler { assemble }
+import ./pattern { Pattern }
+import ./plain_core { PlainCore, PlainRule, PlainStep, names }
 
 fn boot(text: Str) -> Core { Core.new(assemble(text).bytes, 1024) }
 
@@ -79,4 +82,118 @@ test "bytes that don't fit in memory are refused" {
   var core = Core.new([], 2)
   expect core.write(1, [7, 7]) fails OutsideMemory { address: 1, size: 2 }
   expect core.memory == [0, 0]
+}
+
+// The rest of this file compares the core with plain_core.tests. Memory is tiny and there are few
+// registers, so that programs often loop, overwrite themselves and use each other's results.
+const word_count = 16
+
+fn pick(edit rng: Rng, choices: Str) -> Text { rng.choice(choices.words().list()) else never }
+
+fn any_address(edit rng: Rng) -> u32 { u32(4 * rng.below(word_count)) }
+
+fn any_word(edit rng: Rng) -> u32 {
+  if rng.chance(0.03) { return u32.wrap(rng.next()) }
+  class = rng.choice([0, 1, 1, 2, 2, 2, 3, 4, 5, 5, 6, 7]) else never
+  is_access = class is 3 | 4
+  b = if is_access and rng.chance(0.8) { 0 } else { rng.below(4) }
+  imm = if is_access and rng.chance(0.8) { Int(any_address(edit rng)) } else { rng.between(-4, 4) }
+  low = if class == 1 { rng.below(4) } else { imm.floor_mod(1 << 16) }
+  u32((class << 28) | (rng.below(names[class].size) << 24) | (rng.below(4) << 20) | (b << 16) | low)
+}
+
+// Returns a step, and how it's written.
+fn any_step(edit rng: Rng, index: Size, size: Size) -> (PlainStep, Text) {
+  if rng.chance(0.3) { return (PlainStep {}, "original") }
+  [a, b, c] = List.filled_by(3, _ => pick(edit rng, "$a $b $c r0 r0 r1 p0 p7 t0 t3")) else never
+  imm = pick(edit rng, "$imm $imm $pc $word $size 0 1 4 -1 -2 48 100000")
+  if rng.chance(0.1) { return (PlainStep { a, imm }, "original a={a}, imm={imm}") }
+  if rng.chance(0.1) { return (PlainStep { b, c }, "original b={b}, c={c}") }
+
+  class = rng.choice([0, 1, 1, 1, 2, 2, 2, 3, 4, 5, 5, 6, 7]) else never
+  op = rng.choice(names[class]) else never
+  is_skip = (class == 5 or op == "jal") and rng.chance(0.7)
+  label = if is_skip { Size.of(index + 1 + rng.below(size - index)) } else { none }
+  last = if label is some(target) { "step{target}" } else { imm }
+  operands = match op {
+    "illegal" | "nop" | "iret" => ""
+    "halt" => a
+    "trap" => last
+    "lui" | "jal" => "{a}, {last}"
+    else => "{a}, {b}, {if class == 1 { c } else { last }}"
+  }
+
+  (PlainStep { op, a, b, c, imm, label }, "{op} {operands}")
+}
+
+// Which rules are refused has its own model, in pattern_table.tests.
+fn install_any_rule(edit rng: Rng, edit core: Core, edit plain: PlainCore) {
+  mask = rng.choice([u32(0), 0xe000_0000, 0xf000_0000, 0xff00_0000, 0xf030_0000]) else never
+  bits = any_word(edit rng) & mask
+  size = 1 + rng.below(5)
+  var steps = List<PlainStep>(), text = ""
+  for index in 0..size {
+    (step, line) = any_step(edit rng, index, size)
+    steps.push(step)
+    text.add("step{index}: {line}\n")
+  }
+
+  rule = Rule.new(Pattern { mask, bits }, "{text}step{size}:")
+  core.install(rule) catch _ { return }
+  plain.install(PlainRule { mask, bits, steps })
+}
+
+fn change_both(edit rng: Rng, edit core: Core, edit plain: PlainCore) {
+  address = any_address(edit rng)
+  match rng.below(12) {
+    0 | 1 => install_any_rule(edit rng, edit core, edit plain)
+    2 => {
+      id = rng.below(plain.rules.size + 1)
+      core.remove(RuleId(id)) catch _ { return }
+      plain.rules[id].is_installed = false
+    }
+    3 if plain.waiting.size < 2 => {
+      core.interrupt(address)
+      plain.waiting.push(address)
+    }
+    4 | 5 => {
+      // Handlers need an iret to run into.
+      bytes = (if rng.chance(0.3) { 0x0400_0000 } else { any_word(edit rng) }).le_bytes()
+      core.write(address, bytes)
+      plain.memory[address..address + 4].copy_from(bytes)
+    }
+    6 => {
+      register = rng.choice(Register.all) else never
+      value = u32.wrap(rng.next())
+      core.set_register(register, value)
+      plain.set(register.name, value)
+    }
+    else => {}
+  }
+}
+
+test "it agrees with a plain core, whatever happens between steps" (seed: u64) {
+  set_time_limit(120s)
+  var rng = random.new(seed), image = List<u8>()
+  for _ in 0..word_count { image.put_le32(any_word(edit rng)) }
+  var core = Core.new(image, image.size), plain = PlainCore { memory: image }
+  if rng.chance(0.3) { core.cache = Cache.new(capacity: rng.below(12)) }
+
+  for _ in 0..200 {
+    change_both(edit rng, edit core, edit plain)
+    max_steps = rng.choice([0, 1, 1, 2, 3, 20]) else never
+    outcome = core.run(max_steps)
+    expect outcome == plain.run(max_steps)
+    expect core.memory == plain.memory and core.counts() == plain.counts
+    expect Register.all.all(register => core.register(register) == plain.get(register.name))
+    expect core.pending_interrupts() == plain.waiting.size
+    expect core.is_in_handler() == (plain.suspended is not none)
+    expect core.place == plain.place
+
+    if outcome.stop is not :out_of_steps | :trap(_) and rng.chance(0.8) {
+      address = any_address(edit rng)
+      core.jump(address)
+      (plain.place, plain.halt) = (Place { address }, none)
+    }
+  }
 }
