@@ -1,0 +1,49 @@
+// Ready-made patterns and rules. A more specific rule replaces one of these for the words that it
+// matches, so it has to repeat any check that it wants to keep.
+
+pub module
+
+import ./rewriter { Pattern, Register, Rule }
+
+pub const everything: Pattern = Pattern { mask: 0, bits: 0 }
+pub const loads: Pattern = Pattern { mask: 0xf000_0000, bits: 0x3000_0000 }
+pub const stores: Pattern = Pattern { mask: 0xf000_0000, bits: 0x4000_0000 }
+pub const branches: Pattern = Pattern { mask: 0xf000_0000, bits: 0x5000_0000 }
+
+// One of the private registers that keep their values for a whole run.
+pub type PRegister = Register where it is :p0 | :p1 | :p2 | :p3 | :p4 | :p5 | :p6 | :p7
+
+// Stops with `check_failed(code)` before a store that has any byte below the address in `low`, or
+// at or above the one in `high`. The store's address is then in t0.
+pub fn check_stores(low: PRegister, high: PRegister, code: u32) -> Rule {
+  check_range(stores, low, high, code)
+}
+
+// The same, for loads.
+pub fn check_loads(low: PRegister, high: PRegister, code: u32) -> Rule {
+  check_range(loads, low, high, code)
+}
+
+// Adds 1 to a register before each matching instruction, for other rules to read. For a total that
+// only the caller needs, a rule of just `original` is counted with no overhead.
+pub fn count_in(counter: PRegister, pattern: Pattern) -> Rule {
+  assembled(pattern, "addi {counter.name}, {counter.name}, 1\noriginal")
+}
+
+// The second check catches an address whose end would wrap around to 0. The access goes through t0,
+// so it uses the address that was checked even if the caller changes its base register meanwhile.
+fn check_range(pattern: Pattern, low: PRegister, high: PRegister, code: u32) -> Rule {
+  replacement = """
+    addi  t0, $b, $imm
+    ckgeu t0, {low.name}, {code}
+    ckltu t0, {high.name}, {code}
+    addi  t1, t0, $size
+    ckgeu {high.name}, t1, {code}
+    original b=t0, imm=0
+    """
+  assembled(pattern, replacement)
+}
+
+fn assembled(pattern: Pattern, replacement: Str) -> Rule {
+  Rule.new(pattern, replacement) catch e { panic("a stock rule doesn't assemble: {e}") }
+}
