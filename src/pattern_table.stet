@@ -4,12 +4,17 @@
 
 must not panic
 
-import ./pattern { Pattern, laws_of_overlap }
+import ./pattern { Pattern, laws_of_overlap, overlap_means_shared_words }
 
 // A core numbers its rules from 0 as they're installed, and never reuses a number.
 pub type RuleId = distinct Int
 
-pub type PatternTable { pub readonly rules: Map<Pattern, RuleId> = Map() }
+pub type PatternTable {
+  pub readonly rules: Map<Pattern, RuleId> = Map(),
+  // A word can only match one pattern for each mask, and even a large table has few masks.
+  masks: Set<u32> = Set(),
+}
+  claim every p, _ in @rules { @masks.has(p.mask) }
   claim every p, _ in @rules {
     every q, _ in @rules {
       if p.overlaps(q) { @rules.has(p.overlap(q)) }
@@ -51,15 +56,24 @@ pub fn PatternTable.winner(self, word: u32) -> Pattern? {
   }
 
   var best: Pattern? = none
-  for pattern, _ in @rules {
+  for mask in @masks {
     invariant if best is some(found) { @rules.has(found) and found.matches(word) }
     invariant every other, _ in @rules {
-      if not _rest.has(other) and other.matches(word) {
+      if not _rest.has(other.mask) and other.matches(word) {
         best is some(found) and found.is_within(other)
       }
     }
 
-    if pattern.matches(word) { best = pattern.overlap(best else pattern) }
+    pattern = Pattern { mask, bits: word & mask }
+    spec earlier = best else pattern
+    proof overlap_means_shared_words(pattern, earlier, word)
+    proof laws_of_overlap(pattern, earlier)
+    prove pattern.matches(word)
+    prove every other, _ in @rules {
+      if other.mask == mask and other.matches(word) { other == pattern }
+    }
+
+    if @rules.has(pattern) { best = pattern.overlap(best else pattern) }
   }
 
   best
@@ -94,6 +108,7 @@ pub fn PatternTable.add(edit self, pattern: Pattern, id: RuleId) fails Refusal {
   }
 
   @rules[pattern] = id
+  @masks.add(pattern.mask)
   prove every p, _ in @rules {
     every q, _ in @rules {
       if p.overlaps(q) { @rules.has(p.overlap(q)) }
@@ -142,6 +157,7 @@ pub fn PatternTable.remove(edit self, pattern: Pattern) fails Refusal {
   }
 
   @rules.swap_remove(pattern)
+  if not @rules.any((other, _) => other.mask == pattern.mask) { @masks.swap_remove(pattern.mask) }
 }
 
 spec fn settles(pattern: Pattern, p: Pattern, q: Pattern) -> Bool {
