@@ -31,6 +31,10 @@ pub type Core {
   rules: List<Rule> = [],
   cache: Cache = Cache.new(),
 }
+  // The table leads from each pattern to a rule that has that pattern.
+  claim every pattern, id in @patterns.rules {
+    0 <= Int(id) < @rules.size and @rules[Int(id)].pattern == pattern
+  }
 
 // Makes a core that will start at address 0, with the image there. All else is zero.
 pub fn Core.new(image: [u8], memory_size: MemorySize) -> Core fails OutsideMemory {
@@ -55,6 +59,9 @@ pub fn Core.write(edit self, address: u32, bytes: [u8]) fails OutsideMemory {
 
 // The rule applies from the next instruction that begins.
 pub fn Core.install(edit self, take rule: Rule) -> ignorable RuleId fails Refusal {
+  claim @has_program_state_of(old self)
+  claim if fails { identical(self, old self) }
+
   id = RuleId(@rules.size)
   @patterns.add(rule.pattern, id)
   @rules.push(rule)
@@ -64,10 +71,20 @@ pub fn Core.install(edit self, take rule: Rule) -> ignorable RuleId fails Refusa
 
 // An expansion of the rule that has already begun still runs to its end.
 pub fn Core.remove(edit self, id: RuleId) fails Refusal {
+  claim @has_program_state_of(old self) and identical(@rules, old @rules)
+  claim if fails { identical(self, old self) }
+
   pattern = @rules.get(Int(id))?.pattern else fail :not_installed
   if @patterns.rules.get(pattern) != id { fail :not_installed }
   @patterns.remove(pattern)
   @cache.clear()
+}
+
+spec fn Core.has_program_state_of(self, other: Core) -> Bool {
+  @memory == other.memory
+    and @registers == other.registers
+    and @place == other.place
+    and identical(@interrupts, other.interrupts)
 }
 
 // The totals for all runs so far. A removed rule keeps its counts. This takes time in proportion
