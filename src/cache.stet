@@ -34,15 +34,19 @@ pub type Cache {
   // The last one is always a link, so every step has a micro-op after it.
   pub micros: List<Micro> = [Micro {}],
   pub readonly places: List<Place> = [Place { address: 0 }],
-  // The index of each word's first micro-op, up to the highest word that has run.
-  pub readonly starts: List<u32> = [],
+  // The index of each word's first micro-op. Only the pages that cover code are ever written.
+  pub readonly starts: List<u32>,
+  // The index of the latest expansion that `resume` had to decode again.
+  resumed: u32 = unknown,
   // What was run by the micro-ops that have been cleared.
   earlier: Counts = Counts { instructions: 0, steps: 0, interrupts: 0, rules: [] },
   // The cache starts again when it has this many micro-ops, which bounds its memory.
   capacity: Size,
 }
 
-pub fn Cache.new(capacity: Size = 1 << 21) -> Cache { Cache { capacity } }
+pub fn Cache.new(memory_size: Size, capacity: Size = 1 << 21) -> Cache {
+  Cache { starts: List.filled(memory_size / word_size, unknown), capacity }
+}
 
 // Takes time in proportion to the code that was decoded, and not to the size of memory.
 pub fn Cache.clear(edit self) {
@@ -51,6 +55,7 @@ pub fn Cache.clear(edit self) {
     if edit @starts.get(place.address / word_size) is some(start) { start = unknown }
   }
 
+  @resumed = unknown
   @micros.truncate(1)
   @places.truncate(1)
 }
@@ -90,16 +95,16 @@ pub fn Cache.add_expanded(edit self, address: u32, word: u32, id: RuleId, rule: 
 // Returns the index of the next step of an expansion that has begun. The word or the rules may have
 // changed since then, so this never looks at either again.
 pub fn Cache.resume(edit self, address: u32, expansion: Expansion, rule: Rule) -> Size {
-  if start_of(@starts, address) is some(start)
-      and @places[start].expansion == Expansion { ..expansion, step: 0 } {
-    return start + expansion.step
+  beginning = Place { address, expansion: Expansion { ..expansion, step: 0 } }
+  for start in [@starts[address / word_size], @resumed] {
+    if @places[start] == beginning { return start + expansion.step }
   }
 
   // This copy isn't listed in `starts`, so the next visit to the address won't use it.
   @make_room()
-  start = @micros.size
+  @resumed = u32(@micros.size)
   @push_expansion(address, expansion.word, expansion.rule, rule)
-  start + expansion.step
+  @resumed + expansion.step
 }
 
 fn Cache.make_room(edit self) {
@@ -116,9 +121,7 @@ fn Cache.begin_word(edit self, address: u32) -> Size {
     _ = @places.pop()
   }
 
-  index = Int(address / word_size)
-  if index >= @starts.size { @starts.grow_to(index + 1, unknown) }
-  @starts[index] = u32(@micros.size)
+  @starts[address / word_size] = u32(@micros.size)
   @micros.size
 }
 

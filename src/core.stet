@@ -29,7 +29,7 @@ pub type Core {
   patterns: PatternTable = PatternTable.new(),
   // Every rule by its id, including removed ones, whose expansions may still have to finish.
   rules: List<Rule> = [],
-  cache: Cache = Cache.new(),
+  cache: Cache,
 }
   // The table leads from each pattern to a rule that has that pattern.
   claim every pattern, id in @patterns.rules {
@@ -38,7 +38,7 @@ pub type Core {
 
 // Makes a core that will start at address 0, with the image there. All else is zero.
 pub fn Core.new(image: [u8], memory_size: MemorySize) -> Core fails OutsideMemory {
-  var core = Core { memory: List.filled(memory_size, u8(0)) }
+  var core = Core { memory: List.filled(memory_size, u8(0)), cache: Cache.new(memory_size) }
   core.write(0, image)
   core
 }

@@ -77,6 +77,15 @@ test "code that has run is decoded again when the program or the caller changes 
   expect core.register(:r1) == 101 ^ 100
 }
 
+test "stepping through an expansion whose rule was removed decodes it only once more" {
+  var core = boot("nop")
+  id = core.install(Rule.new(Pattern.parse(""), "nop\n".repeat(100)))
+  _ = core.run(1)
+  core.remove(id)
+  for _ in 0..99 { _ = core.run(1) }
+  expect core.place == Place { address: 4 } and core.cache.micros.size == 102
+}
+
 test "bytes that don't fit in memory are refused" {
   expect Core.new([1, 2, 3], 2) fails OutsideMemory { address: 0, size: 3 }
   var core = Core.new([], 2)
@@ -177,7 +186,7 @@ test "it agrees with a plain core, whatever happens between steps" (seed: u64) {
   var rng = random.new(seed), image = List<u8>()
   for _ in 0..word_count { image.put_le32(any_word(edit rng)) }
   var core = Core.new(image, image.size), plain = PlainCore { memory: image }
-  if rng.chance(0.3) { core.cache = Cache.new(capacity: rng.below(12)) }
+  if rng.chance(0.3) { core.cache = Cache.new(image.size, capacity: rng.below(12)) }
 
   for _ in 0..200 {
     change_both(edit rng, edit core, edit plain)
