@@ -1,6 +1,5 @@
 // The inner loop, which runs micro-ops until something needs the core's attention.
 
-import hint
 import ./cache { Micro, slot_count, start_of, unknown }
 import ./isa { Op, word_size }
 import ./outcome { Place, Stop }
@@ -30,7 +29,6 @@ pub fn run(
   first: Size,
   max_steps: Int,
 ) -> Ending {
-  hint.no_inline()
   var index = first, steps_left = max_steps
   while steps_left > 0 {
     edit micro = micros[index]
