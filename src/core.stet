@@ -61,6 +61,7 @@ pub fn Core.write(edit self, address: u32, bytes: [u8]) fails OutsideMemory {
 pub fn Core.install(edit self, take rule: Rule) -> ignorable RuleId fails Refusal {
   claim @has_program_state_of(old self)
   claim if fails { identical(self, old self) }
+  claim if succeeds { @patterns.rules.get((old rule).pattern) == result }
 
   id = RuleId(@rules.size)
   @patterns.add(rule.pattern, id)

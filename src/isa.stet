@@ -129,7 +129,7 @@ fn list_ops_by_code() -> [Op; 256] {
 // A code that no op has decodes as `illegal`, and keeps its other fields for a rule to use.
 pub fn decode(word: u32) -> Instruction {
   // No word of a program can name a private register.
-  claim not result.a.is_private() and not result.b.is_private() and not result.c.is_private()
+  claim Int(result.a) < 16 and Int(result.b) < 16 and Int(result.c) < 16
 
   Instruction {
     op: ops_by_code[word >> 24],
