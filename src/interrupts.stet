@@ -13,7 +13,11 @@ pub type Interrupts { handlers: Deque<u32> = Deque(), suspended: Suspended? = no
 
 pub fn Interrupts.new() -> Interrupts { Interrupts {} }
 
-pub fn Interrupts.raise(edit self, handler: u32) { @handlers.push_back(handler) }
+pub fn Interrupts.raise(edit self, handler: u32) {
+  claim @handlers.items() == (old @handlers).items() + [handler] and @suspended == old @suspended
+
+  @handlers.push_back(handler)
+}
 
 pub fn Interrupts.pending(self) -> Size { @handlers.size }
 
