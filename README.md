@@ -1,3 +1,97 @@
 # rewriter
 
-An invented 32-bit processor whose decoder expands matching instructions into sequences that you program. SPEC.md describes it.
+Adds checks or counters to a running binary without moving any of its bytes. It's an invented 32-bit processor whose decoder holds a table of bit patterns. When an instruction matches one, the core runs that rule's steps in its place.
+
+Add it to a Stet program with `stet add PATH/TO/THIS/FOLDER local/rewriter`.
+
+```stet
+import local/rewriter { Core, Pattern, Rule, assemble }
+import local/rewriter/stock
+
+const program = """
+        addi r1, r0, 256
+  fill: sw   r1, r1, 0
+        addi r1, r1, 4
+        jal  r0, fill
+  """
+
+fn main() {
+  var core = Core.new(assemble(program).bytes, memory_size: 1024)
+
+  // Check every store against the range from 256 up to 272.
+  core.set_register(:p0, 256)
+  core.set_register(:p1, 272)
+  check = core.install(stock.check_stores(low: :p0, high: :p1, code: 7))
+
+  // A rule of your own: total the numbers that addi adds.
+  core.install(Rule.new(Pattern.for_op(:addi), "addi p2, p2, $imm\noriginal"))
+
+  Console.print("{core.run(max_steps: 1000)}")  // check_failed(7) at 0x0004, step 2 of rule 0
+  Console.print("{core.register(:p2)}")  // 272
+  counts = core.counts()
+  Console.print("{counts.of_rule(check).matches} {counts.overhead()}")  // 5 26
+}
+```
+
+demo/main.stet is a longer example, with interrupts. Build and run it with `stet run demo/main.stet`.
+
+## The core
+| Call | What it does |
+|-|-|
+| `Core.new(image, memory_size)` | Loads the image at address 0, and starts there. Memory can be up to 4 GiB. |
+| `install(rule)`, `remove(id)` | Changes the table, between any two steps. Either fails with a `Refusal` that says what's in the way. |
+| `run(max_steps)` | Returns why it stopped, and where: the program's address, and the rule and step if it's in an expansion. |
+| `interrupt(handler)` | Has the code at that address run before the next step. Use `run(n)` to choose the step. |
+| `counts()` | The program's instructions, the steps that they took, and each rule's matches and steps. Overhead is steps minus instructions. |
+| `register`, `set_register`, `memory`, `write`, `place`, `jump` | Reads or changes the state between runs. |
+
+After `out_of_steps` or `trap`, the next run goes on. After a failed check or another fault, it tries the same step again, so mend the cause or `jump` elsewhere. A halted core stays halted until a `jump`.
+
+A handler ends with `iret`, which puts back the place and the r and t registers. So an interrupted expansion resumes at its next step, even if its rule was removed or its word overwritten meanwhile. Rules apply to handlers too. An interrupt that arrives during a handler waits its turn.
+
+## Instructions
+Each is a little-endian word: `op` in bits 31–24, `a` in 23–20, `b` in 19–16, and either a signed `imm` in 15–0 or `c` in 3–0. The registers are r0 to r15, and r0 is always 0. The op's high four bits are its class. Its low four count from 0, in the order given here.
+
+| Class | Ops | Written as | Meaning |
+|-|-|-|-|
+| 0000 | illegal nop halt trap iret | `halt a`, `trap imm` | `halt` and `trap` give that value to the caller |
+| 0001 | add and or xor sll srl sra slt sltu sub mul divu remu | `add a, b, c` | a = b + c |
+| 0010 | addi andi ori xori slli srli srai slti sltui lui | `addi a, b, imm`, `lui a, imm` | a = b + imm, or imm << 16 |
+| 0011 | lbu lhu lw lb lh | `lw a, b, imm` | Loads a from b + imm |
+| 0100 | sb sh sw | `sw a, b, imm` | Stores a at b + imm |
+| 0101 | beq bne blt bge bltu bgeu | `beq a, b, label` | Goes imm words from here, if a = b |
+| 0110 | jal jalr | `jal a, label`, `jalr a, b, imm` | Puts the next address in a, and goes to the label or to b + imm |
+| 0111 | ckeq ckne cklt ckge ckltu ckgeu | `ckeq a, b, imm` | Stops with `check_failed(imm)` unless a = b |
+
+`assemble` also takes `label:`, `; comments`, `.word 1, 0x2, label`, and `li a, value`, which takes two words. In Stet code, the ops and, or, andi and ori are `:bitand`, `:bitor`, `:bitandi` and `:bitori`.
+
+## Rules
+`Pattern.parse("0100 xxxx xxxx 1111")` matches stores whose base is r15. Bits that are left off the end match anything.
+
+**Only the most specific matching rule runs.** So a narrow rule has to repeat any check of a wider one that it wants to keep. If two patterns overlap and neither is inside the other, the second is refused until you install a rule for their overlap. The refusal gives that pattern.
+
+A replacement is assembly code, and is never expanded again. Its numbers can have all 32 bits, and it can also use these:
+
+| Write | For |
+|-|-|
+| `original` | The matched instruction. `original b=t0, imm=0` changes some of its fields. |
+| `$a` `$b` `$c` | The registers that the matched word names |
+| `$imm` `$word` `$pc` `$size` | Its number, all of its bits, its address, and how many bytes it loads or stores |
+| `p0` to `p7` | Private registers that last for the whole run, for limits and counters |
+| `t0` to `t3` | Private scratch registers, which an interrupt can't disturb |
+| A label | A later step of the same rule, or its end, for a branch or `jal` to skip to |
+
+Any other taken jump leaves the expansion, as do `halt` and `iret`. So put a counter before `original`. The module `stock` has ready-made rules and patterns.
+
+## What's proved
+- The table picks the most specific pattern that matches a word, and picks none only if none matches.
+- The table refuses a pattern exactly when it's a duplicate or leaves an overlap ambiguous. It refuses to remove one exactly when it isn't there, or is the overlap of two others.
+- A refusal changes nothing. Installing or removing a rule never changes memory, a register or the core's place.
+- No word decodes to a private register.
+- Entering a handler saves the exact place and registers, and leaving it puts them back, apart from p0 to p7. Waiting interrupts are taken oldest first.
+
+## What's only tested
+Running is tested and not proved. That includes what each instruction does, that the core runs the rule that the table picks, that replacements aren't expanded again, that the program sees its own addresses, that it goes on from the place that was put back, and the counts. Tests compare the core with a plain one on random programs that overwrite themselves, while rules, interrupts and pauses come at random steps. The assembler and the stock rules have tests of their own. Indexes in the inner loop are checked at run time.
+
+## Speed
+A word is matched and expanded once, and then cached. On one x86-64 server core, a cached step took 1.2 to 2.4 ns with or without rules, and a word's first run took 50 to 100 ns, even with 10,000 rules that share a mask. Changing the table, or overwriting code that has run, empties the cache. Installing a rule compares it with every other. To time it yourself, run `stet build bench/main.stet -o tmp/bench && tmp/bench`.
