@@ -31,6 +31,17 @@ test "an expanded call returns to the program's own next address" {
   expect finish(text, "0110", "nop\nnop\noriginal") == "halted(4) at 0x0004"
 }
 
+test "$pc and a linked address keep their high bits" {
+  text = "jal r1, 1\njalr r2, r1, 4\nhalt r0"
+  var core = Core.new([], 0x12_0010)
+  core.write(0x12_0000, assemble(text).bytes)
+  core.install(rule_for(each("0110", "0110 0001"), "li p0, $pc\noriginal"))
+  core.jump(0x12_0000)
+  expect "{core.run(9)}" == "halted(0) at 0x120008"
+  expect core.register(:r1) == 0x12_0004 and core.register(:r2) == 0x12_0008
+  expect core.register(:p0) == 0x12_0004
+}
+
 test "a taken jump leaves the expansion, and a skip stays in it" {
   expect finish("beq r0, r0, 2\nnop\nhalt r0", "0101", "original\ntrap 1") == "halted(0) at 0x0008"
   expect finish("bne r0, r0, 2", "0101", "original\ntrap 1")

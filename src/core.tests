@@ -77,6 +77,32 @@ test "code that has run is decoded again when the program or the caller changes 
   expect core.register(:r1) == 101 ^ 100
 }
 
+test "a write replaces code that has run, whichever of its bytes reaches that code" {
+  // Only the word at 8 has run, so no other word can be what empties the cache.
+  (address, size) = (each(0..16), each(0..12))
+  var core = Core.new([], 32)
+  core.write(8, assemble("trap 1").bytes)
+  core.jump(8)
+  expect core.run(1).stop == :trap(1)
+
+  // In any of that word's bytes but the third, this changes how the run stops.
+  core.write(u32(address), List.filled(size, u8(2)))
+  var fresh = Core.new(core.memory, 32)
+  core.jump(8)
+  fresh.jump(8)
+  expect core.run(1) == fresh.run(1)
+}
+
+test "every byte of a fetch, a load or a store has to be in memory" {
+  (op, size) =
+    each(("lb", 1), ("lbu", 1), ("lh", 2), ("lhu", 2), ("lw", 4), ("sb", 1), ("sh", 2), ("sw", 4))
+  spare = each(0..=4)
+  var core = Core.new(assemble("{op} r1, r0, 8\nhalt r0").bytes, 8 + spare)
+  expect core.run(9).stop == if size <= spare { :halted(0) } else { :outside_memory(8) }
+  core.jump(8)
+  expect core.run(9).stop == if spare == 4 { :illegal_instruction } else { :outside_memory(8) }
+}
+
 test "stepping through an expansion whose rule was removed decodes it only once more" {
   var core = boot("nop")
   id = core.install(Rule.new(Pattern.parse(""), "nop\n".repeat(100)))
@@ -93,8 +119,8 @@ test "bytes that don't fit in memory are refused" {
   expect core.memory == [0, 0]
 }
 
-// The rest of this file compares the core with plain_core.tests. Memory is tiny and there are few
-// registers, so that programs often loop, overwrite themselves and use each other's results.
+// The rest of this file compares the core with plain_core.tests. Programs are tiny and there are
+// few registers, so that they often loop, overwrite themselves and use each other's results.
 const word_count = 16
 
 fn pick(edit rng: Rng, choices: Str) -> Text { rng.choice(choices.words().list()) else never }
@@ -152,9 +178,9 @@ fn install_any_rule(edit rng: Rng, edit core: Core, edit plain: PlainCore) {
   plain.install(PlainRule { mask, bits, steps })
 }
 
-fn change_both(edit rng: Rng, edit core: Core, edit plain: PlainCore) {
-  address = any_address(edit rng)
-  match rng.below(12) {
+fn change_both(edit rng: Rng, edit core: Core, edit plain: PlainCore, origin: u32) {
+  address = origin + any_address(edit rng)
+  match rng.below(13) {
     0 | 1 => install_any_rule(edit rng, edit core, edit plain)
     2 => {
       id = rng.below(plain.rules.size + 1)
@@ -177,19 +203,30 @@ fn change_both(edit rng: Rng, edit core: Core, edit plain: PlainCore) {
       core.set_register(register, value)
       plain.set(register.name, value)
     }
+    7 => {
+      // A patch that needn't be aligned, and may cover several words.
+      start = address + u32(rng.below(4))
+      size = min(rng.below(12), plain.memory.size - start)
+      bytes = List.filled_by(size, _ => u8.wrap(rng.next()))
+      core.write(start, bytes)
+      plain.memory[start..start + size].copy_from(bytes)
+    }
     else => {}
   }
 }
 
-test "it agrees with a plain core, whatever happens between steps" (seed: u64) {
-  set_time_limit(120s)
-  var rng = random.new(seed), image = List<u8>()
+// Runs a random program that's at `origin`, and ends `spare` bytes before memory does.
+fn compare_with_plain_core(seed: u64, origin: u32, spare: Size) {
+  var rng = random.new(seed), image = List.filled(origin, u8(0))
   for _ in 0..word_count { image.put_le32(any_word(edit rng)) }
+  image.grow_by(spare, 0)
   var core = Core.new(image, image.size), plain = PlainCore { memory: image }
   if rng.chance(0.3) { core.cache = Cache.new(image.size, capacity: rng.below(12)) }
+  core.jump(origin)
+  plain.place = Place { address: origin }
 
   for _ in 0..200 {
-    change_both(edit rng, edit core, edit plain)
+    change_both(edit rng, edit core, edit plain, origin)
     max_steps = rng.choice([0, 1, 1, 2, 3, 20]) else never
     outcome = core.run(max_steps)
     expect outcome == plain.run(max_steps)
@@ -200,9 +237,19 @@ test "it agrees with a plain core, whatever happens between steps" (seed: u64) {
     expect core.place == plain.place
 
     if outcome.stop is not :out_of_steps | :trap(_) and rng.chance(0.8) {
-      address = any_address(edit rng)
+      address = origin + any_address(edit rng)
       core.jump(address)
       (plain.place, plain.halt) = (Place { address }, none)
     }
   }
+}
+
+test "it agrees with a plain core, whatever happens between steps" (seed: u64) {
+  set_time_limit(120s)
+  compare_with_plain_core(seed, origin: 0, spare: 0)
+}
+
+test "it agrees with a plain core across 64 KiB, in memory that ends inside a word" (seed: u64) {
+  set_time_limit(120s)
+  compare_with_plain_core(seed, origin: 0xffe0, spare: 1 + Int(seed % 3))
 }
