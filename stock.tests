@@ -1,4 +1,4 @@
-import ./rewriter { Core, assemble }
+import ./rewriter { Core, Op, assemble }
 
 fn guarded(text: Str, low: u32, high: u32) -> Core {
   var core = Core.new(assemble(text).bytes, 128)
@@ -40,6 +40,64 @@ test "a store goes to the address that was checked" {
 test "loads are checked too" {
   var core = guarded("lw r1, r0, 64\nlw r1, r0, 68", 64, 71)
   expect "{core.run(99)}" == "check_failed(2) at 0x0004, step 4 of rule 1"
+}
+
+test "a load goes through exactly when all of its bytes are in the range" {
+  (op, size) = each(("lbu", 1), ("lhu", 2), ("lw", 4))
+  for low in 63..=69 {
+    for high in 63..=73 {
+      for address in 60..76 by size {
+        text = "addi r2, r0, 100\n{op} r1, r2, {address - 100}\nhalt r1"
+        var core = guarded(text, u32(low), u32(high))
+        core.write(u32(address), [7])
+        is_inside = low <= address and address + size <= high
+        expect core.run(99).stop == if is_inside { :halted(7) } else { :check_failed(2) }
+        expect core.register(:r1) == if is_inside { 7 } else { 0 }
+      }
+    }
+  }
+}
+
+const p_registers: List<PRegister> = [:p0, :p1, :p2, :p3, :p4, :p5, :p6, :p7]
+
+test "a range check reads the two registers that it's given, and no others" {
+  (low, high) = (each(p_registers), each(p_registers))
+  if low == high { return }
+  for (op, rule) in [
+    ("sw", check_stores(low, high, 70_000)),
+    ("lw", check_loads(low, high, 70_000)),
+  ] {
+    // A check that read another register would go wrong with one of these in it.
+    for others in [u32(0), 128] {
+      for address in 60..76 by 4 {
+        var core = Core.new(assemble("{op} r1, r0, {address}\nhalt r0").bytes, 128)
+        for register in p_registers { core.set_register(register, others) }
+        core.set_register(low, 64)
+        core.set_register(high, 70)
+        core.install(rule)
+        expect core.run(99).stop == if address == 64 { :halted(0) } else { :check_failed(70_000) }
+      }
+    }
+  }
+}
+
+test "each stock pattern matches exactly the ops of its kind" {
+  fields: u32 = each(0, 0xff_ffff)
+  for op in Op.all {
+    word = (u32(op.code) << 24) | fields
+    expect everything.matches(word)
+    expect loads.matches(word) == (op is :lb | :lbu | :lh | :lhu | :lw)
+    expect stores.matches(word) == (op is :sb | :sh | :sw)
+    expect branches.matches(word) == (op is :beq | :bne | :blt | :bge | :bltu | :bgeu)
+  }
+}
+
+test "a counter adds to the register that it's given, and no other" {
+  counter = each(p_registers)
+  var core = Core.new(assemble("nop\nnop\nhalt r0").bytes, 12)
+  core.install(count_in(counter, everything))
+  expect core.run(99).stop == :halted(0)
+  expect Register.all.all(other => core.register(other) == if other == counter { 3 } else { 0 })
 }
 
 test "a counter sees taken branches as well as the others" {
