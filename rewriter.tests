@@ -78,6 +78,34 @@ test "a refused rule never runs" {
   expect core.run(9).stop == :halted(0)
 }
 
+test "a refusal names the rules that are in the way" {
+  var core = boot("halt r0")
+  core.install(rule_for("0011 xxxx 0000", "original"))
+  stores = core.install(rule_for("0100", "original"))
+  from_r15 = rule_for("xxxx xxxx 0001 1111", "original")
+  overlap = Pattern.parse("0100 xxxx 0001 1111")
+  expect core.install(rule_for("0100", "nop")) fails :duplicate(id) and id == stores
+  expect core.install(from_r15) fails :ambiguous(id, words) and id == stores and words == overlap
+
+  settling = core.install(Rule.new(overlap, "original"))
+  other = core.install(from_r15)
+  expect core.remove(settling) fails :settles_overlap(a, b) and [a, b] == [stores, other]
+}
+
+test "a thousand rules can be installed, run and removed" {
+  var image = List<u8>()
+  for imm in u32(0)..1000 { image.put_le32(0xf000_0000 | imm) }
+  var core = Core.new(image, image.size)
+  ids = List.filled_by(1000, imm => {
+    core.install(Rule.new(Pattern { mask: 0xffff, bits: u32(imm) }, "trap {imm + 1}"))
+  })
+
+  for imm in u32(0)..1000 { expect core.run(1).stop == :trap(imm + 1) }
+  for id in ids { core.remove(id) }
+  core.jump(0)
+  expect core.run(1).stop == :illegal_instruction
+}
+
 test "an expansion that has begun finishes as it was, though its rule and its word change" {
   var core = boot("top: addi r1, r1, 5\njal r0, top")
   id = core.install(rule_for("0010", "original\noriginal\noriginal"))

@@ -6,8 +6,11 @@ import ./execute { Event, Registers }
 import ./interrupts { Interrupts }
 import ./isa { Register, word_size }
 import ./outcome { Outcome, Place, Stop }
-import ./pattern_table { PatternTable, Refusal, RuleId }
+import ./pattern_table {
+  PatternTable, Refusal, RuleId, can_add, is_needed, is_reason_not_to_add, is_reason_to_keep,
+}
 import ./rule { Rule }
+import ./pattern { Pattern }
 
 // Addresses have 32 bits.
 pub type MemorySize = Int where 0 <= it <= 1 << 32
@@ -59,9 +62,24 @@ pub fn Core.write(edit self, address: u32, bytes: [u8]) fails OutsideMemory {
 
 // The rule applies from the next instruction that begins.
 pub fn Core.install(edit self, take rule: Rule) -> ignorable RuleId fails Refusal {
+  spec pattern = (old rule).pattern
+  spec before = old @patterns.rules
+
   claim @has_program_state_of(old self)
-  claim if fails { identical(self, old self) }
-  claim if succeeds { @patterns.rules.get((old rule).pattern) == result }
+  claim succeeds == can_add(pattern, before)
+  claim if fails refusal {
+    is_reason_not_to_add(refusal, pattern, before) and identical(self, old self)
+  }
+
+  claim if succeeds {
+    Int(result) == old @rules.size
+      and @rules == old @rules + [old rule]
+      and @patterns.rules.get(pattern) == result
+  }
+
+  claim every other: Pattern {
+    other == pattern or @patterns.rules.get(other) == before.get(other)
+  }
 
   id = RuleId(@rules.size)
   @patterns.add(rule.pattern, id)
@@ -72,8 +90,24 @@ pub fn Core.install(edit self, take rule: Rule) -> ignorable RuleId fails Refusa
 
 // An expansion of the rule that has already begun still runs to its end.
 pub fn Core.remove(edit self, id: RuleId) fails Refusal {
+  spec before = old @patterns.rules
+
   claim @has_program_state_of(old self) and identical(@rules, old @rules)
   claim if fails { identical(self, old self) }
+  claim if not any _, each in before { each == id } { fails :not_installed }
+  claim every pattern, each in before {
+    if each == id {
+      succeeds == not is_needed(pattern, before)
+        and if fails refusal { is_reason_to_keep(refusal, pattern, before) }
+    }
+  }
+
+  claim if succeeds {
+    every pattern: Pattern {
+      @patterns.rules.get(pattern)
+        == if before.get(pattern) == id { none } else { before.get(pattern) }
+    }
+  }
 
   pattern = @rules.get(Int(id))?.pattern else fail :not_installed
   if @patterns.rules.get(pattern) != id { fail :not_installed }

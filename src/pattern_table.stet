@@ -82,8 +82,8 @@ pub fn PatternTable.winner(self, word: u32) -> Pattern? {
 pub fn PatternTable.add(edit self, pattern: Pattern, id: RuleId) fails Refusal {
   spec before = old @rules
 
-  claim fails
-    == (before.has(pattern) or any other, _ in before { is_ambiguous(pattern, other, before) })
+  claim succeeds == can_add(pattern, before)
+  claim if fails refusal { is_reason_not_to_add(refusal, pattern, before) }
   claim if succeeds { @rules.get(pattern) == id } else { identical(self, old self) }
   claim every other: Pattern { other == pattern or @rules.get(other) == before.get(other) }
 
@@ -118,6 +118,24 @@ pub fn PatternTable.add(edit self, pattern: Pattern, id: RuleId) fails Refusal {
   }
 }
 
+pub spec fn can_add(pattern: Pattern, rules: Map<Pattern, RuleId>) -> Bool {
+  not rules.has(pattern) and every other, _ in rules { not is_ambiguous(pattern, other, rules) }
+}
+
+pub spec fn is_reason_not_to_add(
+  refusal: Refusal,
+  pattern: Pattern,
+  rules: Map<Pattern, RuleId>,
+) -> Bool {
+  match refusal {
+    :duplicate(id) => rules.get(pattern) == id
+    :ambiguous(id, overlap) => any other, other_id in rules {
+      other_id == id and is_ambiguous(pattern, other, rules) and overlap == pattern.overlap(other)
+    }
+    else => false
+  }
+}
+
 spec fn is_ambiguous(p: Pattern, q: Pattern, rules: Map<Pattern, RuleId>) -> Bool {
   p.overlaps(q) and not p.is_within(q) and not q.is_within(p) and not rules.has(p.overlap(q))
 }
@@ -125,10 +143,14 @@ spec fn is_ambiguous(p: Pattern, q: Pattern, rules: Map<Pattern, RuleId>) -> Boo
 pub fn PatternTable.remove(edit self, pattern: Pattern) fails Refusal {
   spec before = old @rules
 
-  claim fails
-    == (not before.has(pattern) or any p, _ in before {
-      any q, _ in before { settles(pattern, p, q) }
-    })
+  claim succeeds == (before.has(pattern) and not is_needed(pattern, before))
+  claim if fails refusal {
+    if before.has(pattern) {
+      is_reason_to_keep(refusal, pattern, before)
+    } else {
+      refusal == :not_installed
+    }
+  }
 
   claim if succeeds { not @rules.has(pattern) } else { identical(self, old self) }
   claim every other: Pattern { other == pattern or @rules.get(other) == before.get(other) }
@@ -158,6 +180,22 @@ pub fn PatternTable.remove(edit self, pattern: Pattern) fails Refusal {
 
   @rules.swap_remove(pattern)
   if not @rules.any((other, _) => other.mask == pattern.mask) { @masks.swap_remove(pattern.mask) }
+}
+
+pub spec fn is_needed(pattern: Pattern, rules: Map<Pattern, RuleId>) -> Bool {
+  any p, _ in rules {
+    any q, _ in rules { settles(pattern, p, q) }
+  }
+}
+
+pub spec fn is_reason_to_keep(
+  refusal: Refusal,
+  pattern: Pattern,
+  rules: Map<Pattern, RuleId>,
+) -> Bool {
+  refusal is :settles_overlap(first, second) and any p, p_id in rules {
+    any q, q_id in rules { p_id == first and q_id == second and settles(pattern, p, q) }
+  }
 }
 
 spec fn settles(pattern: Pattern, p: Pattern, q: Pattern) -> Bool {
