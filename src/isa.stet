@@ -131,6 +131,16 @@ pub fn decode(word: u32) -> Instruction {
   // No word of a program can name a private register.
   claim Int(result.a) < 16 and Int(result.b) < 16 and Int(result.c) < 16
 
+  // The fields are where the top of this file says.
+  claim every op: Op {
+    op == :illegal or (result.op == op) == (op.code == word / (1 << 24))
+  }
+
+  claim Int(result.a) == word / (1 << 20) % 16
+  claim Int(result.b) == word / (1 << 16) % 16
+  claim Int(result.c) == word % 16
+  claim result.imm == word % (1 << 16) + if word % (1 << 16) < 0x8000 { 0 } else { 0xffff_0000 }
+
   Instruction {
     op: ops_by_code[word >> 24],
     a: Register.all[(word >> 20) & 15],

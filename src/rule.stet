@@ -116,6 +116,18 @@ fn read_value(statement: Statement, text: Str) -> Value fails SyntaxError {
 
 // The result is a decoded instruction and not a word, so no pattern can be tried on it.
 pub fn Step.fill(self, word: u32, address: u32) -> Instruction {
+  spec original = isa.decode(word)
+
+  claim result.op == (@op else original.op)
+  claim @a.means(result.a, original)
+    and @b.means(result.b, original)
+    and @c.means(result.c, original)
+  claim if @imm is :number(number) { result.imm == number }
+  claim if @imm == :imm { result.imm == original.imm }
+  claim if @imm == :pc { result.imm == address }
+  claim if @imm == :word { result.imm == word }
+  claim if @imm == :size { result.imm == original.op.size }
+
   matched = isa.decode(word)
   Instruction {
     op: @op else matched.op,
@@ -130,6 +142,13 @@ pub fn Step.fill(self, word: u32, address: u32) -> Instruction {
       :size => matched.op.size
     },
   }
+}
+
+spec fn Operand.means(self, register: Register, original: Instruction) -> Bool {
+  self == :named(register)
+    or (self == :a and register == original.a)
+    or (self == :b and register == original.b)
+    or (self == :c and register == original.c)
 }
 
 fn Operand.fill(self, matched: Instruction) -> Register {
