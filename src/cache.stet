@@ -77,6 +77,17 @@ pub inline fn start_of(starts: [u32], address: u32) -> u32? {
   if start == unknown { none } else { start }
 }
 
+pub spec fn is_start(starts: [u32], address: u32, index: Int) -> Bool {
+  address % 4 == 0
+    and address / 4 < starts.size
+    and starts[address / 4] == index
+    and index != unknown
+}
+
+pub spec fn Micro.performs(self, instruction: Instruction, address: u32) -> Bool {
+  Micro { ..self, target: unknown, runs: 0 } == lower(instruction, address)
+}
+
 // Decodes a word that no rule matches, and returns the index of its micro-op.
 pub fn Cache.add_plain(edit self, address: u32, word: u32) -> Size {
   start = @begin_word(address)

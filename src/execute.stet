@@ -1,7 +1,8 @@
 // The inner loop, which runs micro-ops until something needs the core's attention.
 
-import ./cache { Micro, slot_count, start_of, unknown }
-import ./isa { Op, word_size }
+import ./cache { Micro, is_start, slot_count, start_of, unknown }
+import ./isa { Instruction, Op, word_size }
+import ./meaning { Effect, RegisterValues }
 import ./outcome { Place, Stop }
 
 pub type Registers = [u32; slot_count]
@@ -48,6 +49,8 @@ pub fn run(
   Ending { event: :paused, index, steps_left }
 }
 
+pub spec fn values_of(registers: Registers) -> RegisterValues { registers[..28] }
+
 // Runs one micro-op, and returns the index of the next.
 inline fn step(
   op: Op,
@@ -58,6 +61,42 @@ inline fn step(
   edit r: Registers,
   edit memory: [u8],
 ) -> Size fails Event {
+  spec before = values_of(old r)
+
+  claim micro == Micro { ..old micro, target: micro.target }
+  claim micro.target == old micro.target
+    or (old micro.target == unknown and is_start(starts, micro.imm, micro.target))
+  claim every instruction: Instruction {
+    if places.get(index)?.address is some(pc)
+        and op == instruction.op
+        and (old micro).performs(instruction, pc) {
+      effect = meaning.effect(instruction, pc, before, old memory)
+      values_of(r) == effect.on_registers(instruction, pc, before)
+        and memory == effect.on_memory(instruction, before, old memory)
+        and match effect {
+          :nothing | :sets(_) => succeeds and result == index + 1
+          :stores(address) => if start_of(starts, address) is none {
+            succeeds and result == index + 1
+          } else {
+            fails :wrote_code
+          }
+          :branches(address) | :calls(address) => if op != :jalr and old micro.target != unknown {
+            succeeds and result == old micro.target
+          } else {
+            if succeeds {
+              is_start(starts, address, result)
+            } else {
+              fails :jumped(to) and to == address
+            }
+          }
+          :traps(code) => fails :trapped(given) and given == code
+          :halts(value) => fails :halted(given) and given == value
+          :returns => fails :returned
+          :faults(stop) => fails :faulted(given) and given == stop
+        }
+    }
+  }
+
   Micro { a, b, c, imm, .. } = micro
   match op {
     :illegal => fail :faulted(:illegal_instruction)
