@@ -2,11 +2,15 @@
 // its steps. Words that run one after another are stored one after another, so straight-line code
 // and expansions run with no lookups. Clearing the cache between two steps has no visible effect.
 
+part proofs/cache
+
 import ./counts { Counts }
 import ./isa { Instruction, Op, Register, word_size }
+import ./meaning { word_at }
+import ./model { Rules }
 import ./outcome { Expansion, Place }
 import ./pattern_table { RuleId }
-import ./rule { Rule }
+import ./rule { Rule, Step }
 
 // A position in the register file. Writes to r0 go to `discarded`, which nothing reads.
 pub type Slot = u8 where it < slot_count
@@ -45,12 +49,22 @@ pub type Cache {
 }
 
 pub fn Cache.new(memory_size: Size, capacity: Size = 1 << 21) -> Cache {
+  claim result.is_empty() and result.starts.size == memory_size / 4
+
   Cache { starts: List.filled(memory_size / word_size, unknown), capacity }
 }
 
 // Takes time in proportion to the code that was decoded, and not to the size of memory.
 pub fn Cache.clear(edit self) {
+  proved require @can_be_cleared()
+  claim @is_empty() and @starts.size == old @starts.size
+
   for index, place in @places {
+    invariant @starts.size == old @starts.size
+    invariant every word in 0..@starts.size {
+      @starts[word] == unknown or (@starts[word] == (old @starts)[word] and @starts[word] >= index)
+    }
+
     @earlier.record(place, @micros[index].runs)
     if edit @starts.get(place.address / word_size) is some(start) { start = unknown }
   }
@@ -68,6 +82,10 @@ pub fn Cache.counts(self) -> Counts {
 
 // Call this when the word at an address changes.
 pub fn Cache.forget(edit self, address: u32) {
+  proved require @can_be_cleared()
+  claim @starts.size == old @starts.size
+  claim if start_of(old @starts, address) is none { identical(self, old self) } else { @is_empty() }
+
   if start_of(@starts, address) is not none { @clear() }
 }
 
@@ -77,55 +95,95 @@ pub inline fn start_of(starts: [u32], address: u32) -> u32? {
   if start == unknown { none } else { start }
 }
 
-pub spec fn is_start(starts: [u32], address: u32, index: Int) -> Bool {
-  address % 4 == 0
-    and address / 4 < starts.size
-    and starts[address / 4] == index
-    and index != unknown
-}
-
-pub spec fn Micro.performs(self, instruction: Instruction, address: u32) -> Bool {
-  Micro { ..self, target: unknown, runs: 0 } == lower(instruction, address)
-}
-
 // Decodes a word that no rule matches, and returns the index of its micro-op.
-pub fn Cache.add_plain(edit self, address: u32, word: u32) -> Size {
+pub fn Cache.add_plain(edit self, address: u32, word: u32, source: ProofOnly<Source>) -> Size {
+  proved require @is_right(source) and is_start_free(@starts, address)
+  proved require word == word_at(source.memory, address)
+  proved require source.rules.first_step(address, word) == Place { address }
+  claim @is_right(source) and is_start(@starts, address, result)
+
+  @make_room(source)
+  spec before = self
   start = @begin_word(address)
   @push(lower(isa.decode(word), address), Place { address })
   @push_link(address +% word_size)
+  proof earlier_stay_right(before, self, start, source)
+  prove is_right_at(@micros[start], start, @places, @starts, source)
+  prove is_right_at(@micros[start + 1], start + 1, @places, @starts, source)
   start
 }
 
 // Decodes a word that a rule matches, and returns the index of the first step's micro-op.
-pub fn Cache.add_expanded(edit self, address: u32, word: u32, id: RuleId, rule: Rule) -> Size {
+pub fn Cache.add_expanded(
+  edit self,
+  address: u32,
+  word: u32,
+  id: RuleId,
+  rule: Rule,
+  source: ProofOnly<Source>,
+) -> Size {
+  spec first = Place { address, expansion: Expansion { rule: id, word, step: 0 } }
+
+  proved require @is_right(source) and is_start_free(@starts, address)
+  proved require word == word_at(source.memory, address)
+  proved require source.rules.first_step(address, word) == first
+    and source.rules.steps_at(first) == rule.steps
+  claim @is_right(source) and is_start(@starts, address, result)
+
+  @make_room(source)
+  spec before = self
   start = @begin_word(address)
   @push_expansion(address, word, id, rule)
+  prove @has_step(start, start, first, rule.steps)
+  proof earlier_stay_right(before, self, start, source)
+  proof expansion_is_right(self, start, first, rule, source)
   start
 }
 
 // Returns the index of the next step of an expansion that has begun. The word or the rules may have
 // changed since then, so this never looks at either again.
-pub fn Cache.resume(edit self, address: u32, expansion: Expansion, rule: Rule) -> Size {
+pub fn Cache.resume(
+  edit self,
+  address: u32,
+  expansion: Expansion,
+  rule: Rule,
+  source: ProofOnly<Source>,
+) -> Size {
+  spec place = Place { address, expansion }
+
+  proved require @is_right(source)
+  proved require source.rules.steps_at(place) == rule.steps and expansion.step < rule.steps.size
+  claim @is_right(source) and 0 < result < @places.size and @places[result] == place
+
   beginning = Place { address, expansion: Expansion { ..expansion, step: 0 } }
   for start in [@starts[address / word_size], @resumed] {
-    if @places[start] == beginning { return start + expansion.step }
+    if @places[start] == beginning {
+      proof steps_are_in_order(self, source, start, expansion.step)
+      return start + expansion.step
+    }
   }
 
   // This copy isn't listed in `starts`, so the next visit to the address won't use it.
-  @make_room()
+  @make_room(source)
+  spec before = self
   @resumed = u32(@micros.size)
   @push_expansion(address, expansion.word, expansion.rule, rule)
+  proof earlier_stay_right(before, self, @resumed, source)
+  proof expansion_is_right(self, @resumed, beginning, rule, source)
+  prove @has_step(@resumed + expansion.step, @resumed, beginning, rule.steps)
   @resumed + expansion.step
 }
 
-fn Cache.make_room(edit self) {
+fn Cache.make_room(edit self, source: ProofOnly<Source>) {
+  proved require @is_right(source)
+  claim @is_right(source) and @starts.size == old @starts.size
+  claim identical(self, old self) or @is_empty()
+
   if @micros.size >= @capacity { @clear() }
 }
 
 // Lists the next micro-op as the start of the word at this address.
 fn Cache.begin_word(edit self, address: u32) -> Size {
-  @make_room()
-
   // If the last link leads here, this word can take its place.
   if @micros.size > 1 and @places[@places.size - 1].address == address {
     _ = @micros.pop()
@@ -137,8 +195,25 @@ fn Cache.begin_word(edit self, address: u32) -> Size {
 }
 
 fn Cache.push_expansion(edit self, address: u32, word: u32, id: RuleId, rule: Rule) {
+  spec first = Place { address, expansion: Expansion { rule: id, word, step: 0 } }
+
+  proved require @micros.size == @places.size
+  claim @ends_with(old @micros.size, first, rule.steps)
+  claim every at in 0..old @micros.size {
+    @micros[at] == (old @micros)[at] and @places[at] == (old @places)[at]
+  }
+
+  claim identical(self, Cache { ..old self, micros: @micros, places: @places })
+
   start = @micros.size
   for index, step in rule.steps {
+    invariant @micros.size == start + index and @places.size == start + index
+    invariant every at in 0..start {
+      @micros[at] == (old @micros)[at] and @places[at] == (old @places)[at]
+    }
+
+    invariant every at in start..start + index { @has_step(at, start, first, rule.steps) }
+
     var micro = lower(step.fill(word, address), address)
     if step.skips_to is some(target) { micro.target = u32(start + target) }
     @push(micro, Place { address, expansion: Expansion { rule: id, word, step: index } })
@@ -166,3 +241,95 @@ fn lower(instruction: Instruction, address: u32) -> Micro {
 }
 
 pub fn slot(register: Register) -> Slot { u8(Int(register)) }
+
+// What a cache's micro-ops are decoded from.
+pub spec data Source { memory: List<u8>, rules: Rules }
+
+// Whether each micro-op is what this memory and these rules would be decoded to now.
+pub spec fn Cache.is_right(self, source: Source) -> Bool {
+  are_right(@micros, @places, @starts, source)
+}
+
+pub spec fn are_right(micros: [Micro], places: [Place], starts: [u32], source: Source) -> Bool {
+  are_listed(micros, places, starts)
+    and starts.size == source.memory.size / 4
+    and (every word in 0..starts.size {
+      starts[word] == unknown
+        or places[starts[word]]
+          == source.rules.first_step(places[starts[word]].address, word_at(source.memory, 4 * word))
+    })
+    and every index in 1..micros.size { is_right_at(micros[index], index, places, starts, source) }
+}
+
+// What `clear` relies on, which is still true just after memory or the rules have changed.
+pub spec fn Cache.can_be_cleared(self) -> Bool { are_listed(@micros, @places, @starts) }
+
+pub spec fn are_listed(micros: [Micro], places: [Place], starts: [u32]) -> Bool {
+  micros.size == places.size
+    and micros.size > 0
+    and micros[0] == Micro {}
+    and places[0] == Place { address: 0 }
+    and every word in 0..starts.size {
+      starts[word] == unknown
+        or (starts[word] < places.size and places[starts[word]].address == 4 * word)
+    }
+}
+
+pub spec fn Cache.is_empty(self) -> Bool {
+  @can_be_cleared() and @micros.size == 1 and every start in @starts { start == unknown }
+}
+
+pub spec fn is_right_at(
+  micro: Micro,
+  index: Int,
+  places: [Place],
+  starts: [u32],
+  source: Source,
+) -> Bool {
+  opaque
+  place = places.get(index) else return false
+  rules = source.rules
+  has_own_target = micro.target == unknown or is_start(starts, micro.imm, micro.target)
+  if micro.op is none {
+    return place == Place { address: micro.imm }
+      and has_own_target
+      and micro.runs == 0
+      and not is_start(starts, place.address, index)
+  }
+
+  (if place.expansion is none {
+    is_start(starts, place.address, index)
+  } else {
+    rules.step_at(place) is not none
+  })
+    and micro.performs(rules.instruction_at(place, source.memory), place.address)
+    and is_at(places, starts, index + 1, rules.after(place))
+    and if rules.skip_from(place) is some(next) {
+      is_at(places, starts, micro.target, next)
+    } else {
+      has_own_target
+    }
+}
+
+// Whether going on from this index is going on from this place. The first step of a copy that
+// `resume` made isn't, since its word may have another rule by now.
+pub spec fn is_at(places: [Place], starts: [u32], index: Int, place: Place) -> Bool {
+  0 < index < places.size
+    and places[index].settled() == place
+    and (places[index].expansion?.step != 0 or is_start(starts, place.address, index))
+}
+
+pub spec fn is_start(starts: [u32], address: u32, index: Int) -> Bool {
+  address % 4 == 0
+    and address / 4 < starts.size
+    and starts[address / 4] == index
+    and index != unknown
+}
+
+spec fn is_start_free(starts: [u32], address: u32) -> Bool {
+  address % 4 == 0 and address / 4 < starts.size and starts[address / 4] == unknown
+}
+
+pub spec fn Micro.performs(self, instruction: Instruction, address: u32) -> Bool {
+  Micro { ..self, target: unknown, runs: 0 } == lower(instruction, address)
+}

@@ -1,10 +1,13 @@
 // The processor: its memory, its registers and its place in the program.
 
-import ./cache { Cache, slot, slot_count, start_of }
+import ./cache {
+  Cache, Source, is_at, is_right_at, only_code_matters, slot, slot_count, start_of, unknown,
+}
 import ./counts { Counts }
 import ./execute { Event, Registers }
 import ./interrupts { Interrupts }
 import ./isa { Register, word_size }
+import ./model { Rules }
 import ./outcome { Outcome, Place, Stop }
 import ./pattern_table {
   PatternTable, Refusal, RuleId, can_add, is_needed, is_reason_not_to_add, is_reason_to_keep,
@@ -38,6 +41,10 @@ pub type Core {
   claim every pattern, id in @patterns.rules {
     0 <= Int(id) < @rules.size and @rules[Int(id)].pattern == pattern
   }
+  // The cache is never stale.
+  claim @cache.is_right(@source())
+  claim @source().rules.can_resume(@place)
+  claim if @interrupts.suspended is some(saved) { @source().rules.can_resume(saved.place) }
 
 // Makes a core that will start at address 0, with the image there. All else is zero.
 pub fn Core.new(image: [u8], memory_size: MemorySize) -> Core fails OutsideMemory {
@@ -56,8 +63,18 @@ pub fn Core.set_register(edit self, register: Register, value: u32) {
 pub fn Core.write(edit self, address: u32, bytes: [u8]) fails OutsideMemory {
   end = Int(address) + bytes.size
   if end > @memory.size { fail OutsideMemory { address, size: bytes.size } }
+  spec before = @source()
   @memory[address..end].copy_from(bytes)
-  for at in Int(address.round_down(word_size))..end by word_size { @cache.forget(u32(at)) }
+  for at in Int(address.round_down(word_size))..end by word_size {
+    invariant @cache.is_right(before) and at % 4 == 0
+    invariant every word in address / 4..min(at / 4, @cache.starts.size) {
+      @cache.starts[word] == unknown
+    }
+
+    @cache.forget(u32(at))
+  }
+
+  proof only_code_matters(@cache.micros, @cache.places, @cache.starts, before, @source())
 }
 
 // The rule applies from the next instruction that begins.
@@ -151,68 +168,53 @@ pub fn Core.run(edit self, max_steps: Size) -> Outcome {
   var steps_left: Int = max_steps
   while steps_left > 0 {
     if @interrupts.enter(edit @place, @registers) { @interrupts_taken += 1 }
-    first = @find_next_step() catch stop { return Outcome { stop, place: @place } }
-    ending = execute.run(
-      edit @cache.micros,
-      @cache.places,
-      @cache.starts,
-      edit @registers,
-      edit @memory,
-      first,
-      steps_left,
-    )
-
-    steps_left = ending.steps_left
-    is_stray = ending.event == :returned and not @is_in_handler()
-    event = if is_stray { Event.faulted(:iret_outside_handler) } else { ending.event }
-    if event is not :paused | :faulted(_) {
-      @cache.micros[ending.index].runs += 1
-      steps_left -= 1
-    }
-
-    if @settle(event, ending.index) is some(outcome) { return outcome }
+    if @advance(edit steps_left) is some(outcome) { return outcome }
   }
 
   Outcome { stop: :out_of_steps, place: @place }
 }
 
-// Returns the index of the next step's micro-op. This is the only place where a pattern is tried,
-// and it's only tried on a word that was fetched from memory.
-fn Core.find_next_step(edit self) -> Size fails Stop {
-  address = @place.address
-  if @place.expansion is some(expansion) {
-    return @cache.resume(address, expansion, @rules[Int(expansion.rule)])
+// Runs the inner loop once, and deals with what ended it. Returns an outcome if that ends the run.
+fn Core.advance(edit self, edit steps_left: Int) -> Outcome? {
+  first = @find_next_step() catch stop { return Outcome { stop, place: @place } }
+  ending = execute.run(
+    edit @cache.micros,
+    @cache.places,
+    @cache.starts,
+    edit @registers,
+    edit @memory,
+    first,
+    steps_left,
+    proof_only(@source().rules),
+  )
+
+  (index, place) = (ending.index, @cache.places[ending.index])
+  steps_left = ending.steps_left
+  is_stray = ending.event == :returned and not @interrupts.is_in_handler()
+  event = if is_stray { Event.faulted(:iret_outside_handler) } else { ending.event }
+  if event is not :paused | :faulted(_) {
+    @cache.micros[index].runs += 1
+    steps_left -= 1
   }
 
-  if execute.access_fault(address, word_size, @memory.size) is some(stop) { fail stop }
-  if start_of(@cache.starts, address) is some(start) { return start }
-  word = @memory.load_le32(address)
-  pattern = @patterns.winner(word) else return @cache.add_plain(address, word)
-  id = @patterns.rules[pattern]
-  @cache.add_expanded(address, word, id, @rules[Int(id)])
-}
-
-// Deals with what ended the inner loop. Returns an outcome if that ends the run too.
-fn Core.settle(edit self, event: Event, index: Size) -> Outcome? {
-  place = @cache.places[index]
   match event {
-    :paused => @move_to(place)
+    :paused => @place = place.settled()
     :faulted(stop) => {
-      @move_to(place)
+      @place = place.settled()
       return Outcome { stop, place }
     }
-    :jumped(address) => @move_to(Place { address })
+    :jumped(address) => @place = Place { address }
     :returned => @interrupts.leave(edit @place, edit @registers)
     :wrote_code => {
-      @move_to(@cache.places[index + 1])
+      @place = @cache.places[index + 1].settled()
       @cache.clear()
     }
     :trapped(code) => {
-      @move_to(@cache.places[index + 1])
+      @place = @cache.places[index + 1].settled()
       return Outcome { stop: :trap(code), place }
     }
     :halted(value) => {
-      @move_to(Place { address: place.address })
+      @place = Place { address: place.address }
       @halt = Outcome { stop: :halted(value), place }
       return @halt
     }
@@ -221,7 +223,26 @@ fn Core.settle(edit self, event: Event, index: Size) -> Outcome? {
   none
 }
 
-// Until its first step has run, a word isn't tied to a rule, so it sees any change to either.
-fn Core.move_to(edit self, next: Place) {
-  @place = if next.expansion?.step == 0 { Place { address: next.address } } else { next }
+// Returns the index of the next step's micro-op. This is the only place where a pattern is tried,
+// and it's only tried on a word that was fetched from memory.
+fn Core.find_next_step(edit self) -> Size fails Stop {
+  claim identical(self, Core { ..old self, cache: @cache })
+  claim if succeeds { is_at(@cache.places, @cache.starts, result, @place) }
+
+  address = @place.address
+  if @place.expansion is some(expansion) {
+    return @cache.resume(address, expansion, @rules[Int(expansion.rule)], proof_only(@source()))
+  }
+
+  if execute.access_fault(address, word_size, @memory.size) is some(stop) { fail stop }
+  if start_of(@cache.starts, address) is some(start) { return start }
+  word = @memory.load_le32(address)
+  pattern =
+    @patterns.winner(word) else return @cache.add_plain(address, word, proof_only(@source()))
+  id = @patterns.rules[pattern]
+  @cache.add_expanded(address, word, id, @rules[Int(id)], proof_only(@source()))
+}
+
+spec fn Core.source(self) -> Source {
+  Source { memory: @memory, rules: Rules { patterns: @patterns, by_id: @rules } }
 }

@@ -1,8 +1,11 @@
 // The inner loop, which runs micro-ops until something needs the core's attention.
 
-import ./cache { Micro, is_start, slot_count, start_of, unknown }
+import ./cache {
+  Micro, Source, are_listed, are_right, is_right_at, is_start, slot_count, start_of, unknown,
+}
 import ./isa { Instruction, Op, word_size }
 import ./meaning { Effect, RegisterValues }
+import ./model { Rules }
 import ./outcome { Place, Stop }
 
 pub type Registers = [u32; slot_count]
@@ -29,9 +32,25 @@ pub fn run(
   edit memory: [u8],
   first: Size,
   max_steps: Int,
+  rules: ProofOnly<Rules>,
 ) -> Ending {
+  proved require are_right(micros, places, starts, Source { memory, rules })
+    and 0 < first < places.size
+  claim are_listed(micros, places, starts) and starts.size == memory.size / 4
+  claim result.event == :wrote_code or are_right(micros, places, starts, Source { memory, rules })
+  claim 0 < result.index < places.size and rules.can_resume(places[result.index].settled())
+  claim result.event == :paused
+    or (result.index + 1 < places.size
+      and micros[result.index].op is not none
+      and places[result.index + 1].settled() == rules.after(places[result.index]))
+
   var index = first, steps_left = max_steps
   while steps_left > 0 {
+    invariant are_right(micros, places, starts, Source { memory, rules })
+      and 0 < index < places.size
+
+    spec source = Source { memory, rules }
+    prove is_right_at(micros[index], index, places, starts, source)
     edit micro = micros[index]
     op = micro.op else {
       index = follow(edit micro, starts) catch _ { break }

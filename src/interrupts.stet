@@ -7,9 +7,12 @@ import ./execute { Registers }
 import ./outcome { Place }
 
 // All that the interrupted code needs to go on, including its place inside an expansion.
-data Suspended { place: Place, registers: Registers }
+pub data Suspended { place: Place, registers: Registers }
 
-pub type Interrupts { handlers: Deque<u32> = Deque(), suspended: Suspended? = none }
+pub type Interrupts {
+  pub readonly handlers: Deque<u32> = Deque(),
+  pub readonly suspended: Suspended? = none,
+}
 
 pub fn Interrupts.new() -> Interrupts { Interrupts {} }
 

@@ -1,0 +1,129 @@
+// Why each change to the cache keeps it right.
+
+part of cache
+
+// Memory can change wherever no word has been decoded.
+pub proof fn only_code_matters(
+  micros: [Micro],
+  places: [Place],
+  starts: [u32],
+  before: Source,
+  after: Source,
+) {
+  require are_right(micros, places, starts, before)
+    and after.memory.size == before.memory.size
+    and identical(after.rules, before.rules)
+  require every at in 0..before.memory.size {
+    at / 4 >= starts.size or starts[at / 4] == unknown or after.memory[at] == before.memory[at]
+  }
+
+  claim are_right(micros, places, starts, after)
+
+  prove every word in 0..starts.size {
+    starts[word] == unknown or word_at(after.memory, 4 * word) == word_at(before.memory, 4 * word)
+  }
+
+  prove every index in 1..micros.size {
+    is_right_at(micros[index], index, places, starts, after)
+  } by {
+    prove is_right_at(micros[index], index, places, starts, before)
+  }
+}
+
+// An expansion's steps are stored in order.
+proof fn steps_are_in_order(cache: Cache, source: Source, start: Int, step: Int) {
+  require cache.is_right(source) and 0 < start < cache.places.size
+  require cache.places[start].expansion?.step == 0
+  require 0 <= step < source.rules.steps_at(cache.places[start]).size
+  decreases step
+  claim start + step < cache.places.size
+    and cache.places[start + step] == source.rules.onward(cache.places[start], step)
+
+  if step > 0 {
+    steps_are_in_order(cache, source, start, step - 1)
+    prove is_right_at(
+      cache.micros[start + step - 1],
+      start + step - 1,
+      cache.places,
+      cache.starts,
+      source,
+    )
+  }
+}
+
+// Whether a cache has kept its micro-ops before `start`, and still has all that they lead to.
+spec fn Cache.extends(self, before: Cache, start: Int) -> Bool {
+  0 < start <= before.places.size <= @places.size
+    and before.places.size <= start + 1
+    and before.micros.size == before.places.size
+    and @micros.size == @places.size
+    and (every index in 0..start {
+      @micros[index] == before.micros[index] and @places[index] == before.places[index]
+    })
+    and (start == before.places.size
+      or before.places[start].expansion is none
+        and is_at(@places, @starts, start, before.places[start]))
+    and @starts.size == before.starts.size
+    and every word in 0..@starts.size {
+      @starts[word] == before.starts[word]
+        or (before.starts[word] == unknown and @starts[word] == start)
+    }
+}
+
+proof fn earlier_stay_right(before: Cache, after: Cache, start: Int, source: Source) {
+  require before.is_right(source) and after.extends(before, start)
+  claim every index in 1..start {
+    is_right_at(after.micros[index], index, after.places, after.starts, source)
+  } by {
+    prove is_right_at(before.micros[index], index, before.places, before.starts, source)
+  }
+}
+
+// Whether a cache ends with the steps of an expansion, and then a link.
+spec fn Cache.ends_with(self, start: Int, first: Place, steps: [Step]) -> Bool {
+  link = start + steps.size
+  0 <= start
+    and @micros.size == link + 1
+    and @places.size == link + 1
+    and (every index in start..link { @has_step(index, start, first, steps) })
+    and @micros[link] == Micro { imm: first.address +% 4 }
+    and @places[link] == Place { address: first.address +% 4 }
+}
+
+spec fn Cache.has_step(self, index: Int, start: Int, first: Place, steps: [Step]) -> Bool {
+  require 0 <= start <= index < start + steps.size and index < @micros.size and index < @places.size
+
+  expansion = first.expansion else return false
+  step = steps[index - start]
+  @micros[index].performs(step.fill(expansion.word, first.address), first.address)
+    and @micros[index].runs == 0
+    and @micros[index].target == (if step.skips_to is some(target) { start + target } else { 0 })
+    and @places[index].address == first.address
+    and @places[index].expansion is some(own)
+    and own.rule == expansion.rule
+    and own.word == expansion.word
+    and own.step == index - start
+}
+
+proof fn expansion_is_right(cache: Cache, start: Int, first: Place, rule: Rule, source: Source) {
+  require start > 0
+    and cache.ends_with(start, first, rule.steps)
+    and source.rules.steps_at(first) == rule.steps
+  require every word in 0..cache.starts.size { cache.starts[word] <= start }
+  claim every index in start..cache.micros.size {
+    is_right_at(cache.micros[index], index, cache.places, cache.starts, source)
+  } by {
+    if index < start + rule.steps.size {
+      prove cache.has_step(index, start, first, rule.steps)
+      prove source.rules.step_at(cache.places[index]) == rule.steps[index - start]
+      prove every step in 1..rule.steps.size + 1 {
+        is_at(
+          cache.places,
+          cache.starts,
+          start + step,
+          source.rules.onward(cache.places[index], step),
+        )
+      }
+    }
+  }
+}
