@@ -4,10 +4,11 @@ import ./cache {
   Cache, Source, is_at, is_right_at, only_code_matters, slot, slot_count, start_of, unknown,
 }
 import ./counts { Counts }
-import ./execute { Event, Registers }
+import ./execute { Event, Registers, values_of }
 import ./interrupts { Interrupts }
 import ./isa { Register, word_size }
-import ./model { Rules }
+import ./meaning
+import ./model { Machine, Progress, Rules, Saved }
 import ./outcome { Outcome, Place, Stop }
 import ./pattern_table {
   PatternTable, Refusal, RuleId, can_add, is_needed, is_reason_not_to_add, is_reason_to_keep,
@@ -43,8 +44,8 @@ pub type Core {
   }
   // The cache is never stale.
   claim @cache.is_right(@source())
-  claim @source().rules.can_resume(@place)
-  claim if @interrupts.suspended is some(saved) { @source().rules.can_resume(saved.place) }
+  claim @rule_set().can_resume(@place)
+  claim if @interrupts.suspended is some(saved) { @rule_set().can_resume(saved.place) }
 
 // Makes a core that will start at address 0, with the image there. All else is zero.
 pub fn Core.new(image: [u8], memory_size: MemorySize) -> Core fails OutsideMemory {
@@ -164,10 +165,21 @@ pub fn Core.jump(edit self, address: u32) {
 
 // Runs until the program stops, or for `max_steps` steps. A halted core stays halted.
 pub fn Core.run(edit self, max_steps: Size) -> Outcome {
+  spec plain = (old self).machine().run((old self).rule_set(), max_steps)
+
+  claim @machine() == plain.machine and result == plain.outcome()
+  claim identical(@rule_set(), (old self).rule_set())
+
   if @halt is some(outcome) { return outcome }
   var steps_left: Int = max_steps
   while steps_left > 0 {
+    invariant identical(@rule_set(), (old self).rule_set()) and @halt is none
+    invariant plain == Progress { machine: @machine() }.go_on(@rule_set(), steps_left)
+
+    spec before = @machine()
     if @interrupts.enter(edit @place, @registers) { @interrupts_taken += 1 }
+    prove @machine() == before.take_interrupt()
+    prove plain == Progress { machine: @machine() }.go_on(@rule_set(), steps_left)
     if @advance(edit steps_left) is some(outcome) { return outcome }
   }
 
@@ -176,6 +188,11 @@ pub fn Core.run(edit self, max_steps: Size) -> Outcome {
 
 // Runs the inner loop once, and deals with what ended it. Returns an outcome if that ends the run.
 fn Core.advance(edit self, edit steps_left: Int) -> Outcome? {
+  proved require steps_left > 0 and @halt is none and not @machine().has_interrupt_to_take()
+  claim identical(@rule_set(), (old self).rule_set()) and (result is not none or @halt is none)
+  claim Progress { machine: (old self).machine() }.go_on(@rule_set(), old steps_left)
+    == Progress { machine: @machine(), stopped: result }.go_on(@rule_set(), steps_left)
+
   first = @find_next_step() catch stop { return Outcome { stop, place: @place } }
   ending = execute.run(
     edit @cache.micros,
@@ -185,7 +202,8 @@ fn Core.advance(edit self, edit steps_left: Int) -> Outcome? {
     edit @memory,
     first,
     steps_left,
-    proof_only(@source().rules),
+    proof_only(@rule_set()),
+    proof_only(@machine()),
   )
 
   (index, place) = (ending.index, @cache.places[ending.index])
@@ -228,6 +246,9 @@ fn Core.advance(edit self, edit steps_left: Int) -> Outcome? {
 fn Core.find_next_step(edit self) -> Size fails Stop {
   claim identical(self, Core { ..old self, cache: @cache })
   claim if succeeds { is_at(@cache.places, @cache.starts, result, @place) }
+  claim if fails stop {
+    @place.expansion is none and meaning.bad_access(@place.address, 4, @memory) == stop
+  }
 
   address = @place.address
   if @place.expansion is some(expansion) {
@@ -243,6 +264,22 @@ fn Core.find_next_step(edit self) -> Size fails Stop {
   @cache.add_expanded(address, word, id, @rules[Int(id)], proof_only(@source()))
 }
 
-spec fn Core.source(self) -> Source {
-  Source { memory: @memory, rules: Rules { patterns: @patterns, by_id: @rules } }
+// The core as model.stet sees it.
+spec fn Core.machine(self) -> Machine {
+  Machine {
+    memory: @memory,
+    registers: values_of(@registers),
+    place: @place,
+    waiting: @interrupts.handlers.items(),
+    suspended: if @interrupts.suspended is some(saved) {
+      some(Saved { place: saved.place, registers: values_of(saved.registers) })
+    } else {
+      none
+    },
+    halt: @halt,
+  }
 }
+
+spec fn Core.rule_set(self) -> Rules { Rules { patterns: @patterns, by_id: @rules } }
+
+spec fn Core.source(self) -> Source { Source { memory: @memory, rules: @rule_set() } }

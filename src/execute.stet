@@ -1,12 +1,13 @@
 // The inner loop, which runs micro-ops until something needs the core's attention.
 
 import ./cache {
-  Micro, Source, are_listed, are_right, is_right_at, is_start, slot_count, start_of, unknown,
+  Micro, Source, are_listed, are_right, is_at, is_right_at, is_start, only_code_matters, slot_count,
+  start_of, unknown,
 }
 import ./isa { Instruction, Op, word_size }
 import ./meaning { Effect, RegisterValues }
-import ./model { Rules }
-import ./outcome { Place, Stop }
+import ./model { Machine, Progress, Rules }
+import ./outcome { Outcome, Place, Stop }
 
 pub type Registers = [u32; slot_count]
 
@@ -33,23 +34,42 @@ pub fn run(
   first: Size,
   max_steps: Int,
   rules: ProofOnly<Rules>,
+  machine: ProofOnly<Machine>,
 ) -> Ending {
+  spec whole_run = Progress { machine }.go_on(rules, max_steps)
+
   proved require are_right(micros, places, starts, Source { memory, rules })
-    and 0 < first < places.size
+  proved require machine.memory == memory and machine.registers == values_of(registers)
+  proved require is_at(places, starts, first, machine.place) and not machine.has_interrupt_to_take()
+
+  // Only a store to code leaves the cache stale.
   claim are_listed(micros, places, starts) and starts.size == memory.size / 4
   claim result.event == :wrote_code or are_right(micros, places, starts, Source { memory, rules })
+
   claim 0 < result.index < places.size and rules.can_resume(places[result.index].settled())
-  claim result.event == :paused
-    or (result.index + 1 < places.size
+  claim if result.event != :paused {
+    result.steps_left > 0
       and micros[result.index].op is not none
-      and places[result.index + 1].settled() == rules.after(places[result.index]))
+      and is_at(places, starts, result.index + 1, rules.after(places[result.index]))
+  }
+
+  claim whole_run == result.go_on(
+    moved(machine, places[result.index], registers, memory),
+    places[result.index],
+    rules,
+  )
 
   var index = first, steps_left = max_steps
   while steps_left > 0 {
     invariant are_right(micros, places, starts, Source { memory, rules })
-      and 0 < index < places.size
+    invariant 0 < index < places.size and is_at(places, starts, index, places[index].settled())
+    invariant whole_run
+      == Progress { machine: moved(machine, places[index], registers, memory) }.go_on(
+        rules, steps_left,
+      )
 
-    spec source = Source { memory, rules }
+    spec (place, source, earlier) = (places[index], Source { memory, rules }, micros)
+    spec now = moved(machine, place, registers, memory)
     prove is_right_at(micros[index], index, places, starts, source)
     edit micro = micros[index]
     op = micro.op else {
@@ -57,15 +77,68 @@ pub fn run(
       continue
     }
 
+    spec instruction = rules.instruction_at(place, memory)
+    spec effect = meaning.effect(instruction, place.address, now.registers, now.memory)
+    prove now.step(rules) == now.perform(place, rules)
+    prove op == instruction.op and micro.performs(instruction, place.address)
+    spec at = index
     index = step(op, edit micro, index, places, starts, edit registers, edit memory) catch event {
+      prove now.perform(place, rules)
+        == event.finish(moved(machine, place, registers, memory), place, rules)
+      prove is_right_at(micro, index, places, starts, source)
+      prove are_right(micros, places, starts, source)
+      proof if event != :wrote_code {
+        only_code_matters(micros, places, starts, source, Source { memory, rules })
+      }
+
       return Ending { event, index, steps_left }
     }
 
     micro.runs += 1
     steps_left -= 1
+    prove is_right_at(micro, at, places, starts, source)
+    prove are_right(micros, places, starts, source)
+    proof only_code_matters(micros, places, starts, source, Source { memory, rules })
+    prove values_of(registers) == effect.on_registers(instruction, place.address, now.registers)
+    prove memory == effect.on_memory(instruction, now.registers, now.memory)
+    prove is_at(places, starts, index, now.perform(place, rules).machine.place)
+    prove now.perform(place, rules)
+      == Progress { machine: moved(machine, places[index], registers, memory) }
   }
 
   Ending { event: :paused, index, steps_left }
+}
+
+// A machine, with all that the loop changes.
+spec fn moved(machine: Machine, place: Place, registers: Registers, memory: [u8]) -> Machine {
+  Machine { ..machine, place: place.settled(), registers: values_of(registers), memory }
+}
+
+// The rest of a run, from where the loop ended.
+pub spec fn Ending.go_on(self, machine: Machine, place: Place, rules: Rules) -> Progress {
+  steps_left = if @event == :paused { @steps_left } else { @steps_left - 1 }
+  @event.finish(machine, place, rules).go_on(rules, steps_left)
+}
+
+// What the core still has to do for the step that ended the loop.
+pub spec fn Event.finish(self, machine: Machine, place: Place, rules: Rules) -> Progress {
+  done = Machine { ..machine, place: rules.after(place) }
+  match self {
+    :paused => Progress { machine }
+    :faulted(stop) => machine.stop(stop, place)
+    :jumped(address) => Progress { machine: Machine { ..done, place: Place { address } } }
+    :returned => if machine.suspended is some(saved) {
+      Progress { machine: done.return_to(saved) }
+    } else {
+      machine.stop(:iret_outside_handler, place)
+    }
+    :wrote_code => Progress { machine: done }
+    :trapped(code) => done.stop(:trap(code), place)
+    :halted(value) => {
+      halt = Outcome { stop: :halted(value), place }
+      Machine { ..done, place: Place { address: place.address }, halt }.stop(halt.stop, place)
+    }
+  }
 }
 
 pub spec fn values_of(registers: Registers) -> RegisterValues { registers[..28] }
