@@ -4,7 +4,7 @@
 
 part proofs/cache
 
-import ./counts { Counts }
+import ./counts { Counts, Tally }
 import ./isa { Instruction, Op, Register, word_size }
 import ./meaning { word_at }
 import ./model { Rules }
@@ -50,6 +50,7 @@ pub type Cache {
 
 pub fn Cache.new(memory_size: Size, capacity: Size = 1 << 21) -> Cache {
   claim result.is_empty() and result.starts.size == memory_size / 4
+  claim every tally: Tally { result.total(tally) == 0 }
 
   Cache { starts: List.filled(memory_size / word_size, unknown), capacity }
 }
@@ -57,9 +58,13 @@ pub fn Cache.new(memory_size: Size, capacity: Size = 1 << 21) -> Cache {
 // Takes time in proportion to the code that was decoded, and not to the size of memory.
 pub fn Cache.clear(edit self) {
   proved require @can_be_cleared()
-  claim @is_empty() and @starts.size == old @starts.size
+  claim @is_empty() and @starts.size == old @starts.size and @has_totals_of(old self)
 
   for index, place in @places {
+    invariant every tally: Tally {
+      @earlier.of(tally) == (old @earlier).of(tally) + runs_before(@micros, @places, tally, index)
+    }
+
     invariant @starts.size == old @starts.size
     invariant every word in 0..@starts.size {
       @starts[word] == unknown or (@starts[word] == (old @starts)[word] and @starts[word] >= index)
@@ -75,15 +80,25 @@ pub fn Cache.clear(edit self) {
 }
 
 pub fn Cache.counts(self) -> Counts {
+  proved require @micros.size == @places.size
+  claim every tally: Tally { result.of(tally) == @total(tally) }
+
   var totals = @earlier
-  for index, place in @places { totals.record(place, @micros[index].runs) }
+  for index, place in @places {
+    invariant every tally: Tally {
+      totals.of(tally) == @earlier.of(tally) + runs_before(@micros, @places, tally, index)
+    }
+
+    totals.record(place, @micros[index].runs)
+  }
+
   totals
 }
 
 // Call this when the word at an address changes.
 pub fn Cache.forget(edit self, address: u32) {
   proved require @can_be_cleared()
-  claim @starts.size == old @starts.size
+  claim @starts.size == old @starts.size and @has_totals_of(old self)
   claim if start_of(old @starts, address) is none { identical(self, old self) } else { @is_empty() }
 
   if start_of(@starts, address) is not none { @clear() }
@@ -100,7 +115,7 @@ pub fn Cache.add_plain(edit self, address: u32, word: u32, source: ProofOnly<Sou
   proved require @is_right(source) and is_start_free(@starts, address)
   proved require word == word_at(source.memory, address)
   proved require source.rules.first_step(address, word) == Place { address }
-  claim @is_right(source) and is_start(@starts, address, result)
+  claim @is_right(source) and is_start(@starts, address, result) and @has_totals_of(old self)
 
   @make_room(source)
   spec before = self
@@ -108,6 +123,7 @@ pub fn Cache.add_plain(edit self, address: u32, word: u32, source: ProofOnly<Sou
   @push(lower(isa.decode(word), address), Place { address })
   @push_link(address +% word_size)
   proof earlier_stay_right(before, self, start, source)
+  proof totals_are_kept(before, self, start, source)
   prove is_right_at(@micros[start], start, @places, @starts, source)
   prove is_right_at(@micros[start + 1], start + 1, @places, @starts, source)
   start
@@ -128,7 +144,7 @@ pub fn Cache.add_expanded(
   proved require word == word_at(source.memory, address)
   proved require source.rules.first_step(address, word) == first
     and source.rules.steps_at(first) == rule.steps
-  claim @is_right(source) and is_start(@starts, address, result)
+  claim @is_right(source) and is_start(@starts, address, result) and @has_totals_of(old self)
 
   @make_room(source)
   spec before = self
@@ -136,6 +152,7 @@ pub fn Cache.add_expanded(
   @push_expansion(address, word, id, rule)
   prove @has_step(start, start, first, rule.steps)
   proof earlier_stay_right(before, self, start, source)
+  proof totals_are_kept(before, self, start, source)
   proof expansion_is_right(self, start, first, rule, source)
   start
 }
@@ -154,6 +171,7 @@ pub fn Cache.resume(
   proved require @is_right(source)
   proved require source.rules.steps_at(place) == rule.steps and expansion.step < rule.steps.size
   claim @is_right(source) and 0 < result < @places.size and @places[result] == place
+  claim @has_totals_of(old self)
 
   beginning = Place { address, expansion: Expansion { ..expansion, step: 0 } }
   for start in [@starts[address / word_size], @resumed] {
@@ -169,6 +187,7 @@ pub fn Cache.resume(
   @resumed = u32(@micros.size)
   @push_expansion(address, expansion.word, expansion.rule, rule)
   proof earlier_stay_right(before, self, @resumed, source)
+  proof totals_are_kept(before, self, @resumed, source)
   proof expansion_is_right(self, @resumed, beginning, rule, source)
   prove @has_step(@resumed + expansion.step, @resumed, beginning, rule.steps)
   @resumed + expansion.step
@@ -176,7 +195,7 @@ pub fn Cache.resume(
 
 fn Cache.make_room(edit self, source: ProofOnly<Source>) {
   proved require @is_right(source)
-  claim @is_right(source) and @starts.size == old @starts.size
+  claim @is_right(source) and @starts.size == old @starts.size and @has_totals_of(old self)
   claim identical(self, old self) or @is_empty()
 
   if @micros.size >= @capacity { @clear() }
@@ -332,4 +351,31 @@ spec fn is_start_free(starts: [u32], address: u32) -> Bool {
 
 pub spec fn Micro.performs(self, instruction: Instruction, address: u32) -> Bool {
   Micro { ..self, target: unknown, runs: 0 } == lower(instruction, address)
+}
+
+pub spec fn Cache.total(self, tally: Tally) -> Int {
+  @earlier.of(tally) + runs_before(@micros, @places, tally, @places.size)
+}
+
+pub spec fn Cache.has_totals_of(self, other: Cache) -> Bool {
+  every tally: Tally { @total(tally) == other.total(tally) }
+}
+
+// What the micro-ops before `end` add to a tally.
+pub spec fn runs_before(micros: [Micro], places: [Place], tally: Tally, end: Int) -> Int {
+  decreases end
+
+  if end <= 0 {
+    0
+  } else {
+    runs_before(micros, places, tally, end - 1) + runs_at(micros, places, tally, end - 1)
+  }
+}
+
+spec fn runs_at(micros: [Micro], places: [Place], tally: Tally, index: Int) -> Int {
+  if places.get(index) is some(place) and tally.includes(place) {
+    micros.get(index)?.runs else 0
+  } else {
+    0
+  }
 }

@@ -1,9 +1,10 @@
 // The processor: its memory, its registers and its place in the program.
 
 import ./cache {
-  Cache, Source, is_at, is_right_at, only_code_matters, slot, slot_count, start_of, unknown,
+  Cache, Source, is_at, is_right_at, only_code_matters, runs_are_counted, slot, slot_count,
+  start_of, unknown,
 }
-import ./counts { Counts }
+import ./counts { Counts, Tally }
 import ./execute { Event, Registers, values_of }
 import ./interrupts { Interrupts }
 import ./isa { Register, word_size }
@@ -37,6 +38,7 @@ pub type Core {
   // Every rule by its id, including removed ones, whose expansions may still have to finish.
   rules: List<Rule> = [],
   cache: Cache,
+  history: ProofOnly<List<Place>> = proof_only([]),
 }
   // The table leads from each pattern to a rule that has that pattern.
   claim every pattern, id in @patterns.rules {
@@ -44,6 +46,7 @@ pub type Core {
   }
   // The cache is never stale.
   claim @cache.is_right(@source())
+  claim every tally: Tally { @cache.total(tally) == tally.count_in(@history) }
   claim @rule_set().can_resume(@place)
   claim if @interrupts.suspended is some(saved) { @rule_set().can_resume(saved.place) }
 
@@ -67,7 +70,7 @@ pub fn Core.write(edit self, address: u32, bytes: [u8]) fails OutsideMemory {
   spec before = @source()
   @memory[address..end].copy_from(bytes)
   for at in Int(address.round_down(word_size))..end by word_size {
-    invariant @cache.is_right(before) and at % 4 == 0
+    invariant @cache.is_right(before) and @cache.has_totals_of(old @cache) and at % 4 == 0
     invariant every word in address / 4..min(at / 4, @cache.starts.size) {
       @cache.starts[word] == unknown
     }
@@ -143,6 +146,9 @@ spec fn Core.has_program_state_of(self, other: Core) -> Bool {
 // The totals for all runs so far. A removed rule keeps its counts. This takes time in proportion
 // to the amount of code that has run.
 pub fn Core.counts(self) -> Counts {
+  claim every tally: Tally { result.of(tally) == tally.count_in(@machine().history) }
+  claim result.interrupts == @machine().interrupts_taken and result.rules.size >= @rules.size
+
   var totals = Counts { ..@cache.counts(), interrupts: @interrupts_taken }
   totals.list_rules(@rules.size)
   totals
@@ -208,10 +214,14 @@ fn Core.advance(edit self, edit steps_left: Int) -> Outcome? {
 
   (index, place) = (ending.index, @cache.places[ending.index])
   steps_left = ending.steps_left
+  @history = ending.history
   is_stray = ending.event == :returned and not @interrupts.is_in_handler()
   event = if is_stray { Event.faulted(:iret_outside_handler) } else { ending.event }
   if event is not :paused | :faulted(_) {
+    spec earlier = @cache.micros
     @cache.micros[index].runs += 1
+    @history = proof_only(@history + [place])
+    proof runs_are_counted(earlier, @cache.micros, @cache.places, index)
     steps_left -= 1
   }
 
@@ -277,6 +287,8 @@ spec fn Core.machine(self) -> Machine {
       none
     },
     halt: @halt,
+    history: @history,
+    interrupts_taken: @interrupts_taken,
   }
 }
 

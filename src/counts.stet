@@ -18,11 +18,18 @@ pub fn Counts.of_rule(self, id: RuleId) -> RuleCounts { @rules[Int(id)] }
 
 // Makes sure that the first `rule_count` rules are listed.
 internal fn Counts.list_rules(edit self, rule_count: Int) {
+  claim @rules.size == max(old @rules.size, rule_count)
+  claim every tally: Tally { @of(tally) == (old self).of(tally) }
+
   while @rules.size < rule_count { @rules.push(RuleCounts { matches: 0, steps: 0 }) }
 }
 
 // Records that the step at a place has run this many times.
 internal fn Counts.record(edit self, place: Place, runs: Int) {
+  claim every tally: Tally {
+    @of(tally) == (old self).of(tally) + if tally.includes(place) { runs } else { 0 }
+  }
+
   // A rule only skips forward, so its first step runs exactly once in each match.
   words = if (place.expansion?.step else 0) == 0 { runs } else { 0 }
   @instructions += words
@@ -32,4 +39,30 @@ internal fn Counts.record(edit self, place: Place, runs: Int) {
   @list_rules(id + 1)
   @rules[id].matches += words
   @rules[id].steps += runs
+}
+
+// One of the numbers of steps that a Counts holds.
+internal spec type Tally = steps | instructions | steps_of(RuleId) | matches_of(RuleId)
+
+// Whether running the step at this place adds one to the tally.
+internal spec fn Tally.includes(self, place: Place) -> Bool {
+  match self {
+    :steps => true
+    :instructions => place.expansion is none or place.expansion?.step == 0
+    :steps_of(id) => place.expansion?.rule == id
+    :matches_of(id) => place.expansion?.rule == id and place.expansion?.step == 0
+  }
+}
+
+internal spec fn Tally.count_in(self, history: [Place]) -> Int {
+  history.count(place => @includes(place))
+}
+
+internal spec fn Counts.of(self, tally: Tally) -> Int {
+  match tally {
+    :steps => @steps
+    :instructions => @instructions
+    :steps_of(id) => @rules.get(Int(id))?.steps else 0
+    :matches_of(id) => @rules.get(Int(id))?.matches else 0
+  }
 }

@@ -1,9 +1,10 @@
 // The inner loop, which runs micro-ops until something needs the core's attention.
 
 import ./cache {
-  Micro, Source, are_listed, are_right, is_at, is_right_at, is_start, only_code_matters, slot_count,
-  start_of, unknown,
+  Micro, Source, are_listed, are_right, is_at, is_right_at, is_start, only_code_matters,
+  runs_are_counted, runs_before, slot_count, start_of, unknown,
 }
+import ./counts { Tally }
 import ./isa { Instruction, Op, word_size }
 import ./meaning { Effect, RegisterValues }
 import ./model { Machine, Progress, Rules }
@@ -23,7 +24,7 @@ pub type Event =
   | trapped(u32)
   | halted(u32)
 
-pub data Ending { event: Event, index: Size, steps_left: Int }
+pub data Ending { event: Event, index: Size, steps_left: Int, history: ProofOnly<List<Place>> }
 
 pub fn run(
   edit micros: [Micro],
@@ -54,26 +55,35 @@ pub fn run(
   }
 
   claim whole_run == result.go_on(
-    moved(machine, places[result.index], registers, memory),
+    moved(machine, places[result.index], registers, memory, result.history),
     places[result.index],
     rules,
   )
 
+  claim counts_have_followed(old micros, micros, places, machine.history, result.history)
+
   var index = first, steps_left = max_steps
+  spec var history = machine.history
   while steps_left > 0 {
     invariant are_right(micros, places, starts, Source { memory, rules })
     invariant 0 < index < places.size and is_at(places, starts, index, places[index].settled())
+    invariant counts_have_followed(old micros, micros, places, machine.history, history)
     invariant whole_run
-      == Progress { machine: moved(machine, places[index], registers, memory) }.go_on(
+      == Progress { machine: moved(machine, places[index], registers, memory, history) }.go_on(
         rules, steps_left,
       )
 
-    spec (place, source, earlier) = (places[index], Source { memory, rules }, micros)
-    spec now = moved(machine, place, registers, memory)
+    spec (at, place, source, earlier) = (index, places[index], Source { memory, rules }, micros)
+    spec now = moved(machine, place, registers, memory, history)
     prove is_right_at(micros[index], index, places, starts, source)
     edit micro = micros[index]
     op = micro.op else {
-      index = follow(edit micro, starts) catch _ { break }
+      index = follow(edit micro, starts) catch _ {
+        proof runs_are_counted(earlier, micros, places, at)
+        break
+      }
+
+      proof runs_are_counted(earlier, micros, places, at)
       continue
     }
 
@@ -81,21 +91,23 @@ pub fn run(
     spec effect = meaning.effect(instruction, place.address, now.registers, now.memory)
     prove now.step(rules) == now.perform(place, rules)
     prove op == instruction.op and micro.performs(instruction, place.address)
-    spec at = index
     index = step(op, edit micro, index, places, starts, edit registers, edit memory) catch event {
       prove now.perform(place, rules)
-        == event.finish(moved(machine, place, registers, memory), place, rules)
+        == event.finish(moved(machine, place, registers, memory, history), place, rules)
       prove is_right_at(micro, index, places, starts, source)
       prove are_right(micros, places, starts, source)
       proof if event != :wrote_code {
         only_code_matters(micros, places, starts, source, Source { memory, rules })
       }
 
-      return Ending { event, index, steps_left }
+      proof runs_are_counted(earlier, micros, places, at)
+      return Ending { event, index, steps_left, history: proof_only(history) }
     }
 
     micro.runs += 1
     steps_left -= 1
+    spec history = history + [place]
+    proof runs_are_counted(earlier, micros, places, at)
     prove is_right_at(micro, at, places, starts, source)
     prove are_right(micros, places, starts, source)
     proof only_code_matters(micros, places, starts, source, Source { memory, rules })
@@ -103,15 +115,35 @@ pub fn run(
     prove memory == effect.on_memory(instruction, now.registers, now.memory)
     prove is_at(places, starts, index, now.perform(place, rules).machine.place)
     prove now.perform(place, rules)
-      == Progress { machine: moved(machine, places[index], registers, memory) }
+      == Progress { machine: moved(machine, places[index], registers, memory, history) }
   }
 
-  Ending { event: :paused, index, steps_left }
+  Ending { event: :paused, index, steps_left, history: proof_only(history) }
 }
 
 // A machine, with all that the loop changes.
-spec fn moved(machine: Machine, place: Place, registers: Registers, memory: [u8]) -> Machine {
-  Machine { ..machine, place: place.settled(), registers: values_of(registers), memory }
+spec fn moved(
+  machine: Machine,
+  place: Place,
+  registers: Registers,
+  memory: [u8],
+  history: [Place],
+) -> Machine {
+  Machine { ..machine, place: place.settled(), registers: values_of(registers), memory, history }
+}
+
+// Whether the micro-ops' counts have grown by just what the history has.
+spec fn counts_have_followed(
+  before: [Micro],
+  after: [Micro],
+  places: [Place],
+  history_before: [Place],
+  history_after: [Place],
+) -> Bool {
+  every tally: Tally {
+    runs_before(after, places, tally, places.size) - runs_before(before, places, tally, places.size)
+      == tally.count_in(history_after) - tally.count_in(history_before)
+  }
 }
 
 // The rest of a run, from where the loop ended.
@@ -122,7 +154,7 @@ pub spec fn Ending.go_on(self, machine: Machine, place: Place, rules: Rules) -> 
 
 // What the core still has to do for the step that ended the loop.
 pub spec fn Event.finish(self, machine: Machine, place: Place, rules: Rules) -> Progress {
-  done = Machine { ..machine, place: rules.after(place) }
+  done = Machine { ..machine, place: rules.after(place), history: machine.history + [place] }
   match self {
     :paused => Progress { machine }
     :faulted(stop) => machine.stop(stop, place)

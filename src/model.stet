@@ -15,6 +15,9 @@ pub spec data Machine {
   waiting: List<u32>,
   suspended: Saved?,
   halt: Outcome?,
+  // Every step that has run, in order.
+  history: List<Place>,
+  interrupts_taken: Int,
 }
 
 pub spec data Saved { place: Place, registers: RegisterValues }
@@ -46,6 +49,7 @@ pub spec fn Machine.take_interrupt(self) -> Machine {
     place: Place { address: @waiting[0] },
     waiting: @waiting[1..],
     suspended: Saved { place: @place, registers: @registers },
+    interrupts_taken: @interrupts_taken + 1,
   }
 }
 
@@ -69,6 +73,7 @@ pub spec fn Machine.perform(self, place: Place, rules: Rules) -> Progress {
     registers: effect.on_registers(instruction, place.address, @registers),
     memory: effect.on_memory(instruction, @registers, @memory),
     place: rules.after(place),
+    history: @history + [place],
   }
 
   match effect {

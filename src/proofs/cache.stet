@@ -127,3 +127,45 @@ proof fn expansion_is_right(cache: Cache, start: Int, first: Place, rule: Rule, 
     }
   }
 }
+
+// Micro-ops that haven't run add nothing to a total.
+proof fn totals_are_kept(before: Cache, after: Cache, start: Int, source: Source) {
+  require before.is_right(source)
+    and after.extends(before, start)
+    and after.earlier == before.earlier
+  require every index in start..after.micros.size { after.micros[index].runs == 0 }
+  claim after.has_totals_of(before)
+
+  prove start == before.places.size
+    or is_right_at(before.micros[start], start, before.places, before.starts, source)
+  prove every tally: Tally { after.total(tally) == before.total(tally) } by {
+    prove every end in 0..after.places.size + 1 {
+      runs_before(after.micros, after.places, tally, end)
+        == runs_before(before.micros, before.places, tally, min(end, before.places.size))
+    }
+  }
+}
+
+// Counting a run in a micro-op is the same as adding its place to the history.
+pub proof fn runs_are_counted(before: [Micro], after: [Micro], places: [Place], index: Int) {
+  require before.size == places.size and after.size == places.size and 0 <= index < places.size
+  require every other in 0..places.size {
+    other == index or after[other].runs == before[other].runs
+  }
+
+  claim every tally: Tally {
+    runs_before(after, places, tally, places.size)
+      == runs_before(before, places, tally, places.size)
+        + if tally.includes(places[index]) { after[index].runs - before[index].runs } else { 0 }
+  } by {
+    prove every end in 0..places.size + 1 {
+      runs_before(after, places, tally, end)
+        == runs_before(before, places, tally, end)
+          + if index < end and tally.includes(places[index]) {
+            after[index].runs - before[index].runs
+          } else {
+            0
+          }
+    }
+  }
+}
