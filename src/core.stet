@@ -49,22 +49,46 @@ pub type Core {
   claim every tally: Tally { @cache.total(tally) == tally.count_in(@history) }
   claim @rule_set().can_resume(@place)
   claim if @interrupts.suspended is some(saved) { @rule_set().can_resume(saved.place) }
+  claim every pub method except [install, remove] { identical(@rule_set(), (old self).rule_set()) }
 
 // Makes a core that will start at address 0, with the image there. All else is zero.
 pub fn Core.new(image: [u8], memory_size: MemorySize) -> Core fails OutsideMemory {
+  claim succeeds == (image.size <= memory_size)
+  claim if succeeds {
+    result.machine() == Machine.loaded(image + repeated_byte(0, memory_size - image.size))
+      and result.patterns.rules.is_empty()
+      and result.rules.is_empty()
+  }
+
   var core = Core { memory: List.filled(memory_size, u8(0)), cache: Cache.new(memory_size) }
   core.write(0, image)
   core
 }
 
-pub fn Core.register(self, register: Register) -> u32 { @registers[slot(register)] }
+pub fn Core.register(self, register: Register) -> u32 {
+  claim result == @machine().registers[Int(register)]
+
+  @registers[slot(register)]
+}
 
 // As for an instruction, a write to r0 does nothing.
 pub fn Core.set_register(edit self, register: Register, value: u32) {
+  spec before = (old self).machine()
+
+  claim @machine()
+    == Machine { ..before, registers: meaning.with_register(before.registers, register, value) }
+
   if register != :r0 { @registers[slot(register)] = value }
 }
 
 pub fn Core.write(edit self, address: u32, bytes: [u8]) fails OutsideMemory {
+  claim succeeds == (address + bytes.size <= old @memory.size)
+  claim if fails { identical(self, old self) }
+  claim if succeeds {
+    memory = (old @memory)[..address] + bytes + (old @memory)[address + bytes.size..]
+    @machine() == Machine { ..(old self).machine(), memory }
+  }
+
   end = Int(address) + bytes.size
   if end > @memory.size { fail OutsideMemory { address, size: bytes.size } }
   spec before = @source()
@@ -86,7 +110,7 @@ pub fn Core.install(edit self, take rule: Rule) -> ignorable RuleId fails Refusa
   spec pattern = (old rule).pattern
   spec before = old @patterns.rules
 
-  claim @has_program_state_of(old self)
+  claim @machine() == (old self).machine()
   claim succeeds == can_add(pattern, before)
   claim if fails refusal {
     is_reason_not_to_add(refusal, pattern, before) and identical(self, old self)
@@ -113,7 +137,7 @@ pub fn Core.install(edit self, take rule: Rule) -> ignorable RuleId fails Refusa
 pub fn Core.remove(edit self, id: RuleId) fails Refusal {
   spec before = old @patterns.rules
 
-  claim @has_program_state_of(old self) and identical(@rules, old @rules)
+  claim @machine() == (old self).machine() and identical(@rules, old @rules)
   claim if fails { identical(self, old self) }
   claim if not any _, each in before { each == id } { fails :not_installed }
   claim every pattern, each in before {
@@ -136,13 +160,6 @@ pub fn Core.remove(edit self, id: RuleId) fails Refusal {
   @cache.clear()
 }
 
-spec fn Core.has_program_state_of(self, other: Core) -> Bool {
-  @memory == other.memory
-    and @registers == other.registers
-    and @place == other.place
-    and identical(@interrupts, other.interrupts)
-}
-
 // The totals for all runs so far. A removed rule keeps its counts. This takes time in proportion
 // to the amount of code that has run.
 pub fn Core.counts(self) -> Counts {
@@ -156,15 +173,31 @@ pub fn Core.counts(self) -> Counts {
 
 // Has the code at this address run before the next step, even in the middle of an expansion. Its
 // `iret` puts back the place and the r and t registers. If a handler is running, this one waits.
-pub fn Core.interrupt(edit self, handler: u32) { @interrupts.raise(handler) }
+pub fn Core.interrupt(edit self, handler: u32) {
+  spec before = (old self).machine()
 
-pub fn Core.pending_interrupts(self) -> Size { @interrupts.pending() }
+  claim @machine() == Machine { ..before, waiting: before.waiting + [handler] }
 
-pub fn Core.is_in_handler(self) -> Bool { @interrupts.is_in_handler() }
+  @interrupts.raise(handler)
+}
+
+pub fn Core.pending_interrupts(self) -> Size {
+  claim result == @machine().waiting.size
+
+  @interrupts.pending()
+}
+
+pub fn Core.is_in_handler(self) -> Bool {
+  claim result == (@machine().suspended is not none)
+
+  @interrupts.is_in_handler()
+}
 
 // Makes the next run start at this address, even if the core has halted. It abandons an expansion
 // that has begun, but doesn't end a handler.
 pub fn Core.jump(edit self, address: u32) {
+  claim @machine() == Machine { ..(old self).machine(), place: Place { address }, halt: none }
+
   @place = Place { address }
   @halt = none
 }
@@ -174,7 +207,6 @@ pub fn Core.run(edit self, max_steps: Size) -> Outcome {
   spec plain = (old self).machine().run((old self).rule_set(), max_steps)
 
   claim @machine() == plain.machine and result == plain.outcome()
-  claim identical(@rule_set(), (old self).rule_set())
 
   if @halt is some(outcome) { return outcome }
   var steps_left: Int = max_steps

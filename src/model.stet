@@ -22,6 +22,19 @@ pub spec data Machine {
 
 pub spec data Saved { place: Place, registers: RegisterValues }
 
+pub spec fn Machine.loaded(memory: [u8]) -> Machine {
+  Machine {
+    memory,
+    registers: [0; 28],
+    place: Place { address: 0 },
+    waiting: [],
+    suspended: none,
+    halt: none,
+    history: [],
+    interrupts_taken: 0,
+  }
+}
+
 // A machine, and what has stopped it if anything has.
 pub spec data Progress { machine: Machine, stopped: Outcome? = none }
 
