@@ -29,6 +29,15 @@ pub spec fn effect(
   memory: [u8],
 ) -> Effect {
   opaque
+
+  claim if result is :branches(_) | :calls(_) {
+    instruction.op.has_target() or instruction.op == :jalr
+  }
+
+  claim if result is :stores(_) { instruction.op is :sb | :sh | :sw }
+  claim (result is :halts(_)) == (instruction.op == :halt)
+    and (result == :returns) == (instruction.op == :iret)
+
   Instruction { op, imm, .. } = instruction
   a = registers[Int(instruction.a)]
   b = registers[Int(instruction.b)]
