@@ -2,6 +2,8 @@
 // its steps. Words that run one after another are stored one after another, so straight-line code
 // and expansions run with no lookups. Clearing the cache between two steps has no visible effect.
 
+must only panic explicitly
+
 part proofs/cache
 
 import ./counts { Counts, Tally }
@@ -168,7 +170,7 @@ pub fn Cache.resume(
 ) -> Size {
   spec place = Place { address, expansion }
 
-  proved require @is_right(source)
+  proved require @is_right(source) and address / 4 < @starts.size
   proved require source.rules.steps_at(place) == rule.steps and expansion.step < rule.steps.size
   claim @is_right(source) and 0 < result < @places.size and @places[result] == place
   claim @has_totals_of(old self)
@@ -184,7 +186,7 @@ pub fn Cache.resume(
   // This copy isn't listed in `starts`, so the next visit to the address won't use it.
   @make_room(source)
   spec before = self
-  @resumed = u32(@micros.size)
+  @resumed = narrow(@micros.size)
   @push_expansion(address, expansion.word, expansion.rule, rule)
   proof earlier_stay_right(before, self, @resumed, source)
   proof totals_are_kept(before, self, @resumed, source)
@@ -203,13 +205,15 @@ fn Cache.make_room(edit self, source: ProofOnly<Source>) {
 
 // Lists the next micro-op as the start of the word at this address.
 fn Cache.begin_word(edit self, address: u32) -> Size {
+  proved require @micros.size == @places.size and address / 4 < @starts.size
+
   // If the last link leads here, this word can take its place.
   if @micros.size > 1 and @places[@places.size - 1].address == address {
     _ = @micros.pop()
     _ = @places.pop()
   }
 
-  @starts[address / word_size] = u32(@micros.size)
+  @starts[address / word_size] = narrow(@micros.size)
   @micros.size
 }
 
@@ -234,7 +238,7 @@ fn Cache.push_expansion(edit self, address: u32, word: u32, id: RuleId, rule: Ru
     invariant every at in start..start + index { @has_step(at, start, first, rule.steps) }
 
     var micro = lower(step.fill(word, address), address)
-    if step.skips_to is some(target) { micro.target = u32(start + target) }
+    if step.skips_to is some(target) { micro.target = narrow(start + target) }
     @push(micro, Place { address, expansion: Expansion { rule: id, word, step: index } })
   }
 
@@ -247,6 +251,9 @@ fn Cache.push(edit self, micro: Micro, place: Place) {
   @micros.push(micro)
   @places.push(place)
 }
+
+// A cache passes its capacity by at most one expansion.
+fn narrow(index: Int) -> u32 { u32.of(index) else panic("a rule has about 2^32 steps") }
 
 fn lower(instruction: Instruction, address: u32) -> Micro {
   op = instruction.op
@@ -264,9 +271,15 @@ pub fn slot(register: Register) -> Slot { u8(Int(register)) }
 // What a cache's micro-ops are decoded from.
 pub spec data Source { memory: List<u8>, rules: Rules }
 
+// A core is only left inside an expansion once a step of that has run.
+pub spec fn Source.can_resume(self, place: Place) -> Bool {
+  expansion = place.expansion else return true
+  expansion.step > 0 and @rules.step_at(place) is not none and place.address / 4 < @memory.size / 4
+}
+
 // Whether each micro-op is what this memory and these rules would be decoded to now.
 pub spec fn Cache.is_right(self, source: Source) -> Bool {
-  are_right(@micros, @places, @starts, source)
+  are_right(@micros, @places, @starts, source) and @resumed < @places.size
 }
 
 pub spec fn are_right(micros: [Micro], places: [Place], starts: [u32], source: Source) -> Bool {
@@ -295,7 +308,10 @@ pub spec fn are_listed(micros: [Micro], places: [Place], starts: [u32]) -> Bool 
 }
 
 pub spec fn Cache.is_empty(self) -> Bool {
-  @can_be_cleared() and @micros.size == 1 and every start in @starts { start == unknown }
+  @can_be_cleared()
+    and @micros.size == 1
+    and @resumed == unknown
+    and every start in @starts { start == unknown }
 }
 
 pub spec fn is_right_at(
@@ -319,7 +335,7 @@ pub spec fn is_right_at(
   (if place.expansion is none {
     is_start(starts, place.address, index)
   } else {
-    rules.step_at(place) is not none
+    rules.step_at(place) is not none and place.address / 4 < starts.size
   })
     and micro.performs(rules.instruction_at(place, source.memory), place.address)
     and is_at(places, starts, index + 1, rules.after(place))

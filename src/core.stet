@@ -1,5 +1,7 @@
 // The processor: its memory, its registers and its place in the program.
 
+must only panic explicitly
+
 import ./cache {
   Cache, Source, is_at, is_right_at, only_code_matters, runs_are_counted, slot, slot_count,
   start_of, unknown,
@@ -44,11 +46,12 @@ pub type Core {
   claim every pattern, id in @patterns.rules {
     0 <= Int(id) < @rules.size and @rules[Int(id)].pattern == pattern
   }
+  claim @memory.size <= 1 << 32
   // The cache is never stale.
   claim @cache.is_right(@source())
   claim every tally: Tally { @cache.total(tally) == tally.count_in(@history) }
-  claim @rule_set().can_resume(@place)
-  claim if @interrupts.suspended is some(saved) { @rule_set().can_resume(saved.place) }
+  claim @source().can_resume(@place)
+  claim if @interrupts.suspended is some(saved) { @source().can_resume(saved.place) }
   claim every pub method except [install, remove] { identical(@rule_set(), (old self).rule_set()) }
 
 // Makes a core that will start at address 0, with the image there. All else is zero.
@@ -207,6 +210,7 @@ pub fn Core.run(edit self, max_steps: Size) -> Outcome {
   spec plain = (old self).machine().run((old self).rule_set(), max_steps)
 
   claim @machine() == plain.machine and result == plain.outcome()
+  claim terminates
 
   if @halt is some(outcome) { return outcome }
   var steps_left: Int = max_steps
@@ -228,6 +232,7 @@ pub fn Core.run(edit self, max_steps: Size) -> Outcome {
 fn Core.advance(edit self, edit steps_left: Int) -> Outcome? {
   proved require steps_left > 0 and @halt is none and not @machine().has_interrupt_to_take()
   claim identical(@rule_set(), (old self).rule_set()) and (result is not none or @halt is none)
+  claim result is not none or steps_left < old steps_left
   claim Progress { machine: (old self).machine() }.go_on(@rule_set(), old steps_left)
     == Progress { machine: @machine(), stopped: result }.go_on(@rule_set(), steps_left)
 
@@ -287,7 +292,10 @@ fn Core.advance(edit self, edit steps_left: Int) -> Outcome? {
 // and it's only tried on a word that was fetched from memory.
 fn Core.find_next_step(edit self) -> Size fails Stop {
   claim identical(self, Core { ..old self, cache: @cache })
-  claim if succeeds { is_at(@cache.places, @cache.starts, result, @place) }
+  claim if succeeds {
+    is_at(@cache.places, @cache.starts, result, @place) and @cache.micros[result].op is not none
+  }
+
   claim if fails stop {
     @place.expansion is none and meaning.bad_access(@place.address, 4, @memory) == stop
   }

@@ -1,5 +1,7 @@
 // The inner loop, which runs micro-ops until something needs the core's attention.
 
+must only panic explicitly
+
 import ./cache {
   Micro, Source, are_listed, are_right, is_at, is_right_at, is_start, only_code_matters,
   runs_are_counted, runs_before, slot_count, start_of, unknown,
@@ -47,7 +49,13 @@ pub fn run(
   claim are_listed(micros, places, starts) and starts.size == memory.size / 4
   claim result.event == :wrote_code or are_right(micros, places, starts, Source { memory, rules })
 
-  claim 0 < result.index < places.size and rules.can_resume(places[result.index].settled())
+  claim 0 < result.index < places.size
+    and Source { memory, rules }.can_resume(places[result.index].settled())
+  claim result.steps_left <= max_steps
+  claim if max_steps > 0 and (old micros)[first].op is not none and result.event == :paused {
+    result.steps_left < max_steps
+  }
+
   claim if result.event != :paused {
     result.steps_left > 0
       and micros[result.index].op is not none
@@ -67,6 +75,12 @@ pub fn run(
   while steps_left > 0 {
     invariant are_right(micros, places, starts, Source { memory, rules })
     invariant 0 < index < places.size and is_at(places, starts, index, places[index].settled())
+    invariant steps_left < max_steps
+      or (steps_left == max_steps
+        and (index == first and micros[first].op is not none or (old micros)[first].op is none))
+
+    // A link never leads to another.
+    decreases (steps_left, if micros[index].op is none { 1 } else { 0 })
     invariant counts_have_followed(old micros, micros, places, machine.history, history)
     invariant whole_run
       == Progress { machine: moved(machine, places[index], registers, memory, history) }.go_on(
@@ -84,6 +98,7 @@ pub fn run(
       }
 
       proof runs_are_counted(earlier, micros, places, at)
+      prove is_right_at(earlier[index], index, places, starts, source)
       continue
     }
 
@@ -187,6 +202,7 @@ inline fn step(
 ) -> Size fails Event {
   spec before = values_of(old r)
 
+  proved require index < places.size
   claim micro == Micro { ..old micro, target: micro.target }
   claim micro.target == old micro.target
     or (old micro.target == unknown and is_start(starts, micro.imm, micro.target))
@@ -303,6 +319,8 @@ inline fn verify(holds: Bool, code: u32) fails Event {
 
 // Returns why a fetch, a load or a store of `size` bytes can't be made, if it can't.
 pub inline fn access_fault(address: u32, size: u8, memory_size: Size) -> Stop? {
+  require size > 0
+
   if address % size != 0 { return :misaligned(address) }
   if Int(address) + size > memory_size { return :outside_memory(address) }
   none

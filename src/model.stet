@@ -142,11 +142,6 @@ pub spec fn Rules.step_at(self, place: Place) -> Step? {
   @steps_at(place).get(try place.expansion?.step)
 }
 
-// A core is only left inside an expansion once a step of that has run.
-pub spec fn Rules.can_resume(self, place: Place) -> Bool {
-  place.expansion is none or (@step_at(place) is not none and place.expansion?.step != 0)
-}
-
 // A step of an expansion comes from its rule, and is never looked up in the table.
 pub spec fn Rules.instruction_at(self, place: Place, memory: [u8]) -> Instruction {
   if place.expansion is some(expansion) and @step_at(place) is some(step) {

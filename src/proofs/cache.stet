@@ -109,6 +109,7 @@ proof fn expansion_is_right(cache: Cache, start: Int, first: Place, rule: Rule, 
   require start > 0
     and cache.ends_with(start, first, rule.steps)
     and source.rules.steps_at(first) == rule.steps
+  require first.address / 4 < cache.starts.size
   require every word in 0..cache.starts.size { cache.starts[word] <= start }
   claim every index in start..cache.micros.size {
     is_right_at(cache.micros[index], index, cache.places, cache.starts, source)
