@@ -77,7 +77,6 @@ pub proof fn no_step_is_lost_or_repeated(machine: Machine, rules: Rules) {
   }
 
   prove after == machine.perform(ran, rules)
-  prove if rules.step_at(ran)?.skips_to is some(target) { target > (ran.expansion?.step else 0) }
 }
 
 // However long a handler runs, and whatever it and its rules do, it ends where the interrupt came.
@@ -95,8 +94,6 @@ pub proof fn interrupt_resumes_exactly(machine: Machine, rules: Rules, steps: In
     interrupt_resumes_exactly(machine, rules, steps - 1)
     steps_add_up(Progress { machine }, rules, steps - 1, 1)
     handler_keeps_the_place(machine.run(rules, steps - 1).machine, rules, saved)
-  } else {
-    handler_keeps_the_place(machine.take_interrupt(), rules, saved)
   }
 }
 

@@ -67,7 +67,7 @@ pub fn Cache.clear(edit self) {
       @earlier.of(tally) == (old @earlier).of(tally) + runs_before(@micros, @places, tally, index)
     }
 
-    invariant @starts.size == old @starts.size
+    // Each start has a place with its address, so this loop reaches them all.
     invariant every word in 0..@starts.size {
       @starts[word] == unknown or (@starts[word] == (old @starts)[word] and @starts[word] >= index)
     }
@@ -86,14 +86,7 @@ pub fn Cache.counts(self) -> Counts {
   claim every tally: Tally { result.of(tally) == @total(tally) }
 
   var totals = @earlier
-  for index, place in @places {
-    invariant every tally: Tally {
-      totals.of(tally) == @earlier.of(tally) + runs_before(@micros, @places, tally, index)
-    }
-
-    totals.record(place, @micros[index].runs)
-  }
-
+  for index, place in @places { totals.record(place, @micros[index].runs) }
   totals
 }
 
@@ -127,7 +120,6 @@ pub fn Cache.add_plain(edit self, address: u32, word: u32, source: ProofOnly<Sou
   proof earlier_stay_right(before, self, start, source)
   proof totals_are_kept(before, self, start, source)
   prove is_right_at(@micros[start], start, @places, @starts, source)
-  prove is_right_at(@micros[start + 1], start + 1, @places, @starts, source)
   start
 }
 
@@ -152,7 +144,6 @@ pub fn Cache.add_expanded(
   spec before = self
   start = @begin_word(address)
   @push_expansion(address, word, id, rule)
-  prove @has_step(start, start, first, rule.steps)
   proof earlier_stay_right(before, self, start, source)
   proof totals_are_kept(before, self, start, source)
   proof expansion_is_right(self, start, first, rule, source)
@@ -191,7 +182,6 @@ pub fn Cache.resume(
   proof earlier_stay_right(before, self, @resumed, source)
   proof totals_are_kept(before, self, @resumed, source)
   proof expansion_is_right(self, @resumed, beginning, rule, source)
-  prove @has_step(@resumed + expansion.step, @resumed, beginning, rule.steps)
   @resumed + expansion.step
 }
 
@@ -231,10 +221,6 @@ fn Cache.push_expansion(edit self, address: u32, word: u32, id: RuleId, rule: Ru
   start = @micros.size
   for index, step in rule.steps {
     invariant @micros.size == start + index and @places.size == start + index
-    invariant every at in 0..start {
-      @micros[at] == (old @micros)[at] and @places[at] == (old @places)[at]
-    }
-
     invariant every at in start..start + index { @has_step(at, start, first, rule.steps) }
 
     var micro = lower(step.fill(word, address), address)

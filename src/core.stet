@@ -3,8 +3,7 @@
 must only panic explicitly
 
 import ./cache {
-  Cache, Source, is_at, is_right_at, only_code_matters, runs_are_counted, slot, slot_count,
-  start_of, unknown,
+  Cache, Source, is_at, only_code_matters, runs_are_counted, slot, slot_count, start_of, unknown,
 }
 import ./counts { Counts, Tally }
 import ./execute { Event, Registers, values_of }
@@ -13,11 +12,11 @@ import ./isa { Register, word_size }
 import ./meaning
 import ./model { Machine, Progress, Rules, Saved }
 import ./outcome { Outcome, Place, Stop }
+import ./pattern { Pattern }
 import ./pattern_table {
   PatternTable, Refusal, RuleId, can_add, is_needed, is_reason_not_to_add, is_reason_to_keep,
 }
 import ./rule { Rule }
-import ./pattern { Pattern }
 
 // Addresses have 32 bits.
 pub type MemorySize = Int where 0 <= it <= 1 << 32
@@ -40,6 +39,7 @@ pub type Core {
   // Every rule by its id, including removed ones, whose expansions may still have to finish.
   rules: List<Rule> = [],
   cache: Cache,
+  // Every step that has run. It's only for proofs, and isn't stored.
   history: ProofOnly<List<Place>> = proof_only([]),
 }
   // The table leads from each pattern to a rule that has that pattern.
@@ -49,7 +49,9 @@ pub type Core {
   claim @memory.size <= 1 << 32
   // The cache is never stale.
   claim @cache.is_right(@source())
+  // No step is missing from the counts, or in them twice.
   claim every tally: Tally { @cache.total(tally) == tally.count_in(@history) }
+  // An expansion that has begun can always go on.
   claim @source().can_resume(@place)
   claim if @interrupts.suspended is some(saved) { @source().can_resume(saved.place) }
   claim every pub method except [install, remove] { identical(@rule_set(), (old self).rule_set()) }
@@ -209,19 +211,18 @@ pub fn Core.jump(edit self, address: u32) {
 pub fn Core.run(edit self, max_steps: Size) -> Outcome {
   spec plain = (old self).machine().run((old self).rule_set(), max_steps)
 
+  // It does just what the plain processor in model.stet would.
   claim @machine() == plain.machine and result == plain.outcome()
   claim terminates
 
   if @halt is some(outcome) { return outcome }
   var steps_left: Int = max_steps
   while steps_left > 0 {
-    invariant identical(@rule_set(), (old self).rule_set()) and @halt is none
     invariant plain == Progress { machine: @machine() }.go_on(@rule_set(), steps_left)
 
     spec before = @machine()
     if @interrupts.enter(edit @place, @registers) { @interrupts_taken += 1 }
     prove @machine() == before.take_interrupt()
-    prove plain == Progress { machine: @machine() }.go_on(@rule_set(), steps_left)
     if @advance(edit steps_left) is some(outcome) { return outcome }
   }
 

@@ -8,7 +8,7 @@ import ./cache {
 }
 import ./counts { Tally }
 import ./isa { Instruction, Op, word_size }
-import ./meaning { Effect, RegisterValues }
+import ./meaning { RegisterValues }
 import ./model { Machine, Progress, Rules }
 import ./outcome { Outcome, Place, Stop }
 
@@ -28,6 +28,7 @@ pub type Event =
 
 pub data Ending { event: Event, index: Size, steps_left: Int, history: ProofOnly<List<Place>> }
 
+// The last two parameters are only for proofs. They're what the core is on entry.
 pub fn run(
   edit micros: [Micro],
   places: [Place],
@@ -51,6 +52,8 @@ pub fn run(
 
   claim 0 < result.index < places.size
     and Source { memory, rules }.can_resume(places[result.index].settled())
+
+  // It makes progress, unless it starts at a link.
   claim result.steps_left <= max_steps
   claim if max_steps > 0 and (old micros)[first].op is not none and result.event == :paused {
     result.steps_left < max_steps
@@ -62,6 +65,7 @@ pub fn run(
       and is_at(places, starts, result.index + 1, rules.after(places[result.index]))
   }
 
+  // Finishing the last step and going on gives the same run as the plain processor's.
   claim whole_run == result.go_on(
     moved(machine, places[result.index], registers, memory, result.history),
     places[result.index],

@@ -22,12 +22,6 @@ pub proof fn only_code_matters(
   prove every word in 0..starts.size {
     starts[word] == unknown or word_at(after.memory, 4 * word) == word_at(before.memory, 4 * word)
   }
-
-  prove every index in 1..micros.size {
-    is_right_at(micros[index], index, places, starts, after)
-  } by {
-    prove is_right_at(micros[index], index, places, starts, before)
-  }
 }
 
 // An expansion's steps are stored in order.
@@ -41,13 +35,10 @@ proof fn steps_are_in_order(cache: Cache, source: Source, start: Int, step: Int)
 
   if step > 0 {
     steps_are_in_order(cache, source, start, step - 1)
-    prove is_right_at(
-      cache.micros[start + step - 1],
-      start + step - 1,
-      cache.places,
-      cache.starts,
-      source,
-    )
+
+    // The step before this one is right, so what follows it is its rule's next step.
+    previous = start + step - 1
+    prove is_right_at(cache.micros[previous], previous, cache.places, cache.starts, source)
   }
 }
 
@@ -74,8 +65,6 @@ proof fn earlier_stay_right(before: Cache, after: Cache, start: Int, source: Sou
   require before.is_right(source) and after.extends(before, start)
   claim every index in 1..start {
     is_right_at(after.micros[index], index, after.places, after.starts, source)
-  } by {
-    prove is_right_at(before.micros[index], index, before.places, before.starts, source)
   }
 }
 
@@ -113,19 +102,6 @@ proof fn expansion_is_right(cache: Cache, start: Int, first: Place, rule: Rule, 
   require every word in 0..cache.starts.size { cache.starts[word] <= start }
   claim every index in start..cache.micros.size {
     is_right_at(cache.micros[index], index, cache.places, cache.starts, source)
-  } by {
-    if index < start + rule.steps.size {
-      prove cache.has_step(index, start, first, rule.steps)
-      prove source.rules.step_at(cache.places[index]) == rule.steps[index - start]
-      prove every step in 1..rule.steps.size + 1 {
-        is_at(
-          cache.places,
-          cache.starts,
-          start + step,
-          source.rules.onward(cache.places[index], step),
-        )
-      }
-    }
   }
 }
 
@@ -137,8 +113,6 @@ proof fn totals_are_kept(before: Cache, after: Cache, start: Int, source: Source
   require every index in start..after.micros.size { after.micros[index].runs == 0 }
   claim after.has_totals_of(before)
 
-  prove start == before.places.size
-    or is_right_at(before.micros[start], start, before.places, before.starts, source)
   prove every tally: Tally { after.total(tally) == before.total(tally) } by {
     prove every end in 0..after.places.size + 1 {
       runs_before(after.micros, after.places, tally, end)
@@ -158,15 +132,5 @@ pub proof fn runs_are_counted(before: [Micro], after: [Micro], places: [Place], 
     runs_before(after, places, tally, places.size)
       == runs_before(before, places, tally, places.size)
         + if tally.includes(places[index]) { after[index].runs - before[index].runs } else { 0 }
-  } by {
-    prove every end in 0..places.size + 1 {
-      runs_before(after, places, tally, end)
-        == runs_before(before, places, tally, end)
-          + if index < end and tally.includes(places[index]) {
-            after[index].runs - before[index].runs
-          } else {
-            0
-          }
-    }
   }
 }
