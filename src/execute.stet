@@ -108,6 +108,8 @@ pub fn run(
 
     spec instruction = rules.instruction_at(place, memory)
     spec effect = meaning.effect(instruction, place.address, now.registers, now.memory)
+
+    // The plain processor's next step is the one at this place, and this micro-op performs it.
     prove now.step(rules) == now.perform(place, rules)
     prove op == instruction.op and micro.performs(instruction, place.address)
     index = step(op, edit micro, index, places, starts, edit registers, edit memory) catch event {
@@ -127,9 +129,13 @@ pub fn run(
     steps_left -= 1
     spec history = history + [place]
     proof runs_are_counted(earlier, micros, places, at)
+
+    // The cache is still right, since the step didn't store to code.
     prove is_right_at(micro, at, places, starts, source)
     prove are_right(micros, places, starts, source)
     proof only_code_matters(micros, places, starts, source, Source { memory, rules })
+
+    // The loop and the plain processor are in the same state again.
     prove values_of(registers) == effect.on_registers(instruction, place.address, now.registers)
     prove memory == effect.on_memory(instruction, now.registers, now.memory)
     prove is_at(places, starts, index, now.perform(place, rules).machine.place)

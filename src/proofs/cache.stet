@@ -35,9 +35,9 @@ proof fn steps_are_in_order(cache: Cache, source: Source, start: Int, step: Int)
 
   if step > 0 {
     steps_are_in_order(cache, source, start, step - 1)
+    previous = start + step - 1
 
     // The step before this one is right, so what follows it is its rule's next step.
-    previous = start + step - 1
     prove is_right_at(cache.micros[previous], previous, cache.places, cache.starts, source)
   }
 }
