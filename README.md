@@ -84,14 +84,27 @@ A replacement is assembly code, and is never expanded again. Its numbers can hav
 Any other taken jump leaves the expansion, as do `halt` and `iret`. So put a counter before `original`. The module `stock` has ready-made rules and patterns.
 
 ## What's proved
-- The table picks the most specific pattern that matches a word, and picks none only if none matches.
-- The table refuses a pattern exactly when it's a duplicate or leaves an overlap ambiguous. It refuses to remove one exactly when it isn't there, or is the overlap of two others.
-- A refusal changes nothing. Installing or removing a rule never changes memory, a register or the core's place.
-- No word decodes to a private register.
-- Entering a handler saves the exact place and registers, and leaving it puts them back, apart from p0 to p7. Waiting interrupts are taken oldest first.
+**A run does just what a plain processor with no cache would.** That covers its outcome, memory, the registers, the place, the interrupts and which steps ran, for every program, table and size of memory, whatever calls came before. So the cache never runs stale code. The plain processor is src/model.stet, and src/meaning.stet has what each instruction does. proved.stet proves these of it:
+- A word runs under the most specific rule that matches it, whatever order the rules came in, and runs bare only if none matches.
+- Replacements aren't expanded again: what a rule's step does never depends on the table.
+- An expansion goes on one step at a time, unless a step branches, jumps, halts or returns, and it never goes back. However long a handler runs, its `iret` puts back the exact place and the r and t registers.
+- Only a store changes memory. Only a branch, a jump, an `iret` or an interrupt takes the program anywhere but its next word, and `jal` and `jalr` link that word's own address.
+- A word that no rule matches does the same whatever the private registers hold. It doesn't change them, except that `iret` puts back the t registers.
+- Pausing a run changes nothing. A step that faults has no effect, and every other step is counted once.
+
+These are proved too:
+- `counts()` gives exactly the steps and instructions that have run, each rule's steps and matches, and the interrupts taken.
+- `install` refuses a rule exactly when it's a duplicate or leaves an overlap ambiguous. `remove` refuses exactly when the rule isn't installed, or is the overlap of two others. A refusal names rules that really are in the way, and changes nothing. Neither call touches another rule, memory, a register, the place, the interrupts or the counts.
+- `Core.new`, `write`, `set_register`, `jump` and `interrupt` change just what they say. The first two fail exactly when the bytes don't fit.
+- A word's fields are where this page says, and `$a`, `$pc` and the other blanks stand for what it says.
+- A run always ends, and no index in the core, its cache or its inner loop is out of range.
 
 ## What's only tested
-Running is tested and not proved. That includes what each instruction does, that the core runs the rule that the table picks, that replacements aren't expanded again, that the program sees its own addresses, that it goes on from the place that was put back, and the counts. Tests compare the core with a plain one on random programs that overwrite themselves, while rules, interrupts and pauses come at random steps. The assembler and the stock rules have tests of their own. Indexes in the inner loop are checked at run time.
+The proofs start from a `Pattern` and from a rule's list of steps. Reading those from text is only tested, and so are the assembler, the stock rules, all printing, and `overhead` and `of_rule`, which read the counts. The plain processor shares the table of op codes and `$size`s with the real one, so only tests check that.
+
+Whether the plain processor is what this page describes is also tested. The core is compared with a third one, written separately, on random programs that overwrite themselves, while rules, patches, interrupts and pauses come at random steps.
+
+Three things are checked at run time, and panic: `of_rule` with an id that the core didn't give, a count that passes 2^63, and a rule of about 2^32 steps. Nothing is proved about time or memory.
 
 ## Speed
 A word is matched and expanded once, and then cached. On one x86-64 server core, a cached step took 1.2 to 2.4 ns with or without rules, and a word's first run took 50 to 100 ns, even with 10,000 rules that share a mask. Changing the table, or overwriting code that has run, empties the cache. Installing a rule compares it with every other. To time it yourself, run `stet build bench/main.stet -o tmp/bench && tmp/bench`.
