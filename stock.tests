@@ -30,6 +30,12 @@ test "a store whose end wraps around is caught" {
   expect core.run(99).stop == :check_failed(1)
 }
 
+test "an access to the last word is caught when the range ends inside that word" {
+  (op, code) = each(("sw", u32(1)), ("lw", u32(2)))
+  var core = guarded("{op} r1, r0, -4", 64, 0xffff_fffd)
+  expect core.run(99).stop == :check_failed(code)
+}
+
 test "a store goes to the address that was checked" {
   var core = guarded("addi r1, r0, 64\nsb r1, r1, 0\nhalt r0", 64, 65)
   _ = core.run(each(2..7))
