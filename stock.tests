@@ -36,6 +36,32 @@ test "an access to the last word is caught when the range ends inside that word"
   expect core.run(99).stop == :check_failed(code)
 }
 
+// The addresses within four bytes of where unsigned or signed numbers wrap.
+fn near_an_edge() -> List<u32> {
+  [0, 1 << 31].flat_map(edge => List.filled_by(9, i => u32.wrap(edge + i - 4)))
+}
+
+test "wherever the range and the access are, the check fails exactly if a byte is outside" {
+  (op, size, code) =
+    each(("sb", 1, 1), ("sh", 2, 1), ("sw", 4, 1), ("lb", 1, 2), ("lh", 2, 2), ("lw", 4, 2))
+  addresses = near_an_edge()
+  ready = guarded("{op} r1, r2, -3", 0, 0)
+  for low in addresses {
+    for high in addresses {
+      for address in addresses {
+        var core = copy ready
+        core.set_register(:p0, low)
+        core.set_register(:p1, high)
+        core.set_register(:r2, address +% 3)
+
+        // An access that passes the check may still be misaligned, or outside this small memory.
+        is_inside = low <= address and Int(address) + size <= high
+        expect (core.run(99).stop == :check_failed(u32(code))) == not is_inside
+      }
+    }
+  }
+}
+
 test "a store goes to the address that was checked" {
   var core = guarded("addi r1, r0, 64\nsb r1, r1, 0\nhalt r0", 64, 65)
   _ = core.run(each(2..7))
