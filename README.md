@@ -29,7 +29,7 @@ fn main() {
   Console.print("{core.run(max_steps: 1000)}")  // check_failed(7) at 0x0004, step 2 of rule 0
   Console.print("{core.register(:p2)}")  // 272
   counts = core.counts()
-  Console.print("{counts.of_rule(check).matches} {counts.overhead()}")  // 5 26
+  Console.print("{counts.of_rule(check).matches} {counts.overhead()}")  // 5 30
 }
 ```
 

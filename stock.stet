@@ -30,8 +30,9 @@ pub fn count_in(counter: PRegister, pattern: Pattern) -> Rule {
   assembled(pattern, "addi {counter.name}, {counter.name}, 1\noriginal")
 }
 
-// The second check catches an address whose end would wrap around to 0. The access goes through t0,
+// The last check catches an access whose end has wrapped around to 0. The access goes through t0,
 // so it uses the address that was checked even if the caller changes its base register meanwhile.
+// The address is checked before its end is worked out, so the caller can mend a stray one in t0.
 fn check_range(pattern: Pattern, low: PRegister, high: PRegister, code: u32) -> Rule {
   replacement = """
     addi  t0, $b, $imm
@@ -39,6 +40,7 @@ fn check_range(pattern: Pattern, low: PRegister, high: PRegister, code: u32) -> 
     ckltu t0, {high.name}, {code}
     addi  t1, t0, $size
     ckgeu {high.name}, t1, {code}
+    ckgeu t1, t0, {code}
     original b=t0, imm=0
     """
   assembled(pattern, replacement)

@@ -69,6 +69,13 @@ test "a store goes to the address that was checked" {
   expect core.run(99).stop == :halted(0) and core.memory[64] == 100 and core.memory[100] == 0
 }
 
+test "a store that starts outside the range goes on once the caller mends its address in t0" {
+  var core = guarded("addi r1, r0, 7\nsw r1, r0, {each(60, 72)}\nhalt r0", 64, 72)
+  expect core.run(99).stop == :check_failed(1)
+  core.set_register(:t0, 68)
+  expect core.run(99).stop == :halted(0) and core.memory.le32(68) == 7
+}
+
 test "loads are checked too" {
   var core = guarded("lw r1, r0, 64\nlw r1, r0, 68", 64, 71)
   expect "{core.run(99)}" == "check_failed(2) at 0x0004, step 4 of rule 1"

@@ -10,5 +10,5 @@ fn main() -> u8 {
   core.jump(0xffff_fff8)
   outcome = core.run(100)
   Console.print("{outcome}")
-  if outcome.stop == :halted(42) and core.counts().steps == 9 { 0 } else { 1 }
+  if outcome.stop == :halted(42) and core.counts().steps == 10 { 0 } else { 1 }
 }
