@@ -157,6 +157,16 @@ test "counts and overhead are exact, however the run is cut up" {
   expect core.counts() == totals
 }
 
+test "counts that were taken before a rule was installed have nothing for it" {
+  var core = boot(three_stores)
+  _ = core.run(3)
+  before = core.counts()
+  stores = core.install(rule_for("0100", "nop\noriginal"))
+  expect core.run(99).stop == :halted(0)
+  expect core.counts().of_rule(stores) == RuleCounts { matches: 2, steps: 4 }
+  expect before.of_rule(stores) == RuleCounts { matches: 0, steps: 0 }
+}
+
 test "a step that faults isn't counted" {
   var core = boot("nop")
   core.install(rule_for("", "nop\nckne r0, r0, 1"))
