@@ -14,7 +14,12 @@ pub data Counts { instructions: Int, steps: Int, interrupts: Int, rules: List<Ru
 
 pub fn Counts.overhead(self) -> Int { @steps - @instructions }
 
-pub fn Counts.of_rule(self, id: RuleId) -> RuleCounts { @rules[Int(id)] }
+pub fn Counts.of_rule(self, id: RuleId) -> RuleCounts {
+  claim result.steps == @of(:steps_of(id)) and result.matches == @of(:matches_of(id))
+  claim never panics
+
+  @rules[Int(id)]
+}
 
 // Makes sure that the first `rule_count` rules are listed.
 internal fn Counts.list_rules(edit self, rule_count: Int) {
