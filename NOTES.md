@@ -24,4 +24,4 @@
 - A handler's expansions share the p registers with the one that it interrupted. Only an update that takes one step is safe from them.
 - Taking an interrupt costs no step. A halted core leaves interrupts waiting, and `iret` outside a handler is a fault.
 - `jump` abandons an expansion that has begun, but doesn't end a handler.
-- A removed rule keeps its id and its counts.
+- A removed rule keeps its id and its counts. `of_rule` gives zeros for an id that hadn't been given out when the counts were taken.

@@ -93,18 +93,18 @@ Any other taken jump leaves the expansion, as do `halt` and `iret`. So put a cou
 - Pausing a run changes nothing. A step that faults has no effect, and every other step is counted once.
 
 These are proved too:
-- `counts()` gives exactly the steps and instructions that have run, each rule's steps and matches, and the interrupts taken.
+- `counts()` gives exactly the steps and instructions that have run, each rule's steps and matches, and the interrupts taken. `of_rule` reads them for any id.
 - `install` refuses a rule exactly when it's a duplicate or leaves an overlap ambiguous. `remove` refuses exactly when the rule isn't installed, or is the overlap of two others. A refusal names rules that really are in the way, and changes nothing. Neither call touches another rule, memory, a register, the place, the interrupts or the counts.
 - `Core.new`, `write`, `set_register`, `jump` and `interrupt` change just what they say. The first two fail exactly when the bytes don't fit.
 - A word's fields are where this page says, and `$a`, `$pc` and the other blanks stand for what it says.
 - A run always ends, and no index in the core, its cache or its inner loop is out of range.
 
 ## What's only tested
-The proofs start from a `Pattern` and from a rule's list of steps. Reading those from text is only tested, and so are the assembler, the stock rules, all printing, and `overhead` and `of_rule`, which read the counts. The plain processor shares the table of op codes and `$size`s with the real one, so only tests check that.
+The proofs start from a `Pattern` and from a rule's list of steps. Reading those from text is only tested, and so are the assembler, the stock rules, all printing, and the subtraction in `overhead`. The plain processor shares the table of op codes and `$size`s with the real one, so only tests check that.
 
 Whether the plain processor is what this page describes is also tested. The core is compared with a third one, written separately, on random programs that overwrite themselves, while rules, patches, interrupts and pauses come at random steps.
 
-Three things are checked at run time, and panic: `of_rule` with an id that the core didn't give, a count that passes 2^63, and a rule of about 2^32 steps. Nothing is proved about time or memory.
+Two things are checked at run time, and panic: a count that passes 2^63, and a rule of about 2^32 steps. Nothing is proved about time or memory.
 
 ## Speed
 A word is matched and expanded once, and then cached. On one x86-64 server core, a cached step took 1.2 to 2.4 ns with or without rules, and a word's first run took 50 to 100 ns, even with 10,000 rules that share a mask. Changing the table, or overwriting code that has run, empties the cache. Installing a rule compares it with every other. To time it yourself, run `stet build bench/main.stet -o tmp/bench && tmp/bench`.

@@ -14,11 +14,12 @@ pub data Counts { instructions: Int, steps: Int, interrupts: Int, rules: List<Ru
 
 pub fn Counts.overhead(self) -> Int { @steps - @instructions }
 
+// A rule that hadn't been installed when these counts were taken has run nothing.
 pub fn Counts.of_rule(self, id: RuleId) -> RuleCounts {
   claim result.steps == @of(:steps_of(id)) and result.matches == @of(:matches_of(id))
   claim never panics
 
-  @rules[Int(id)]
+  @rules.get(Int(id)) else RuleCounts { matches: 0, steps: 0 }
 }
 
 // Makes sure that the first `rule_count` rules are listed.
