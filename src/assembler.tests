@@ -46,6 +46,10 @@ test complaint {
   "9 lives: nop"       => "line 1: `9 lives` can't be a label"
 }
 
+test "a program can fill the last word of the address space" {
+  expect assemble("nop", origin: 0xffff_fffc).bytes == [0, 0, 0, 1]
+}
+
 test "a program can't run past the last address" {
   expect assemble("nop\nnop\nnop", origin: 0xffff_fff4) fails SyntaxError { line: 3, .. }
 }
