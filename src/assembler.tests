@@ -50,6 +50,21 @@ test "a program can fill the last word of the address space" {
   expect assemble("nop", origin: 0xffff_fffc).bytes == [0, 0, 0, 1]
 }
 
+test "a program assembles wherever its bytes fit, and only its labels' addresses change" {
+  text = "top: beq r0, r0, end\nli r1, 5\njal r0, top\n.word end\nend:"
+  origin = u32.wrap(each(0, 1 << 31) + each(-24..=4))
+  if Int(origin) + 20 > 1 << 32 {
+    expect assemble(text, origin) fails SyntaxError { .. }
+    return
+  }
+
+  program = assemble(text, origin)
+  end = origin +% 20
+  expect program.labels == Map.of_pairs([("top", origin), ("end", end)])
+  expect program.bytes.load_le32s(word => word)
+    == [0x5000_0005, 0x2910_0000, 0x2011_0005, 0x6000_fffd, end]
+}
+
 test "a program can't run past the last address" {
   expect assemble("nop\nnop\nnop", origin: 0xffff_fff4) fails SyntaxError { line: 3, .. }
 }
