@@ -15,6 +15,7 @@
 
 ## Other rules
 - Arithmetic and addresses wrap at 32 bits, and a shift uses the low five bits of its count. Dividing by zero is a fault.
+- A program can be assembled up to the very last address. A label just after that is 0.
 - A fetch, a load or a store that isn't aligned to its size is a fault. That's reported before one for being outside memory.
 - A jump to a bad address succeeds, and the fetch there is what faults.
 - An unassigned op is illegal only if it runs, so a rule can give it a meaning.

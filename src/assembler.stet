@@ -7,11 +7,15 @@ pub data Program { bytes: List<u8>, labels: Map<Text, u32> }
 
 pub fn assemble(text: Str, origin: u32 = 0) -> Program fails SyntaxError {
   source = syntax.parse(text)
-  var addresses: List<u32> = [origin], end = origin
+  var addresses: List<u32> = [origin], end = Int(origin)
   for statement in source.statements {
-    end = u32.of(Int(end) + word_size * word_count(statement))
-      else fail statement.error("the program reaches the end of the address space")
-    addresses.push(end)
+    end += word_size * word_count(statement)
+    if end > 1 << 32 {
+      fail statement.error("the program runs past the last address")
+    }
+
+    // As for a running program, the address after the last word is 0.
+    addresses.push(u32.wrap(end))
   }
 
   var program = Program { bytes: [], labels: Map() }
@@ -57,7 +61,7 @@ fn instruction(statement: Statement, address: u32, labels: Map<Text, u32>) -> In
   op = statement.op()
   operands = statement.operands_for(op.form)
   imm = if op.has_target() and labels.get(operands.imm) is some(target) {
-    u32.wrap((Int(target) - Int(address)) / word_size)
+    u32.wrap(i32.wrap(target -% address) / word_size)
   } else {
     value(statement, operands.imm, labels)
   }

@@ -66,5 +66,5 @@ test "a program assembles wherever its bytes fit, and only its labels' addresses
 }
 
 test "a program can't run past the last address" {
-  expect assemble("nop\nnop\nnop", origin: 0xffff_fff4) fails SyntaxError { line: 3, .. }
+  expect assemble("nop\nnop\nnop", origin: 0xffff_fff8) fails SyntaxError { line: 3, .. }
 }

@@ -4,7 +4,7 @@ import rewriter/stock
 
 fn main() -> u8 {
   var core = Core.new(assemble("lw r2, r0, -16\nhalt r2").bytes, memory_size: 1 << 32)
-  core.write(0xffff_fff8, assemble("addi r1, r0, 42\nsw r1, r0, -16").bytes)
+  core.write(0xffff_fff8, assemble("addi r1, r0, 42\nsw r1, r0, -16", origin: 0xffff_fff8).bytes)
   core.set_register(:p1, 0xffff_fff4)
   core.install(stock.check_stores(:p0, :p1, code: 1))
   core.jump(0xffff_fff8)
