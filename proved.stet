@@ -50,21 +50,29 @@ pub proof fn replacements_are_not_expanded(
 }
 
 // Rule 4. An expansion that has begun runs the step that it's at, and then moves on by exactly
-// one, unless that step is a branch, a jump, a halt or an iret. Even those can't repeat a step.
+// one, unless that step takes a branch, jumps, halts or returns. Even those can't repeat a step. A
+// word that no rule matches moves on in the same way.
 pub proof fn no_step_is_lost_or_repeated(machine: Machine, rules: Rules) {
   spec after = machine.step(rules)
   spec ran = last_step(after)
-  spec op = next_instruction(machine, rules).op
+  spec instruction = next_instruction(machine, rules)
+  spec op = instruction.op
+  spec effect = meaning.effect(instruction, ran.address, machine.registers, machine.memory)
 
   require has_run(machine, after)
 
   claim ran.address == machine.place.address
     and (machine.place.expansion is none or ran == machine.place)
-  claim if ran.expansion is some(step) and not op.has_target() and op is not :jalr | :halt | :iret {
-    if step.step + 1 < rules.steps_at(ran).size {
-      after.machine.place.expansion?.step == step.step + 1
+  claim if effect is not :branches(_) | :calls(_) | :halts(_) | :returns {
+    has_reached(after.machine, (ran.expansion?.step else 0) + 1, ran, rules)
+  }
+
+  // A skip that's taken lands on its label, and any other jump leaves the expansion.
+  claim if effect is :branches(address) | :calls(address) {
+    if op != :jalr and rules.step_at(ran)?.skips_to is some(label) {
+      has_reached(after.machine, label, ran, rules)
     } else {
-      after.machine.place == Place { address: wrapped(ran.address + 4) }
+      after.machine.place == Place { address }
     }
   }
 
@@ -77,6 +85,16 @@ pub proof fn no_step_is_lost_or_repeated(machine: Machine, rules: Rules) {
   }
 
   prove after == machine.perform(ran, rules)
+}
+
+// Whether a machine is at this step of the word that ran, or at the next word if it has no such
+// step.
+spec fn has_reached(machine: Machine, step: Int, ran: Place, rules: Rules) -> Bool {
+  if step < rules.steps_at(ran).size {
+    machine.place.expansion?.step == step
+  } else {
+    machine.place == Place { address: wrapped(ran.address + 4) }
+  }
 }
 
 // However long a handler runs, and whatever it and its rules do, it ends where the interrupt came.
