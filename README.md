@@ -88,7 +88,7 @@ Any other taken jump leaves the expansion, as do `halt` and `iret`. So put a cou
 - A word runs under the most specific rule that matches it, whatever order the rules came in, and runs bare only if none matches.
 - Replacements aren't expanded again: what a rule's step does never depends on the table.
 - An expansion goes on one step at a time, and the program one word at a time, unless a step takes a branch, jumps, halts or returns. A skip lands on its label, and an expansion never goes back.
-- However long a handler runs, its `iret` puts back the exact place and the r and t registers.
+- However long a handler runs, its `iret` always puts back the exact place and the r and t registers, and leaves the p registers alone. No other step ends a handler.
 - Only a store changes memory. Only a branch, a jump, an `iret` or an interrupt takes the program anywhere but its next word, and `jal` and `jalr` link the next word's address, even in an expansion.
 - A word that no rule matches does the same whatever the private registers hold. It doesn't change them, except that `iret` puts back the t registers.
 - Pausing a run changes nothing. A step that faults has no effect, and every other step is counted once.

@@ -2,7 +2,7 @@
 // src/model.stet. `Core.run` is proved to do just what that does, so they hold for a Core too.
 
 import ./src/isa { Instruction }
-import ./src/meaning { word_at, wrapped }
+import ./src/meaning { bad_access, word_at, wrapped }
 import ./src/model { Machine, Progress, Rules, Saved }
 import ./src/outcome { Place }
 import ./src/pattern { within_means_fewer_words }
@@ -115,13 +115,18 @@ pub proof fn interrupt_resumes_exactly(machine: Machine, rules: Rules, steps: In
   }
 }
 
-// The same for one step, so it holds even if the rules or memory change while a handler runs.
+// The same for one step, so it holds even if the rules or memory change while a handler runs. An
+// iret always ends the handler, and nothing else does. It keeps what the handler's rules counted.
 pub proof fn handler_keeps_the_place(machine: Machine, rules: Rules, saved: Saved) {
   spec after = machine.take_interrupt().step(rules).machine
 
   require machine.suspended == saved
 
-  claim after.suspended == saved or has_returned(after, saved)
+  claim if can_fetch(machine) and next_instruction(machine, rules).op == :iret {
+    has_returned(after, saved) and every i in 16..24 { after.registers[i] == machine.registers[i] }
+  } else {
+    after.suspended == saved
+  }
 }
 
 spec fn has_returned(machine: Machine, saved: Saved) -> Bool {
@@ -218,7 +223,14 @@ spec fn last_step(after: Progress) -> Place {
   after.machine.history.last() else after.machine.place
 }
 
-// The instruction that a machine's next step runs.
+spec fn can_fetch(machine: Machine) -> Bool {
+  machine.place.expansion is not none
+    or bad_access(machine.place.address, 4, machine.memory) is none
+}
+
+// The instruction that a machine's next step tries, whether or not it faults.
 spec fn next_instruction(machine: Machine, rules: Rules) -> Instruction {
-  rules.instruction_at(last_step(machine.step(rules)), machine.memory)
+  Place { address, expansion } = machine.place
+  first = rules.first_step(address, word_at(machine.memory, address))
+  rules.instruction_at(if expansion is none { first } else { machine.place }, machine.memory)
 }
