@@ -92,6 +92,15 @@ test "a refusal names the rules that are in the way" {
   expect core.remove(settling) fails :settles_overlap(a, b) and [a, b] == [stores, other]
 }
 
+test "a refusal or a bad argument says what's wrong" {
+  expect "{Refusal.duplicate(RuleId(3))}" == "rule 3 already has this pattern"
+  expect "{Refusal.settles_overlap(RuleId(1), RuleId(2))}"
+    == "without it, rules 1 and 2 would be ambiguous"
+  expect "{Refusal.not_installed}" == "that rule isn't installed"
+  expect "{OutsideMemory { address: 0x40, size: 2 }}" == "memory doesn't have 2 bytes at 0x0040"
+  expect "{BadPattern { text: "012" }}" == "`012` isn't a pattern of up to 32 of 0, 1 and x"
+}
+
 test "a thousand rules can be installed, run and removed" {
   var image = List<u8>()
   for imm in u32(0)..1000 { image.put_le32(0xf000_0000 | imm) }

@@ -36,6 +36,13 @@ fn complaint(text: Str) -> Text {
 test complaint {
   "nop\nfly r1"        => "line 2: `fly` isn't an instruction"
   "add r1, r2"         => "line 1: `add` takes three registers"
+  "nop r1"             => "line 1: `nop` takes no operands"
+  "halt"               => "line 1: `halt` takes a register"
+  "trap"               => "line 1: `trap` takes a number"
+  "li r1"              => "line 1: `li` takes a register and a number"
+  "jal top"            => "line 1: `jal` takes a register and a label"
+  "sw r1 r2 4"         => "line 1: `sw` takes two registers and a number"
+  "beq r1, top"        => "line 1: `beq` takes two registers and a label"
   "add r1, r2, r16"    => "line 1: `r16` isn't a register"
   "add r1, p0, r2"     => "line 1: only a rule can use p0"
   "addi r1, r2, 32768" => "line 1: 32768 isn't from -32768 to 32767"

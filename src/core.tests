@@ -49,6 +49,13 @@ test stop_of {
   "jal r0, -1"                          => :outside_memory(0xffff_fffc)
 }
 
+test "li loads any number, however it's written" (high: u16, low: u16) {
+  value = (u32(high) << 16) | u32(low)
+  for text in ["{value}", "{i32.wrap(value)}", "0x{value.hex(8)}"] {
+    expect stop_of("li r1, {text}\nhalt r1") == :halted(value)
+  }
+}
+
 test "a run can be cut into pieces of any size" {
   var core = boot("addi r1, r0, 10\ntop: add r2, r2, r1\naddi r1, r1, -1\nbne r1, r0, top\nhalt r2")
   piece = each(1..40)
