@@ -3,6 +3,8 @@
 ## Open questions
 - **What does "most specific" mean?** Here one pattern is more specific than another if the other matches every word that it does, and more. Two patterns that overlap without either being inside the other are ambiguous, even if one fixes more bits. They're accepted only if a third rule already has exactly their overlap as its pattern. Several smaller rules that cover the overlap between them don't count.
 - **Should steps after a taken jump run?** Here they don't: the jump leaves the expansion at once.
+- **Should a failed check start its expansion again?** Here only the failed step is tried again. So if the caller moves a stock rule's range meanwhile, the limit that had passed isn't checked again, and the store can land outside the new range. Starting again would repeat the rule's earlier steps, such as a counter. A caller who wants that can `jump` to the word.
+- **Should the caller be able to end a handler?** Here only an `iret` does. If a handler faults or halts, and the caller jumps back to the program, later interrupts wait for ever. The way out is to `jump` to an `iret`.
 
 ## Rules that must always hold
 1. Of the rules that match an instruction, the most specific one runs, whatever order they were installed in.

@@ -105,7 +105,7 @@ The proofs start from a `Pattern` and from a rule's list of steps. Reading those
 
 Whether the plain processor is what this page describes is also tested. The core is compared with a third one, written separately, on random programs that overwrite themselves, while rules, patches, interrupts and pauses come at random steps.
 
-Two things are checked at run time, and panic: a count that passes 2^63, and a rule of about 2^32 steps. Nothing is proved about time or memory.
+These are checked at run time, and panic: a count that passes 2^63, a rule of about 2^32 steps, and an argument that's outside its type, such as a negative size, a `Pattern` with bits outside its mask, or a stock rule's register that isn't a p register. So are the indexes in the assembler and in adding up a rule's counts, and that a rule's steps only skip forward, though only a bug could fail those. Nothing is proved about time or memory.
 
 ## Speed
 A word is matched and expanded once, and then cached. On one x86-64 server core, a cached step took 1.2 to 2.4 ns with or without rules, and a word's first run took 50 to 100 ns, even with 10,000 rules that share a mask. Changing the table, or overwriting code that has run, empties the cache. Installing a rule compares it with every other. To time it yourself, run `stet build bench/main.stet -o tmp/bench && tmp/bench`.

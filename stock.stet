@@ -14,7 +14,8 @@ pub const branches: Pattern = Pattern { mask: 0xf000_0000, bits: 0x5000_0000 }
 pub type PRegister = Register where it is :p0 | :p1 | :p2 | :p3 | :p4 | :p5 | :p6 | :p7
 
 // Stops with `check_failed(code)` before a store that has any byte below the address in `low`, or
-// at or above the one in `high`. The store's address is then in t0.
+// at or above the one in `high`. The store's address is then in t0. Going on doesn't repeat a
+// check that has passed, so after you move or narrow the range, `jump` to the store's own word.
 pub fn check_stores(low: PRegister, high: PRegister, code: u32) -> Rule {
   check_range(stores, low, high, code)
 }

@@ -76,6 +76,15 @@ test "a store that starts outside the range goes on once the caller mends its ad
   expect core.run(99).stop == :halted(0) and core.memory.le32(68) == 7
 }
 
+test "jumping back to a store checks it against the whole of a range that has moved" {
+  var core = guarded("addi r1, r0, 7\nsw r1, r0, 80\nhalt r0", 64, 72)
+  expect core.run(99).stop == :check_failed(1)
+  core.set_register(:p0, 96)
+  core.set_register(:p1, 128)
+  core.jump(core.place.address)
+  expect core.run(99).stop == :check_failed(1) and core.memory[80] == 0
+}
+
 test "loads are checked too" {
   var core = guarded("lw r1, r0, 64\nlw r1, r0, 68", 64, 71)
   expect "{core.run(99)}" == "check_failed(2) at 0x0004, step 4 of rule 1"
