@@ -121,6 +121,7 @@ pub fn run(
         only_code_matters(micros, places, starts, source, Source { memory, rules })
       }
 
+      // The step that ends the loop isn't counted here.
       proof runs_are_counted(earlier, micros, places, at)
       return Ending { event, index, steps_left, history: proof_only(history) }
     }
@@ -135,10 +136,12 @@ pub fn run(
     prove are_right(micros, places, starts, source)
     proof only_code_matters(micros, places, starts, source, Source { memory, rules })
 
-    // The loop and the plain processor are in the same state again.
+    // The step had its instruction's effect on the registers, on memory and on the place.
     prove values_of(registers) == effect.on_registers(instruction, place.address, now.registers)
     prove memory == effect.on_memory(instruction, now.registers, now.memory)
     prove is_at(places, starts, index, now.perform(place, rules).machine.place)
+
+    // So the loop and the plain processor are in the same state again.
     prove now.perform(place, rules)
       == Progress { machine: moved(machine, places[index], registers, memory, history) }
   }
