@@ -10,6 +10,7 @@ import ./src/isa
 import ./src/outcome
 import ./src/pattern
 import ./src/pattern_table
+import ./src/probe
 import ./src/rule
 import ./src/syntax
 
@@ -26,6 +27,8 @@ pub type RuleCounts = counts.RuleCounts
 pub type Pattern = pattern.Pattern
 pub type BadPattern = pattern.BadPattern
 pub type Rule = rule.Rule
+pub type Probe = probe.Probe
+pub type BadAddresses = probe.BadAddresses
 pub type RuleId = pattern_table.RuleId
 pub type Refusal = pattern_table.Refusal
 pub type Register = isa.Register

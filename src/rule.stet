@@ -6,15 +6,15 @@ import ./pattern { Pattern }
 import ./syntax { Source, Statement, SyntaxError }
 
 // A register that a step names, or one of the matched word's.
-type Operand = named(Register) | a | b | c
+pub type Operand = named(Register) | a | b | c
 
 // A number that a step gives, or one of the matched word's.
 type Value = number(u32) | imm | pc | word | size
 
 // The defaults give the matched instruction itself.
 pub type Step {
-  op: Op? = none,
-  a: Operand = :a,
+  pub readonly op: Op? = none,
+  pub readonly a: Operand = :a,
   b: Operand = :b,
   c: Operand = :c,
   imm: Value = :imm,
@@ -52,7 +52,7 @@ pub fn Rule.new(pattern: Pattern, replacement: Str) -> Rule fails SyntaxError {
   Rule { pattern, steps }
 }
 
-fn read_step(statement: Statement, source: Source) -> Step fails SyntaxError {
+pub fn read_step(statement: Statement, source: Source) -> Step fails SyntaxError {
   if statement.name == "original" { return read_original(statement) }
 
   // A step's number can have all 32 bits, so li is just an addi.
