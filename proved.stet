@@ -1,20 +1,20 @@
 // What the rules in NOTES.md are there to prevent, each proved of the plain processor in
 // src/model.stet. `Core.run` is proved to do just what that does, so they hold for a Core too.
 
+import ./src/cursor { Cursor }
 import ./src/isa { Instruction }
 import ./src/meaning { bad_access, word_at, wrapped }
 import ./src/model { Machine, Progress, Rules, Saved }
-import ./src/outcome { Place }
 import ./src/pattern { within_means_fewer_words }
 import ./src/pattern_table { PatternTable }
 
 // Rule 1. A word runs under the most specific rule that matches it, and bare only if none does.
 pub proof fn most_specific_rule_runs(machine: Machine, rules: Rules) {
-  spec word = word_at(machine.memory, machine.place.address)
+  spec word = word_at(machine.memory, machine.cursor.address)
   spec installed = rules.patterns.rules
   spec after = machine.step(rules)
 
-  require machine.place.expansion is none and has_run(machine, after)
+  require machine.cursor.expansion is none and has_run(machine, after)
 
   claim if last_step(after).expansion is some(ran) {
     ran.step == 0 and ran.word == word and any best, id in installed {
@@ -41,12 +41,12 @@ pub proof fn replacements_are_not_expanded(
   machine: Machine,
   rules: Rules,
   patterns: PatternTable,
-  place: Place,
+  cursor: Cursor,
 ) {
   spec others = Rules { ..rules, patterns }
 
-  claim machine.perform(place, rules) == machine.perform(place, others)
-  claim if machine.place.expansion is not none { machine.step(rules) == machine.step(others) }
+  claim machine.perform(cursor, rules) == machine.perform(cursor, others)
+  claim if machine.cursor.expansion is not none { machine.step(rules) == machine.step(others) }
 }
 
 // Rule 4. An expansion that has begun runs the step that it's at, and then moves on by exactly
@@ -61,8 +61,8 @@ pub proof fn no_step_is_lost_or_repeated(machine: Machine, rules: Rules) {
 
   require has_run(machine, after)
 
-  claim ran.address == machine.place.address
-    and (machine.place.expansion is none or ran == machine.place)
+  claim ran.address == machine.cursor.address
+    and (machine.cursor.expansion is none or ran == machine.cursor)
   claim if effect is not :branches(_) | :calls(_) | :halts(_) | :returns {
     has_reached(after.machine, (ran.expansion?.step else 0) + 1, ran, rules)
   }
@@ -72,16 +72,16 @@ pub proof fn no_step_is_lost_or_repeated(machine: Machine, rules: Rules) {
     if op != :jalr and rules.step_at(ran)?.skips_to is some(label) {
       has_reached(after.machine, label, ran, rules)
     } else {
-      after.machine.place == Place { address }
+      after.machine.cursor == Cursor { address }
     }
   }
 
-  claim if after.machine.place.expansion is some(next) and op != :iret {
+  claim if after.machine.cursor.expansion is some(next) and op != :iret {
     ran.expansion is some(step)
       and next.rule == step.rule
       and next.word == step.word
       and next.step > step.step
-      and after.machine.place.address == ran.address
+      and after.machine.cursor.address == ran.address
   }
 
   prove after == machine.perform(ran, rules)
@@ -89,18 +89,18 @@ pub proof fn no_step_is_lost_or_repeated(machine: Machine, rules: Rules) {
 
 // Whether a machine is at this step of the word that ran, or at the next word if it has no such
 // step.
-spec fn has_reached(machine: Machine, step: Int, ran: Place, rules: Rules) -> Bool {
+spec fn has_reached(machine: Machine, step: Int, ran: Cursor, rules: Rules) -> Bool {
   if step < rules.steps_at(ran).size {
-    machine.place.expansion?.step == step
+    machine.cursor.expansion?.step == step
   } else {
-    machine.place == Place { address: wrapped(ran.address + 4) }
+    machine.cursor == Cursor { address: wrapped(ran.address + 4) }
   }
 }
 
 // However long a handler runs, and whatever it and its rules do, it ends where the interrupt came.
 pub proof fn interrupt_resumes_exactly(machine: Machine, rules: Rules, steps: Int) {
   spec after = machine.run(rules, steps).machine
-  spec saved = Saved { place: machine.place, registers: machine.registers }
+  spec saved = Saved { cursor: machine.cursor, registers: machine.registers }
 
   require machine.has_interrupt_to_take() and machine.halt is none and steps > 0
   require every sooner in 1..steps { machine.run(rules, sooner).machine.suspended is not none }
@@ -131,7 +131,7 @@ pub proof fn handler_keeps_the_place(machine: Machine, rules: Rules, saved: Save
 
 spec fn has_returned(machine: Machine, saved: Saved) -> Bool {
   machine.suspended is none
-    and machine.place == saved.place
+    and machine.cursor == saved.cursor
     and every i in 0..28 { 16 <= i < 24 or machine.registers[i] == saved.registers[i] }
 }
 
@@ -140,14 +140,14 @@ spec fn has_returned(machine: Machine, saved: Saved) -> Bool {
 pub proof fn bytes_and_addresses_stay(machine: Machine, rules: Rules) {
   spec after = machine.step(rules).machine
   spec instruction = next_instruction(machine, rules)
-  spec next_word = wrapped(machine.place.address + 4)
+  spec next_word = wrapped(machine.cursor.address + 4)
 
   require has_run(machine, machine.step(rules))
 
   claim after.memory.size == machine.memory.size
   claim instruction.op is :sb | :sh | :sw or after.memory == machine.memory
   claim if not instruction.op.has_target() and instruction.op is not :jalr | :iret {
-    after.place.address == machine.place.address or after.place.address == next_word
+    after.cursor.address == machine.cursor.address or after.cursor.address == next_word
   }
 
   claim if instruction.op is :jal | :jalr and instruction.a != :r0 {
@@ -158,10 +158,10 @@ pub proof fn bytes_and_addresses_stay(machine: Machine, rules: Rules) {
 // Rule 6. A word that no rule matches does the same whatever the private registers hold, and leaves
 // them alone, except that an iret puts back the t registers.
 pub proof fn private_registers_are_hidden(machine: Machine, other: Machine, rules: Rules) {
-  spec word = word_at(machine.memory, machine.place.address)
+  spec word = word_at(machine.memory, machine.cursor.address)
   spec (one, two) = (machine.step(rules), other.step(rules))
 
-  require machine.place.expansion is none and rules.patterns.winner(word) is none
+  require machine.cursor.expansion is none and rules.patterns.winner(word) is none
   require looks_the_same(machine, other)
 
   claim one.stopped == two.stopped and looks_the_same(one.machine, two.machine)
@@ -173,7 +173,7 @@ pub proof fn private_registers_are_hidden(machine: Machine, other: Machine, rule
 spec fn looks_the_same(one: Machine, two: Machine) -> Bool {
   one == Machine { ..two, registers: one.registers, suspended: one.suspended }
     and (every i in 0..16 { one.registers[i] == two.registers[i] })
-    and one.suspended?.place == two.suspended?.place
+    and one.suspended?.cursor == two.suspended?.cursor
     and if one.suspended is some(a) and two.suspended is some(b) {
       every i in 0..16 { a.registers[i] == b.registers[i] }
     } else {
@@ -219,18 +219,18 @@ spec fn has_run(before: Machine, after: Progress) -> Bool {
   after.machine.history.size > before.history.size
 }
 
-spec fn last_step(after: Progress) -> Place {
-  after.machine.history.last() else after.machine.place
+spec fn last_step(after: Progress) -> Cursor {
+  after.machine.history.last() else after.machine.cursor
 }
 
 spec fn can_fetch(machine: Machine) -> Bool {
-  machine.place.expansion is not none
-    or bad_access(machine.place.address, 4, machine.memory) is none
+  machine.cursor.expansion is not none
+    or bad_access(machine.cursor.address, 4, machine.memory) is none
 }
 
 // The instruction that a machine's next step tries, whether or not it faults.
 spec fn next_instruction(machine: Machine, rules: Rules) -> Instruction {
-  Place { address, expansion } = machine.place
+  Cursor { address, expansion } = machine.cursor
   first = rules.first_step(address, word_at(machine.memory, address))
-  rules.instruction_at(if expansion is none { first } else { machine.place }, machine.memory)
+  rules.instruction_at(if expansion is none { first } else { machine.cursor }, machine.memory)
 }

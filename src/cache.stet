@@ -7,10 +7,10 @@ must only panic explicitly
 part proofs/cache
 
 import ./counts { Counts, Tally }
+import ./cursor { Cursor, Position }
 import ./isa { Instruction, Op, Register, word_size }
 import ./meaning { word_at }
 import ./model { Rules }
-import ./outcome { Expansion, Place }
 import ./pattern_table { RuleId }
 import ./rule { Rule, Step }
 
@@ -39,7 +39,7 @@ pub data Micro {
 pub type Cache {
   // The last one is always a link, so every step has a micro-op after it.
   pub micros: List<Micro> = [Micro {}],
-  pub readonly places: List<Place> = [Place { address: 0 }],
+  pub readonly cursors: List<Cursor> = [Cursor { address: 0 }],
   // The index of each word's first micro-op. Only the pages that cover code are ever written.
   pub readonly starts: List<u32>,
   // The index of the latest expansion that `resume` had to decode again.
@@ -62,31 +62,31 @@ pub fn Cache.clear(edit self) {
   proved require @can_be_cleared()
   claim @is_empty() and @starts.size == old @starts.size and @has_totals_of(old self)
 
-  for index, place in @places {
+  for index, cursor in @cursors {
     invariant every tally: Tally {
-      @earlier.of(tally) == (old @earlier).of(tally) + runs_before(@micros, @places, tally, index)
+      @earlier.of(tally) == (old @earlier).of(tally) + runs_before(@micros, @cursors, tally, index)
     }
 
-    // Each start has a place with its address, so this loop reaches them all.
+    // Each start has a cursor with its address, so this loop reaches them all.
     invariant every word in 0..@starts.size {
       @starts[word] == unknown or (@starts[word] == (old @starts)[word] and @starts[word] >= index)
     }
 
-    @earlier.record(place, @micros[index].runs)
-    if edit @starts.get(place.address / word_size) is some(start) { start = unknown }
+    @earlier.record(cursor.place(), @micros[index].runs)
+    if edit @starts.get(cursor.address / word_size) is some(start) { start = unknown }
   }
 
   @resumed = unknown
   @micros.truncate(1)
-  @places.truncate(1)
+  @cursors.truncate(1)
 }
 
 pub fn Cache.counts(self) -> Counts {
-  proved require @micros.size == @places.size
+  proved require @micros.size == @cursors.size
   claim every tally: Tally { result.of(tally) == @total(tally) }
 
   var totals = @earlier
-  for index, place in @places { totals.record(place, @micros[index].runs) }
+  for index, cursor in @cursors { totals.record(cursor.place(), @micros[index].runs) }
   totals
 }
 
@@ -109,17 +109,17 @@ pub inline fn start_of(starts: [u32], address: u32) -> u32? {
 pub fn Cache.add_plain(edit self, address: u32, word: u32, source: ProofOnly<Source>) -> Size {
   proved require @is_right(source) and is_start_free(@starts, address)
   proved require word == word_at(source.memory, address)
-  proved require source.rules.first_step(address, word) == Place { address }
+  proved require source.rules.first_step(address, word) == Cursor { address }
   claim @is_right(source) and is_start(@starts, address, result) and @has_totals_of(old self)
 
   @make_room(source)
   spec before = self
   start = @begin_word(address)
-  @push(lower(isa.decode(word), address), Place { address })
+  @push(lower(isa.decode(word), address), Cursor { address })
   @push_link(address +% word_size)
   proof earlier_stay_right(before, self, start, source)
   proof totals_are_kept(before, self, start, source)
-  prove is_right_at(@micros[start], start, @places, @starts, source)
+  prove is_right_at(@micros[start], start, @cursors, @starts, source)
   start
 }
 
@@ -132,7 +132,7 @@ pub fn Cache.add_expanded(
   rule: Rule,
   source: ProofOnly<Source>,
 ) -> Size {
-  spec first = Place { address, expansion: Expansion { rule: id, word, step: 0 } }
+  spec first = Cursor { address, expansion: Position { rule: id, word, step: 0 } }
 
   proved require @is_right(source) and is_start_free(@starts, address)
   proved require word == word_at(source.memory, address)
@@ -155,20 +155,20 @@ pub fn Cache.add_expanded(
 pub fn Cache.resume(
   edit self,
   address: u32,
-  expansion: Expansion,
+  expansion: Position,
   rule: Rule,
   source: ProofOnly<Source>,
 ) -> Size {
-  spec place = Place { address, expansion }
+  spec cursor = Cursor { address, expansion }
 
   proved require @is_right(source) and address / 4 < @starts.size
-  proved require source.rules.steps_at(place) == rule.steps and expansion.step < rule.steps.size
-  claim @is_right(source) and 0 < result < @places.size and @places[result] == place
+  proved require source.rules.steps_at(cursor) == rule.steps and expansion.step < rule.steps.size
+  claim @is_right(source) and 0 < result < @cursors.size and @cursors[result] == cursor
   claim @has_totals_of(old self)
 
-  beginning = Place { address, expansion: Expansion { ..expansion, step: 0 } }
+  beginning = Cursor { address, expansion: Position { ..expansion, step: 0 } }
   for start in [@starts[address / word_size], @resumed] {
-    if @places[start] == beginning {
+    if @cursors[start] == beginning {
       proof steps_are_in_order(self, source, start, expansion.step)
       return start + expansion.step
     }
@@ -195,12 +195,12 @@ fn Cache.make_room(edit self, source: ProofOnly<Source>) {
 
 // Lists the next micro-op as the start of the word at this address.
 fn Cache.begin_word(edit self, address: u32) -> Size {
-  proved require @micros.size == @places.size and address / 4 < @starts.size
+  proved require @micros.size == @cursors.size and address / 4 < @starts.size
 
   // If the last link leads here, this word can take its place.
-  if @micros.size > 1 and @places[@places.size - 1].address == address {
+  if @micros.size > 1 and @cursors[@cursors.size - 1].address == address {
     _ = @micros.pop()
-    _ = @places.pop()
+    _ = @cursors.pop()
   }
 
   @starts[address / word_size] = narrow(@micros.size)
@@ -208,34 +208,34 @@ fn Cache.begin_word(edit self, address: u32) -> Size {
 }
 
 fn Cache.push_expansion(edit self, address: u32, word: u32, id: RuleId, rule: Rule) {
-  spec first = Place { address, expansion: Expansion { rule: id, word, step: 0 } }
+  spec first = Cursor { address, expansion: Position { rule: id, word, step: 0 } }
 
-  proved require @micros.size == @places.size
+  proved require @micros.size == @cursors.size
   claim @ends_with(old @micros.size, first, rule.steps)
   claim every at in 0..old @micros.size {
-    @micros[at] == (old @micros)[at] and @places[at] == (old @places)[at]
+    @micros[at] == (old @micros)[at] and @cursors[at] == (old @cursors)[at]
   }
 
-  claim identical(self, Cache { ..old self, micros: @micros, places: @places })
+  claim identical(self, Cache { ..old self, micros: @micros, cursors: @cursors })
 
   start = @micros.size
   for index, step in rule.steps {
-    invariant @micros.size == start + index and @places.size == start + index
+    invariant @micros.size == start + index and @cursors.size == start + index
     invariant every at in start..start + index { @has_step(at, start, first, rule.steps) }
 
     var micro = lower(step.fill(word, address), address)
     if step.skips_to is some(target) { micro.target = narrow(start + target) }
-    @push(micro, Place { address, expansion: Expansion { rule: id, word, step: index } })
+    @push(micro, Cursor { address, expansion: Position { rule: id, word, step: index } })
   }
 
   @push_link(address +% word_size)
 }
 
-fn Cache.push_link(edit self, address: u32) { @push(Micro { imm: address }, Place { address }) }
+fn Cache.push_link(edit self, address: u32) { @push(Micro { imm: address }, Cursor { address }) }
 
-fn Cache.push(edit self, micro: Micro, place: Place) {
+fn Cache.push(edit self, micro: Micro, cursor: Cursor) {
   @micros.push(micro)
-  @places.push(place)
+  @cursors.push(cursor)
 }
 
 // A cache passes its capacity by at most one expansion.
@@ -258,38 +258,42 @@ pub fn slot(register: Register) -> Slot { u8(Int(register)) }
 pub spec data Source { memory: List<u8>, rules: Rules }
 
 // A core is only left inside an expansion once a step of that has run.
-pub spec fn Source.can_resume(self, place: Place) -> Bool {
-  expansion = place.expansion else return true
-  expansion.step > 0 and @rules.step_at(place) is not none and place.address / 4 < @memory.size / 4
+pub spec fn Source.can_resume(self, cursor: Cursor) -> Bool {
+  expansion = cursor.expansion else return true
+  expansion.step > 0
+    and @rules.step_at(cursor) is not none
+    and cursor.address / 4 < @memory.size / 4
 }
 
 // Whether each micro-op is what this memory and these rules would be decoded to now.
 pub spec fn Cache.is_right(self, source: Source) -> Bool {
-  are_right(@micros, @places, @starts, source) and @resumed < @places.size
+  are_right(@micros, @cursors, @starts, source) and @resumed < @cursors.size
 }
 
-pub spec fn are_right(micros: [Micro], places: [Place], starts: [u32], source: Source) -> Bool {
-  are_listed(micros, places, starts)
+pub spec fn are_right(micros: [Micro], cursors: [Cursor], starts: [u32], source: Source) -> Bool {
+  are_listed(micros, cursors, starts)
     and starts.size == source.memory.size / 4
     and (every word in 0..starts.size {
       starts[word] == unknown
-        or places[starts[word]]
-          == source.rules.first_step(places[starts[word]].address, word_at(source.memory, 4 * word))
+        or cursors[starts[word]] == source.rules.first_step(
+          cursors[starts[word]].address,
+          word_at(source.memory, 4 * word),
+        )
     })
-    and every index in 1..micros.size { is_right_at(micros[index], index, places, starts, source) }
+    and every index in 1..micros.size { is_right_at(micros[index], index, cursors, starts, source) }
 }
 
 // What `clear` relies on, which is still true just after memory or the rules have changed.
-pub spec fn Cache.can_be_cleared(self) -> Bool { are_listed(@micros, @places, @starts) }
+pub spec fn Cache.can_be_cleared(self) -> Bool { are_listed(@micros, @cursors, @starts) }
 
-pub spec fn are_listed(micros: [Micro], places: [Place], starts: [u32]) -> Bool {
-  micros.size == places.size
+pub spec fn are_listed(micros: [Micro], cursors: [Cursor], starts: [u32]) -> Bool {
+  micros.size == cursors.size
     and micros.size > 0
     and micros[0] == Micro {}
-    and places[0] == Place { address: 0 }
+    and cursors[0] == Cursor { address: 0 }
     and every word in 0..starts.size {
       starts[word] == unknown
-        or (starts[word] < places.size and places[starts[word]].address == 4 * word)
+        or (starts[word] < cursors.size and cursors[starts[word]].address == 4 * word)
     }
 }
 
@@ -303,41 +307,41 @@ pub spec fn Cache.is_empty(self) -> Bool {
 pub spec fn is_right_at(
   micro: Micro,
   index: Int,
-  places: [Place],
+  cursors: [Cursor],
   starts: [u32],
   source: Source,
 ) -> Bool {
   opaque
-  place = places.get(index) else return false
+  cursor = cursors.get(index) else return false
   rules = source.rules
   has_own_target = micro.target == unknown or is_start(starts, micro.imm, micro.target)
   if micro.op is none {
-    return place == Place { address: micro.imm }
+    return cursor == Cursor { address: micro.imm }
       and has_own_target
       and micro.runs == 0
-      and not is_start(starts, place.address, index)
+      and not is_start(starts, cursor.address, index)
   }
 
-  (if place.expansion is none {
-    is_start(starts, place.address, index)
+  (if cursor.expansion is none {
+    is_start(starts, cursor.address, index)
   } else {
-    rules.step_at(place) is not none and place.address / 4 < starts.size
+    rules.step_at(cursor) is not none and cursor.address / 4 < starts.size
   })
-    and micro.performs(rules.instruction_at(place, source.memory), place.address)
-    and is_at(places, starts, index + 1, rules.after(place))
-    and if rules.skip_from(place) is some(next) {
-      is_at(places, starts, micro.target, next)
+    and micro.performs(rules.instruction_at(cursor, source.memory), cursor.address)
+    and is_at(cursors, starts, index + 1, rules.after(cursor))
+    and if rules.skip_from(cursor) is some(next) {
+      is_at(cursors, starts, micro.target, next)
     } else {
       has_own_target
     }
 }
 
-// Whether going on from this index is going on from this place. The first step of a copy that
+// Whether going on from this index is going on from this cursor. The first step of a copy that
 // `resume` made isn't, since its word may have another rule by now.
-pub spec fn is_at(places: [Place], starts: [u32], index: Int, place: Place) -> Bool {
-  0 < index < places.size
-    and places[index].settled() == place
-    and (places[index].expansion?.step != 0 or is_start(starts, place.address, index))
+pub spec fn is_at(cursors: [Cursor], starts: [u32], index: Int, cursor: Cursor) -> Bool {
+  0 < index < cursors.size
+    and cursors[index].settled() == cursor
+    and (cursors[index].expansion?.step != 0 or is_start(starts, cursor.address, index))
 }
 
 pub spec fn is_start(starts: [u32], address: u32, index: Int) -> Bool {
@@ -356,7 +360,7 @@ pub spec fn Micro.performs(self, instruction: Instruction, address: u32) -> Bool
 }
 
 pub spec fn Cache.total(self, tally: Tally) -> Int {
-  @earlier.of(tally) + runs_before(@micros, @places, tally, @places.size)
+  @earlier.of(tally) + runs_before(@micros, @cursors, tally, @cursors.size)
 }
 
 pub spec fn Cache.has_totals_of(self, other: Cache) -> Bool {
@@ -364,18 +368,18 @@ pub spec fn Cache.has_totals_of(self, other: Cache) -> Bool {
 }
 
 // What the micro-ops before `end` add to a tally.
-pub spec fn runs_before(micros: [Micro], places: [Place], tally: Tally, end: Int) -> Int {
+pub spec fn runs_before(micros: [Micro], cursors: [Cursor], tally: Tally, end: Int) -> Int {
   decreases end
 
   if end <= 0 {
     0
   } else {
-    runs_before(micros, places, tally, end - 1) + runs_at(micros, places, tally, end - 1)
+    runs_before(micros, cursors, tally, end - 1) + runs_at(micros, cursors, tally, end - 1)
   }
 }
 
-spec fn runs_at(micros: [Micro], places: [Place], tally: Tally, index: Int) -> Int {
-  if places.get(index) is some(place) and tally.includes(place) {
+spec fn runs_at(micros: [Micro], cursors: [Cursor], tally: Tally, index: Int) -> Int {
+  if cursors.get(index) is some(cursor) and tally.includes(cursor.place()) {
     micros.get(index)?.runs else 0
   } else {
     0

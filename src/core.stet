@@ -6,6 +6,7 @@ import ./cache {
   Cache, Source, is_at, only_code_matters, runs_are_counted, slot, slot_count, start_of, unknown,
 }
 import ./counts { Counts, Tally }
+import ./cursor { Cursor }
 import ./execute { Event, Registers, values_of }
 import ./interrupts { Interrupts }
 import ./isa { Register, word_size }
@@ -31,6 +32,7 @@ pub type Core {
   pub readonly memory: List<u8>,
   // Where the next step is. It has an expansion only if a step of that has run.
   pub readonly place: Place = Place { address: 0 },
+  cursor: Cursor = Cursor { address: 0 },
   registers: Registers = [0; slot_count],
   halt: Outcome? = none,
   interrupts: Interrupts = Interrupts.new(),
@@ -40,7 +42,7 @@ pub type Core {
   rules: List<Rule> = [],
   cache: Cache,
   // Every step that has run. It's only for proofs, and isn't stored.
-  history: ProofOnly<List<Place>> = proof_only([]),
+  history: ProofOnly<List<Cursor>> = proof_only([]),
 }
   // The table leads from each pattern to a rule that has that pattern.
   claim every pattern, id in @patterns.rules {
@@ -52,8 +54,11 @@ pub type Core {
   // No step is missing from the counts, or in them twice.
   claim every tally: Tally { @cache.total(tally) == tally.count_in(@history) }
   // An expansion that has begun can always go on.
-  claim @source().can_resume(@place)
-  claim if @interrupts.suspended is some(saved) { @source().can_resume(saved.place) }
+  claim @source().can_resume(@cursor)
+  claim if @interrupts.suspended is some(saved) { @source().can_resume(saved.cursor) }
+  claim every pub method {
+    if (old self).shows_its_place() { @shows_its_place() }
+  }
   claim every pub method except [install, remove] { identical(@rule_set(), (old self).rule_set()) }
 
 // Makes a core that will start at address 0, with the image there. All else is zero.
@@ -63,6 +68,7 @@ pub fn Core.new(image: [u8], memory_size: MemorySize) -> Core fails OutsideMemor
     result.machine() == Machine.loaded(image + repeated_byte(0, memory_size - image.size))
       and result.patterns.rules.is_empty()
       and result.rules.is_empty()
+      and result.shows_its_place()
   }
 
   var core = Core { memory: List.filled(memory_size, u8(0)), cache: Cache.new(memory_size) }
@@ -107,7 +113,7 @@ pub fn Core.write(edit self, address: u32, bytes: [u8]) fails OutsideMemory {
     @cache.forget(u32(at))
   }
 
-  proof only_code_matters(@cache.micros, @cache.places, @cache.starts, before, @source())
+  proof only_code_matters(@cache.micros, @cache.cursors, @cache.starts, before, @source())
 }
 
 // The rule applies from the next instruction that begins.
@@ -201,9 +207,10 @@ pub fn Core.is_in_handler(self) -> Bool {
 // Makes the next run start at this address, even if the core has halted. It abandons an expansion
 // that has begun, but doesn't end a handler.
 pub fn Core.jump(edit self, address: u32) {
-  claim @machine() == Machine { ..(old self).machine(), place: Place { address }, halt: none }
+  claim @machine() == Machine { ..(old self).machine(), cursor: Cursor { address }, halt: none }
 
-  @place = Place { address }
+  @cursor = Cursor { address }
+  @place = @cursor.place()
   @halt = none
 }
 
@@ -215,18 +222,29 @@ pub fn Core.run(edit self, max_steps: Size) -> Outcome {
   claim @machine() == plain.machine and result == plain.outcome()
   claim terminates
 
+  outcome = @run_steps(max_steps)
+  @place = @cursor.place()
+  outcome
+}
+
+fn Core.run_steps(edit self, max_steps: Size) -> Outcome {
+  spec plain = (old self).machine().run((old self).rule_set(), max_steps)
+
+  claim @machine() == plain.machine and result == plain.outcome()
+  claim identical(@rule_set(), (old self).rule_set())
+
   if @halt is some(outcome) { return outcome }
   var steps_left: Int = max_steps
   while steps_left > 0 {
     invariant plain == Progress { machine: @machine() }.go_on(@rule_set(), steps_left)
 
     spec before = @machine()
-    if @interrupts.enter(edit @place, @registers) { @interrupts_taken += 1 }
+    if @interrupts.enter(edit @cursor, @registers) { @interrupts_taken += 1 }
     prove @machine() == before.take_interrupt()
     if @advance(edit steps_left) is some(outcome) { return outcome }
   }
 
-  Outcome { stop: :out_of_steps, place: @place }
+  Outcome { stop: :out_of_steps, place: @cursor.place() }
 }
 
 // Runs the inner loop once, and deals with what ended it. Returns an outcome if that ends the run.
@@ -237,10 +255,10 @@ fn Core.advance(edit self, edit steps_left: Int) -> Outcome? {
   claim Progress { machine: (old self).machine() }.go_on(@rule_set(), old steps_left)
     == Progress { machine: @machine(), stopped: result }.go_on(@rule_set(), steps_left)
 
-  first = @find_next_step() catch stop { return Outcome { stop, place: @place } }
+  first = @find_next_step() catch stop { return Outcome { stop, place: @cursor.place() } }
   ending = execute.run(
     edit @cache.micros,
-    @cache.places,
+    @cache.cursors,
     @cache.starts,
     edit @registers,
     edit @memory,
@@ -250,7 +268,7 @@ fn Core.advance(edit self, edit steps_left: Int) -> Outcome? {
     proof_only(@machine()),
   )
 
-  (index, place) = (ending.index, @cache.places[ending.index])
+  (index, cursor) = (ending.index, @cache.cursors[ending.index])
   steps_left = ending.steps_left
   @history = ending.history
   is_stray = ending.event == :returned and not @interrupts.is_in_handler()
@@ -258,30 +276,30 @@ fn Core.advance(edit self, edit steps_left: Int) -> Outcome? {
   if event is not :paused | :faulted(_) {
     spec earlier = @cache.micros
     @cache.micros[index].runs += 1
-    @history = proof_only(@history + [place])
-    proof runs_are_counted(earlier, @cache.micros, @cache.places, index)
+    @history = proof_only(@history + [cursor])
+    proof runs_are_counted(earlier, @cache.micros, @cache.cursors, index)
     steps_left -= 1
   }
 
   match event {
-    :paused => @place = place.settled()
+    :paused => @cursor = cursor.settled()
     :faulted(stop) => {
-      @place = place.settled()
-      return Outcome { stop, place }
+      @cursor = cursor.settled()
+      return Outcome { stop, place: cursor.place() }
     }
-    :jumped(address) => @place = Place { address }
-    :returned => @interrupts.leave(edit @place, edit @registers)
+    :jumped(address) => @cursor = Cursor { address }
+    :returned => @interrupts.leave(edit @cursor, edit @registers)
     :wrote_code => {
-      @place = @cache.places[index + 1].settled()
+      @cursor = @cache.cursors[index + 1].settled()
       @cache.clear()
     }
     :trapped(code) => {
-      @place = @cache.places[index + 1].settled()
-      return Outcome { stop: :trap(code), place }
+      @cursor = @cache.cursors[index + 1].settled()
+      return Outcome { stop: :trap(code), place: cursor.place() }
     }
     :halted(value) => {
-      @place = Place { address: place.address }
-      @halt = Outcome { stop: :halted(value), place }
+      @cursor = Cursor { address: cursor.address }
+      @halt = Outcome { stop: :halted(value), place: cursor.place() }
       return @halt
     }
   }
@@ -294,15 +312,15 @@ fn Core.advance(edit self, edit steps_left: Int) -> Outcome? {
 fn Core.find_next_step(edit self) -> Size fails Stop {
   claim identical(self, Core { ..old self, cache: @cache })
   claim if succeeds {
-    is_at(@cache.places, @cache.starts, result, @place) and @cache.micros[result].op is not none
+    is_at(@cache.cursors, @cache.starts, result, @cursor) and @cache.micros[result].op is not none
   }
 
   claim if fails stop {
-    @place.expansion is none and meaning.bad_access(@place.address, 4, @memory) == stop
+    @cursor.expansion is none and meaning.bad_access(@cursor.address, 4, @memory) == stop
   }
 
-  address = @place.address
-  if @place.expansion is some(expansion) {
+  address = @cursor.address
+  if @cursor.expansion is some(expansion) {
     return @cache.resume(address, expansion, @rules[Int(expansion.rule)], proof_only(@source()))
   }
 
@@ -320,10 +338,10 @@ spec fn Core.machine(self) -> Machine {
   Machine {
     memory: @memory,
     registers: values_of(@registers),
-    place: @place,
+    cursor: @cursor,
     waiting: @interrupts.handlers.items(),
     suspended: if @interrupts.suspended is some(saved) {
-      some(Saved { place: saved.place, registers: values_of(saved.registers) })
+      some(Saved { cursor: saved.cursor, registers: values_of(saved.registers) })
     } else {
       none
     },
@@ -332,6 +350,8 @@ spec fn Core.machine(self) -> Machine {
     interrupts_taken: @interrupts_taken,
   }
 }
+
+spec fn Core.shows_its_place(self) -> Bool { @place == @cursor.place() }
 
 spec fn Core.rule_set(self) -> Rules { Rules { patterns: @patterns, by_id: @rules } }
 

@@ -1,5 +1,6 @@
 // What a core has done.
 
+import ./cursor { Cursor }
 import ./outcome { Place }
 import ./pattern_table { RuleId }
 
@@ -60,8 +61,8 @@ internal spec fn Tally.includes(self, place: Place) -> Bool {
   }
 }
 
-internal spec fn Tally.count_in(self, history: [Place]) -> Int {
-  history.count(place => @includes(place))
+internal spec fn Tally.count_in(self, history: [Cursor]) -> Int {
+  history.count(cursor => @includes(cursor.place()))
 }
 
 internal spec fn Counts.of(self, tally: Tally) -> Int {

@@ -7,10 +7,11 @@ import ./cache {
   runs_are_counted, runs_before, slot_count, start_of, unknown,
 }
 import ./counts { Tally }
+import ./cursor { Cursor }
 import ./isa { Instruction, Op, word_size }
 import ./meaning { RegisterValues }
 import ./model { Machine, Progress, Rules }
-import ./outcome { Outcome, Place, Stop }
+import ./outcome { Outcome, Stop }
 
 pub type Registers = [u32; slot_count]
 
@@ -26,12 +27,12 @@ pub type Event =
   | trapped(u32)
   | halted(u32)
 
-pub data Ending { event: Event, index: Size, steps_left: Int, history: ProofOnly<List<Place>> }
+pub data Ending { event: Event, index: Size, steps_left: Int, history: ProofOnly<List<Cursor>> }
 
 // The last two parameters are only for proofs. They're what the core is on entry.
 pub fn run(
   edit micros: [Micro],
-  places: [Place],
+  cursors: [Cursor],
   starts: [u32],
   edit registers: Registers,
   edit memory: [u8],
@@ -42,16 +43,17 @@ pub fn run(
 ) -> Ending {
   spec whole_run = Progress { machine }.go_on(rules, max_steps)
 
-  proved require are_right(micros, places, starts, Source { memory, rules })
+  proved require are_right(micros, cursors, starts, Source { memory, rules })
   proved require machine.memory == memory and machine.registers == values_of(registers)
-  proved require is_at(places, starts, first, machine.place) and not machine.has_interrupt_to_take()
+  proved require is_at(cursors, starts, first, machine.cursor)
+    and not machine.has_interrupt_to_take()
 
   // Only a store to code leaves the cache stale.
-  claim are_listed(micros, places, starts) and starts.size == memory.size / 4
-  claim result.event == :wrote_code or are_right(micros, places, starts, Source { memory, rules })
+  claim are_listed(micros, cursors, starts) and starts.size == memory.size / 4
+  claim result.event == :wrote_code or are_right(micros, cursors, starts, Source { memory, rules })
 
-  claim 0 < result.index < places.size
-    and Source { memory, rules }.can_resume(places[result.index].settled())
+  claim 0 < result.index < cursors.size
+    and Source { memory, rules }.can_resume(cursors[result.index].settled())
 
   // It makes progress, unless it starts at a link.
   claim result.steps_left <= max_steps
@@ -62,88 +64,88 @@ pub fn run(
   claim if result.event != :paused {
     result.steps_left > 0
       and micros[result.index].op is not none
-      and is_at(places, starts, result.index + 1, rules.after(places[result.index]))
+      and is_at(cursors, starts, result.index + 1, rules.after(cursors[result.index]))
   }
 
   // Finishing the last step and going on gives the same run as the plain processor's.
   claim whole_run == result.go_on(
-    moved(machine, places[result.index], registers, memory, result.history),
-    places[result.index],
+    moved(machine, cursors[result.index], registers, memory, result.history),
+    cursors[result.index],
     rules,
   )
 
-  claim counts_have_followed(old micros, micros, places, machine.history, result.history)
+  claim counts_have_followed(old micros, micros, cursors, machine.history, result.history)
 
   var index = first, steps_left = max_steps
   spec var history = machine.history
   while steps_left > 0 {
-    invariant are_right(micros, places, starts, Source { memory, rules })
-    invariant 0 < index < places.size and is_at(places, starts, index, places[index].settled())
+    invariant are_right(micros, cursors, starts, Source { memory, rules })
+    invariant 0 < index < cursors.size and is_at(cursors, starts, index, cursors[index].settled())
     invariant steps_left < max_steps
       or (steps_left == max_steps
         and (index == first and micros[first].op is not none or (old micros)[first].op is none))
 
     // A link never leads to another.
     decreases (steps_left, if micros[index].op is none { 1 } else { 0 })
-    invariant counts_have_followed(old micros, micros, places, machine.history, history)
+    invariant counts_have_followed(old micros, micros, cursors, machine.history, history)
     invariant whole_run
-      == Progress { machine: moved(machine, places[index], registers, memory, history) }.go_on(
+      == Progress { machine: moved(machine, cursors[index], registers, memory, history) }.go_on(
         rules, steps_left,
       )
 
-    spec (at, place, source, earlier) = (index, places[index], Source { memory, rules }, micros)
-    spec now = moved(machine, place, registers, memory, history)
-    prove is_right_at(micros[index], index, places, starts, source)
+    spec (at, cursor, source, earlier) = (index, cursors[index], Source { memory, rules }, micros)
+    spec now = moved(machine, cursor, registers, memory, history)
+    prove is_right_at(micros[index], index, cursors, starts, source)
     edit micro = micros[index]
     op = micro.op else {
       index = follow(edit micro, starts) catch _ {
-        proof runs_are_counted(earlier, micros, places, at)
+        proof runs_are_counted(earlier, micros, cursors, at)
         break
       }
 
-      proof runs_are_counted(earlier, micros, places, at)
-      prove is_right_at(earlier[index], index, places, starts, source)
+      proof runs_are_counted(earlier, micros, cursors, at)
+      prove is_right_at(earlier[index], index, cursors, starts, source)
       continue
     }
 
-    spec instruction = rules.instruction_at(place, memory)
-    spec effect = meaning.effect(instruction, place.address, now.registers, now.memory)
+    spec instruction = rules.instruction_at(cursor, memory)
+    spec effect = meaning.effect(instruction, cursor.address, now.registers, now.memory)
 
-    // The plain processor's next step is the one at this place, and this micro-op performs it.
-    prove now.step(rules) == now.perform(place, rules)
-    prove op == instruction.op and micro.performs(instruction, place.address)
-    index = step(op, edit micro, index, places, starts, edit registers, edit memory) catch event {
-      prove now.perform(place, rules)
-        == event.finish(moved(machine, place, registers, memory, history), place, rules)
-      prove is_right_at(micro, index, places, starts, source)
-      prove are_right(micros, places, starts, source)
+    // The plain processor's next step is the one at this cursor, and this micro-op performs it.
+    prove now.step(rules) == now.perform(cursor, rules)
+    prove op == instruction.op and micro.performs(instruction, cursor.address)
+    index = step(op, edit micro, index, cursors, starts, edit registers, edit memory) catch event {
+      prove now.perform(cursor, rules)
+        == event.finish(moved(machine, cursor, registers, memory, history), cursor, rules)
+      prove is_right_at(micro, index, cursors, starts, source)
+      prove are_right(micros, cursors, starts, source)
       proof if event != :wrote_code {
-        only_code_matters(micros, places, starts, source, Source { memory, rules })
+        only_code_matters(micros, cursors, starts, source, Source { memory, rules })
       }
 
       // The step that ends the loop isn't counted here.
-      proof runs_are_counted(earlier, micros, places, at)
+      proof runs_are_counted(earlier, micros, cursors, at)
       return Ending { event, index, steps_left, history: proof_only(history) }
     }
 
     micro.runs += 1
     steps_left -= 1
-    spec history = history + [place]
-    proof runs_are_counted(earlier, micros, places, at)
+    spec history = history + [cursor]
+    proof runs_are_counted(earlier, micros, cursors, at)
 
     // The cache is still right, since the step didn't store to code.
-    prove is_right_at(micro, at, places, starts, source)
-    prove are_right(micros, places, starts, source)
-    proof only_code_matters(micros, places, starts, source, Source { memory, rules })
+    prove is_right_at(micro, at, cursors, starts, source)
+    prove are_right(micros, cursors, starts, source)
+    proof only_code_matters(micros, cursors, starts, source, Source { memory, rules })
 
-    // The step had its instruction's effect on the registers, on memory and on the place.
-    prove values_of(registers) == effect.on_registers(instruction, place.address, now.registers)
+    // The step had its instruction's effect on the registers, on memory and on the cursor.
+    prove values_of(registers) == effect.on_registers(instruction, cursor.address, now.registers)
     prove memory == effect.on_memory(instruction, now.registers, now.memory)
-    prove is_at(places, starts, index, now.perform(place, rules).machine.place)
+    prove is_at(cursors, starts, index, now.perform(cursor, rules).machine.cursor)
 
     // So the loop and the plain processor are in the same state again.
-    prove now.perform(place, rules)
-      == Progress { machine: moved(machine, places[index], registers, memory, history) }
+    prove now.perform(cursor, rules)
+      == Progress { machine: moved(machine, cursors[index], registers, memory, history) }
   }
 
   Ending { event: :paused, index, steps_left, history: proof_only(history) }
@@ -152,51 +154,52 @@ pub fn run(
 // A machine, with all that the loop changes.
 spec fn moved(
   machine: Machine,
-  place: Place,
+  cursor: Cursor,
   registers: Registers,
   memory: [u8],
-  history: [Place],
+  history: [Cursor],
 ) -> Machine {
-  Machine { ..machine, place: place.settled(), registers: values_of(registers), memory, history }
+  Machine { ..machine, cursor: cursor.settled(), registers: values_of(registers), memory, history }
 }
 
 // Whether the micro-ops' counts have grown by just what the history has.
 spec fn counts_have_followed(
   before: [Micro],
   after: [Micro],
-  places: [Place],
-  history_before: [Place],
-  history_after: [Place],
+  cursors: [Cursor],
+  history_before: [Cursor],
+  history_after: [Cursor],
 ) -> Bool {
   every tally: Tally {
-    runs_before(after, places, tally, places.size) - runs_before(before, places, tally, places.size)
+    runs_before(after, cursors, tally, cursors.size)
+        - runs_before(before, cursors, tally, cursors.size)
       == tally.count_in(history_after) - tally.count_in(history_before)
   }
 }
 
 // The rest of a run, from where the loop ended.
-pub spec fn Ending.go_on(self, machine: Machine, place: Place, rules: Rules) -> Progress {
+pub spec fn Ending.go_on(self, machine: Machine, cursor: Cursor, rules: Rules) -> Progress {
   steps_left = if @event == :paused { @steps_left } else { @steps_left - 1 }
-  @event.finish(machine, place, rules).go_on(rules, steps_left)
+  @event.finish(machine, cursor, rules).go_on(rules, steps_left)
 }
 
 // What the core still has to do for the step that ended the loop.
-pub spec fn Event.finish(self, machine: Machine, place: Place, rules: Rules) -> Progress {
-  done = Machine { ..machine, place: rules.after(place), history: machine.history + [place] }
+pub spec fn Event.finish(self, machine: Machine, cursor: Cursor, rules: Rules) -> Progress {
+  done = Machine { ..machine, cursor: rules.after(cursor), history: machine.history + [cursor] }
   match self {
     :paused => Progress { machine }
-    :faulted(stop) => machine.stop(stop, place)
-    :jumped(address) => Progress { machine: Machine { ..done, place: Place { address } } }
+    :faulted(stop) => machine.stop(stop, cursor)
+    :jumped(address) => Progress { machine: Machine { ..done, cursor: Cursor { address } } }
     :returned => if machine.suspended is some(saved) {
       Progress { machine: done.return_to(saved) }
     } else {
-      machine.stop(:iret_outside_handler, place)
+      machine.stop(:iret_outside_handler, cursor)
     }
     :wrote_code => Progress { machine: done }
-    :trapped(code) => done.stop(:trap(code), place)
+    :trapped(code) => done.stop(:trap(code), cursor)
     :halted(value) => {
-      halt = Outcome { stop: :halted(value), place }
-      Machine { ..done, place: Place { address: place.address }, halt }.stop(halt.stop, place)
+      halt = Outcome { stop: :halted(value), place: cursor.place() }
+      Machine { ..done, cursor: Cursor { address: cursor.address }, halt }.stop(halt.stop, cursor)
     }
   }
 }
@@ -208,19 +211,19 @@ inline fn step(
   op: Op,
   edit micro: Micro,
   index: Size,
-  places: [Place],
+  cursors: [Cursor],
   starts: [u32],
   edit r: Registers,
   edit memory: [u8],
 ) -> Size fails Event {
   spec before = values_of(old r)
 
-  proved require index < places.size
+  proved require index < cursors.size
   claim micro == Micro { ..old micro, target: micro.target }
   claim micro.target == old micro.target
     or (old micro.target == unknown and is_start(starts, micro.imm, micro.target))
   claim every instruction: Instruction {
-    if places.get(index)?.address is some(pc)
+    if cursors.get(index)?.address is some(pc)
         and op == instruction.op
         and (old micro).performs(instruction, pc) {
       effect = meaning.effect(instruction, pc, before, old memory)
@@ -299,12 +302,12 @@ inline fn step(
     :bltu => if r[a] < r[b] { return follow(edit micro, starts) }
     :bgeu => if r[a] >= r[b] { return follow(edit micro, starts) }
     :jal => {
-      r[a] = places[index].address +% word_size
+      r[a] = cursors[index].address +% word_size
       return follow(edit micro, starts)
     }
     :jalr => {
       address = r[b] +% imm
-      r[a] = places[index].address +% word_size
+      r[a] = cursors[index].address +% word_size
       return look_up(address, starts)
     }
 

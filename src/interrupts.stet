@@ -3,11 +3,11 @@
 must only panic explicitly
 
 import ./cache { slot, slot_count }
+import ./cursor { Cursor }
 import ./execute { Registers }
-import ./outcome { Place }
 
 // All that the interrupted code needs to go on, including its place inside an expansion.
-pub data Suspended { place: Place, registers: Registers }
+pub data Suspended { cursor: Cursor, registers: Registers }
 
 pub type Interrupts {
   pub readonly handlers: Deque<u32> = Deque(),
@@ -27,35 +27,35 @@ pub fn Interrupts.pending(self) -> Size { @handlers.size }
 pub fn Interrupts.is_in_handler(self) -> Bool { @suspended is not none }
 
 // Moves to the next waiting handler, unless one is running. Returns whether it did.
-pub fn Interrupts.enter(edit self, edit place: Place, registers: Registers) -> Bool {
+pub fn Interrupts.enter(edit self, edit cursor: Cursor, registers: Registers) -> Bool {
   claim result == (old @suspended is none and old @handlers.size > 0)
   claim if result {
-    @suspended == Suspended { place: old place, registers }
-      and place.expansion is none
-      and [place.address] + @handlers.items() == (old @handlers).items()
+    @suspended == Suspended { cursor: old cursor, registers }
+      and cursor.expansion is none
+      and [cursor.address] + @handlers.items() == (old @handlers).items()
   } else {
-    identical(self, old self) and place == old place
+    identical(self, old self) and cursor == old cursor
   }
 
   if @is_in_handler() { return false }
   address = @handlers.pop_front() else return false
-  @suspended = Suspended { place, registers }
-  place = Place { address }
+  @suspended = Suspended { cursor, registers }
+  cursor = Cursor { address }
   true
 }
 
 // The handler's own instructions may be expanded, so the scratch registers have to be put back
 // along with the program's. The p registers aren't, or a counter would lose the handler's share.
-pub fn Interrupts.leave(edit self, edit place: Place, edit registers: Registers) {
+pub fn Interrupts.leave(edit self, edit cursor: Cursor, edit registers: Registers) {
   require @is_in_handler()
 
   claim @suspended is none and identical(@handlers, old @handlers)
-  claim old @suspended is some(saved) and place == saved.place and every i in 0..slot_count {
+  claim old @suspended is some(saved) and cursor == saved.cursor and every i in 0..slot_count {
     registers[i] == if 16 <= i < 24 { (old registers)[i] } else { saved.registers[i] }
   }
 
   var saved = @suspended.take() else never
   saved.registers[slot(:p0)..slot(:t0)].copy_from(registers[slot(:p0)..slot(:t0)])
   registers = saved.registers
-  place = saved.place
+  cursor = saved.cursor
 }

@@ -1,8 +1,9 @@
 // What a run means, for a processor that has no cache. Only proofs use this.
 
+import ./cursor { Cursor, Position }
 import ./isa { Instruction }
 import ./meaning { RegisterValues, bad_access, word_at, wrapped }
-import ./outcome { Expansion, Outcome, Place, Stop }
+import ./outcome { Outcome, Stop }
 import ./pattern_table { PatternTable }
 import ./rule { Rule, Step }
 
@@ -10,23 +11,23 @@ import ./rule { Rule, Step }
 pub spec data Machine {
   memory: List<u8>,
   registers: RegisterValues,
-  place: Place,
+  cursor: Cursor,
   // The handlers of the interrupts that haven't been taken, oldest first.
   waiting: List<u32>,
   suspended: Saved?,
   halt: Outcome?,
   // Every step that has run, in order.
-  history: List<Place>,
+  history: List<Cursor>,
   interrupts_taken: Int,
 }
 
-pub spec data Saved { place: Place, registers: RegisterValues }
+pub spec data Saved { cursor: Cursor, registers: RegisterValues }
 
 pub spec fn Machine.loaded(memory: [u8]) -> Machine {
   Machine {
     memory,
     registers: [0; 28],
-    place: Place { address: 0 },
+    cursor: Cursor { address: 0 },
     waiting: [],
     suspended: none,
     halt: none,
@@ -50,7 +51,7 @@ pub spec fn Progress.go_on(self, rules: Rules, max_steps: Int) -> Progress {
 }
 
 pub spec fn Progress.outcome(self) -> Outcome {
-  @stopped else Outcome { stop: :out_of_steps, place: @machine.place }
+  @stopped else Outcome { stop: :out_of_steps, place: @machine.cursor.place() }
 }
 
 pub spec fn Machine.has_interrupt_to_take(self) -> Bool { @suspended is none and @waiting.size > 0 }
@@ -59,112 +60,112 @@ pub spec fn Machine.take_interrupt(self) -> Machine {
   if not @has_interrupt_to_take() { return self }
   Machine {
     ..self,
-    place: Place { address: @waiting[0] },
+    cursor: Cursor { address: @waiting[0] },
     waiting: @waiting[1..],
-    suspended: Saved { place: @place, registers: @registers },
+    suspended: Saved { cursor: @cursor, registers: @registers },
     interrupts_taken: @interrupts_taken + 1,
   }
 }
 
 pub spec fn Machine.step(self, rules: Rules) -> Progress {
   opaque
-  if @place.expansion is not none { return @perform(@place, rules) }
+  if @cursor.expansion is not none { return @perform(@cursor, rules) }
 
   // The table is only asked about a word that's fetched from memory.
-  address = @place.address
-  if bad_access(address, 4, @memory) is some(stop) { return @stop(stop, @place) }
+  address = @cursor.address
+  if bad_access(address, 4, @memory) is some(stop) { return @stop(stop, @cursor) }
   @perform(rules.first_step(address, word_at(@memory, address)), rules)
 }
 
-// Runs the step at a place.
-pub spec fn Machine.perform(self, place: Place, rules: Rules) -> Progress {
+// Runs the step at a cursor.
+pub spec fn Machine.perform(self, cursor: Cursor, rules: Rules) -> Progress {
   opaque
-  instruction = rules.instruction_at(place, @memory)
-  effect = meaning.effect(instruction, place.address, @registers, @memory)
+  instruction = rules.instruction_at(cursor, @memory)
+  effect = meaning.effect(instruction, cursor.address, @registers, @memory)
   done = Machine {
     ..self,
-    registers: effect.on_registers(instruction, place.address, @registers),
+    registers: effect.on_registers(instruction, cursor.address, @registers),
     memory: effect.on_memory(instruction, @registers, @memory),
-    place: rules.after(place),
-    history: @history + [place],
+    cursor: rules.after(cursor),
+    history: @history + [cursor],
   }
 
   match effect {
     :nothing | :sets(_) | :stores(_) => Progress { machine: done }
     :branches(address) | :calls(address) => {
-      skip = if instruction.op == :jalr { none } else { rules.skip_from(place) }
-      Progress { machine: Machine { ..done, place: skip else Place { address } } }
+      skip = if instruction.op == :jalr { none } else { rules.skip_from(cursor) }
+      Progress { machine: Machine { ..done, cursor: skip else Cursor { address } } }
     }
-    :traps(code) => done.stop(:trap(code), place)
+    :traps(code) => done.stop(:trap(code), cursor)
     :halts(value) => {
-      halt = Outcome { stop: :halted(value), place }
-      Machine { ..done, place: Place { address: place.address }, halt }.stop(halt.stop, place)
+      halt = Outcome { stop: :halted(value), place: cursor.place() }
+      Machine { ..done, cursor: Cursor { address: cursor.address }, halt }.stop(halt.stop, cursor)
     }
     :returns => if @suspended is some(saved) {
       Progress { machine: done.return_to(saved) }
     } else {
-      @stop(:iret_outside_handler, place)
+      @stop(:iret_outside_handler, cursor)
     }
-    :faults(stop) => @stop(stop, place)
+    :faults(stop) => @stop(stop, cursor)
   }
 }
 
-pub spec fn Machine.stop(self, stop: Stop, place: Place) -> Progress {
-  Progress { machine: self, stopped: Outcome { stop, place } }
+pub spec fn Machine.stop(self, stop: Stop, cursor: Cursor) -> Progress {
+  Progress { machine: self, stopped: Outcome { stop, place: cursor.place() } }
 }
 
 // All is put back but p0 to p7.
 pub spec fn Machine.return_to(self, saved: Saved) -> Machine {
   registers = saved.registers[..16] + @registers[16..24] + saved.registers[24..]
-  Machine { ..self, place: saved.place, registers, suspended: none }
+  Machine { ..self, cursor: saved.cursor, registers, suspended: none }
 }
 
 // The table, and every rule that has ever been in it.
 pub spec data Rules { patterns: PatternTable, by_id: List<Rule> }
 
 // The first step of the word at an address, which is that of the rule that the table picks.
-pub spec fn Rules.first_step(self, address: u32, word: u32) -> Place {
+pub spec fn Rules.first_step(self, address: u32, word: u32) -> Cursor {
   opaque
 
-  claim result.address == address and result.settled() == Place { address }
+  claim result.address == address and result.settled() == Cursor { address }
 
-  pattern = @patterns.winner(word) else return Place { address }
-  Place { address, expansion: Expansion { rule: @patterns.rules[pattern], word, step: 0 } }
+  pattern = @patterns.winner(word) else return Cursor { address }
+  Cursor { address, expansion: Position { rule: @patterns.rules[pattern], word, step: 0 } }
 }
 
-// The steps of the expansion that a place is in. It has none if it's outside one.
-pub spec fn Rules.steps_at(self, place: Place) -> [Step] {
-  expansion = place.expansion else return []
+// The steps of the expansion that a cursor is in. It has none if it's outside one.
+pub spec fn Rules.steps_at(self, cursor: Cursor) -> [Step] {
+  expansion = cursor.expansion else return []
   if 0 <= Int(expansion.rule) < @by_id.size { @by_id[Int(expansion.rule)].steps } else { [] }
 }
 
-pub spec fn Rules.step_at(self, place: Place) -> Step? {
-  @steps_at(place).get(try place.expansion?.step)
+pub spec fn Rules.step_at(self, cursor: Cursor) -> Step? {
+  @steps_at(cursor).get(try cursor.expansion?.step)
 }
 
 // A step of an expansion comes from its rule, and is never looked up in the table.
-pub spec fn Rules.instruction_at(self, place: Place, memory: [u8]) -> Instruction {
-  if place.expansion is some(expansion) and @step_at(place) is some(step) {
-    step.fill(expansion.word, place.address)
+pub spec fn Rules.instruction_at(self, cursor: Cursor, memory: [u8]) -> Instruction {
+  if cursor.expansion is some(expansion) and @step_at(cursor) is some(step) {
+    step.fill(expansion.word, cursor.address)
   } else {
-    isa.decode(word_at(memory, place.address))
+    isa.decode(word_at(memory, cursor.address))
   }
 }
 
 // A later step of the same expansion, or the program's next word if there's no such step.
-pub spec fn Rules.onward(self, place: Place, step: Int) -> Place {
-  if place.expansion is some(expansion) and 0 <= step < @steps_at(place).size {
-    Place { ..place, expansion: Expansion { ..expansion, step } }
+pub spec fn Rules.onward(self, cursor: Cursor, step: Int) -> Cursor {
+  if cursor.expansion is some(expansion) and 0 <= step < @steps_at(cursor).size {
+    Cursor { ..cursor, expansion: Position { ..expansion, step } }
   } else {
-    Place { address: wrapped(place.address + 4) }
+    Cursor { address: wrapped(cursor.address + 4) }
   }
 }
 
-pub spec fn Rules.after(self, place: Place) -> Place {
-  @onward(place, (place.expansion?.step else 0) + 1)
+pub spec fn Rules.after(self, cursor: Cursor) -> Cursor {
+  @onward(cursor, (cursor.expansion?.step else 0) + 1)
 }
 
-// Where the step at a place goes if it's taken, when that's one of its rule's labels.
-pub spec fn Rules.skip_from(self, place: Place) -> Place? {
-  @onward(place, try @step_at(place)?.skips_to)
+// Where the step at a cursor goes if it's taken, when that's one of its rule's labels.
+pub spec fn Rules.skip_from(self, cursor: Cursor) -> Cursor? {
+  @onward(cursor, try @step_at(cursor)?.skips_to)
 }

@@ -8,11 +8,6 @@ pub data Place { address: u32, expansion: Expansion? = none }
 // The word is the one that was matched, even if memory has changed since. Steps count from 0.
 pub data Expansion { rule: RuleId, word: u32, step: Size }
 
-// Until its first step has run, a word isn't tied to a rule, so it sees any change to either.
-internal fn Place.settled(self) -> Place {
-  if @expansion?.step == 0 { Place { address: @address } } else { self }
-}
-
 Place is Shown {
   fn text(self) -> Text {
     expansion = @expansion else return "0x{@address.hex(4)}"

@@ -5,19 +5,19 @@ part of cache
 // Memory can change wherever no word has been decoded.
 pub proof fn only_code_matters(
   micros: [Micro],
-  places: [Place],
+  cursors: [Cursor],
   starts: [u32],
   before: Source,
   after: Source,
 ) {
-  require are_right(micros, places, starts, before)
+  require are_right(micros, cursors, starts, before)
     and after.memory.size == before.memory.size
     and identical(after.rules, before.rules)
   require every at in 0..before.memory.size {
     at / 4 >= starts.size or starts[at / 4] == unknown or after.memory[at] == before.memory[at]
   }
 
-  claim are_right(micros, places, starts, after)
+  claim are_right(micros, cursors, starts, after)
 
   prove every word in 0..starts.size {
     starts[word] == unknown or word_at(after.memory, 4 * word) == word_at(before.memory, 4 * word)
@@ -26,34 +26,34 @@ pub proof fn only_code_matters(
 
 // An expansion's steps are stored in order.
 proof fn steps_are_in_order(cache: Cache, source: Source, start: Int, step: Int) {
-  require cache.is_right(source) and 0 < start < cache.places.size
-  require cache.places[start].expansion?.step == 0
-  require 0 <= step < source.rules.steps_at(cache.places[start]).size
+  require cache.is_right(source) and 0 < start < cache.cursors.size
+  require cache.cursors[start].expansion?.step == 0
+  require 0 <= step < source.rules.steps_at(cache.cursors[start]).size
   decreases step
-  claim start + step < cache.places.size
-    and cache.places[start + step] == source.rules.onward(cache.places[start], step)
+  claim start + step < cache.cursors.size
+    and cache.cursors[start + step] == source.rules.onward(cache.cursors[start], step)
 
   if step > 0 {
     steps_are_in_order(cache, source, start, step - 1)
     previous = start + step - 1
 
     // The step before this one is right, so what follows it is its rule's next step.
-    prove is_right_at(cache.micros[previous], previous, cache.places, cache.starts, source)
+    prove is_right_at(cache.micros[previous], previous, cache.cursors, cache.starts, source)
   }
 }
 
 // Whether a cache has kept its micro-ops before `start`, and still has all that they lead to.
 spec fn Cache.extends(self, before: Cache, start: Int) -> Bool {
-  0 < start <= before.places.size <= @places.size
-    and before.places.size <= start + 1
-    and before.micros.size == before.places.size
-    and @micros.size == @places.size
+  0 < start <= before.cursors.size <= @cursors.size
+    and before.cursors.size <= start + 1
+    and before.micros.size == before.cursors.size
+    and @micros.size == @cursors.size
     and (every index in 0..start {
-      @micros[index] == before.micros[index] and @places[index] == before.places[index]
+      @micros[index] == before.micros[index] and @cursors[index] == before.cursors[index]
     })
-    and (start == before.places.size
-      or before.places[start].expansion is none
-        and is_at(@places, @starts, start, before.places[start]))
+    and (start == before.cursors.size
+      or before.cursors[start].expansion is none
+        and is_at(@cursors, @starts, start, before.cursors[start]))
     and @starts.size == before.starts.size
     and every word in 0..@starts.size {
       @starts[word] == before.starts[word]
@@ -64,44 +64,46 @@ spec fn Cache.extends(self, before: Cache, start: Int) -> Bool {
 proof fn earlier_stay_right(before: Cache, after: Cache, start: Int, source: Source) {
   require before.is_right(source) and after.extends(before, start)
   claim every index in 1..start {
-    is_right_at(after.micros[index], index, after.places, after.starts, source)
+    is_right_at(after.micros[index], index, after.cursors, after.starts, source)
   }
 }
 
 // Whether a cache ends with the steps of an expansion, and then a link.
-spec fn Cache.ends_with(self, start: Int, first: Place, steps: [Step]) -> Bool {
+spec fn Cache.ends_with(self, start: Int, first: Cursor, steps: [Step]) -> Bool {
   link = start + steps.size
   0 <= start
     and @micros.size == link + 1
-    and @places.size == link + 1
+    and @cursors.size == link + 1
     and (every index in start..link { @has_step(index, start, first, steps) })
     and @micros[link] == Micro { imm: first.address +% 4 }
-    and @places[link] == Place { address: first.address +% 4 }
+    and @cursors[link] == Cursor { address: first.address +% 4 }
 }
 
-spec fn Cache.has_step(self, index: Int, start: Int, first: Place, steps: [Step]) -> Bool {
-  require 0 <= start <= index < start + steps.size and index < @micros.size and index < @places.size
+spec fn Cache.has_step(self, index: Int, start: Int, first: Cursor, steps: [Step]) -> Bool {
+  require 0 <= start <= index < start + steps.size
+    and index < @micros.size
+    and index < @cursors.size
 
   expansion = first.expansion else return false
   step = steps[index - start]
   @micros[index].performs(step.fill(expansion.word, first.address), first.address)
     and @micros[index].runs == 0
     and @micros[index].target == (if step.skips_to is some(target) { start + target } else { 0 })
-    and @places[index].address == first.address
-    and @places[index].expansion is some(own)
+    and @cursors[index].address == first.address
+    and @cursors[index].expansion is some(own)
     and own.rule == expansion.rule
     and own.word == expansion.word
     and own.step == index - start
 }
 
-proof fn expansion_is_right(cache: Cache, start: Int, first: Place, rule: Rule, source: Source) {
+proof fn expansion_is_right(cache: Cache, start: Int, first: Cursor, rule: Rule, source: Source) {
   require start > 0
     and cache.ends_with(start, first, rule.steps)
     and source.rules.steps_at(first) == rule.steps
   require first.address / 4 < cache.starts.size
   require every word in 0..cache.starts.size { cache.starts[word] <= start }
   claim every index in start..cache.micros.size {
-    is_right_at(cache.micros[index], index, cache.places, cache.starts, source)
+    is_right_at(cache.micros[index], index, cache.cursors, cache.starts, source)
   }
 }
 
@@ -114,23 +116,27 @@ proof fn totals_are_kept(before: Cache, after: Cache, start: Int, source: Source
   claim after.has_totals_of(before)
 
   prove every tally: Tally { after.total(tally) == before.total(tally) } by {
-    prove every end in 0..after.places.size + 1 {
-      runs_before(after.micros, after.places, tally, end)
-        == runs_before(before.micros, before.places, tally, min(end, before.places.size))
+    prove every end in 0..after.cursors.size + 1 {
+      runs_before(after.micros, after.cursors, tally, end)
+        == runs_before(before.micros, before.cursors, tally, min(end, before.cursors.size))
     }
   }
 }
 
-// Counting a run in a micro-op is the same as adding its place to the history.
-pub proof fn runs_are_counted(before: [Micro], after: [Micro], places: [Place], index: Int) {
-  require before.size == places.size and after.size == places.size and 0 <= index < places.size
-  require every other in 0..places.size {
+// Counting a run in a micro-op is the same as adding its cursor to the history.
+pub proof fn runs_are_counted(before: [Micro], after: [Micro], cursors: [Cursor], index: Int) {
+  require before.size == cursors.size and after.size == cursors.size and 0 <= index < cursors.size
+  require every other in 0..cursors.size {
     other == index or after[other].runs == before[other].runs
   }
 
   claim every tally: Tally {
-    runs_before(after, places, tally, places.size)
-      == runs_before(before, places, tally, places.size)
-        + if tally.includes(places[index]) { after[index].runs - before[index].runs } else { 0 }
+    runs_before(after, cursors, tally, cursors.size)
+      == runs_before(before, cursors, tally, cursors.size)
+        + if tally.includes(cursors[index].place()) {
+          after[index].runs - before[index].runs
+        } else {
+          0
+        }
   }
 }
