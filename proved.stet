@@ -17,8 +17,8 @@ pub proof fn most_specific_rule_runs(machine: Machine, rules: Rules) {
   require machine.cursor.expansion is none and has_run(machine, after)
 
   claim if last_step(after).expansion is some(ran) {
-    ran.step == 0 and ran.word == word and any best, id in installed {
-      id == ran.rule and best.matches(word) and every other, _ in installed {
+    ran.step == 0 and ran.lineup.word == word and any best, id in installed {
+      id == ran.lineup.rule and best.matches(word) and every other, _ in installed {
         if other.matches(word) { best.is_within(other) }
       }
     }
@@ -78,8 +78,7 @@ pub proof fn no_step_is_lost_or_repeated(machine: Machine, rules: Rules) {
 
   claim if after.machine.cursor.expansion is some(next) and op != :iret {
     ran.expansion is some(step)
-      and next.rule == step.rule
-      and next.word == step.word
+      and next.lineup == step.lineup
       and next.step > step.step
       and after.machine.cursor.address == ran.address
   }

@@ -6,13 +6,12 @@ must only panic explicitly
 
 part proofs/cache
 
+import ./catalog { Entry, steps_of_turn }
 import ./counts { Counts, Tally }
-import ./cursor { Cursor, Position }
+import ./cursor { Cursor, Lineup, Position }
 import ./isa { Instruction, Op, Register, word_size }
 import ./meaning { word_at }
 import ./model { Rules }
-import ./pattern_table { RuleId }
-import ./rule { Rule, Step }
 
 // A position in the register file. Writes to r0 go to `discarded`, which nothing reads.
 pub type Slot = u8 where it < slot_count
@@ -105,7 +104,7 @@ pub inline fn start_of(starts: [u32], address: u32) -> u32? {
   if start == unknown { none } else { start }
 }
 
-// Decodes a word that no rule matches, and returns the index of its micro-op.
+// Decodes a word that has no probe or rule, and returns the index of its micro-op.
 pub fn Cache.add_plain(edit self, address: u32, word: u32, source: ProofOnly<Source>) -> Size {
   proved require @is_right(source) and is_start_free(@starts, address)
   proved require word == word_at(source.memory, address)
@@ -123,54 +122,55 @@ pub fn Cache.add_plain(edit self, address: u32, word: u32, source: ProofOnly<Sou
   start
 }
 
-// Decodes a word that a rule matches, and returns the index of the first step's micro-op.
+// Decodes a word that has probes or a rule, and returns the index of the first step's micro-op.
 pub fn Cache.add_expanded(
   edit self,
   address: u32,
-  word: u32,
-  id: RuleId,
-  rule: Rule,
+  lineup: Lineup,
+  entries: [Entry],
   source: ProofOnly<Source>,
 ) -> Size {
-  spec first = Cursor { address, expansion: Position { rule: id, word, step: 0 } }
+  spec first = Cursor { address, expansion: Position { lineup } }
 
   proved require @is_right(source) and is_start_free(@starts, address)
-  proved require word == word_at(source.memory, address)
-  proved require source.rules.first_step(address, word) == first
-    and source.rules.steps_at(first) == rule.steps
+  proved require source.rules.first_step(address, word_at(source.memory, address)) == first
+  proved require identical(entries, source.rules.by_id[..]) and source.rules.can_run(lineup)
   claim @is_right(source) and is_start(@starts, address, result) and @has_totals_of(old self)
 
   @make_room(source)
   spec before = self
   start = @begin_word(address)
-  @push_expansion(address, word, id, rule)
+  @push_expansion(address, lineup, entries, source)
   proof earlier_stay_right(before, self, start, source)
   proof totals_are_kept(before, self, start, source)
-  proof expansion_is_right(self, start, first, rule, source)
   start
 }
 
-// Returns the index of the next step of an expansion that has begun. The word or the rules may have
-// changed since then, so this never looks at either again.
+// Returns the index of the next step of an expansion that has begun. The word, the probes or the
+// rules may have changed since then, so this never matches anything again.
 pub fn Cache.resume(
   edit self,
   address: u32,
-  expansion: Position,
-  rule: Rule,
+  position: Position,
+  entries: [Entry],
   source: ProofOnly<Source>,
 ) -> Size {
-  spec cursor = Cursor { address, expansion }
+  spec cursor = Cursor { address, expansion: position }
 
-  proved require @is_right(source) and address / 4 < @starts.size
-  proved require source.rules.steps_at(cursor) == rule.steps and expansion.step < rule.steps.size
+  proved require @is_right(source) and source.can_resume(cursor)
+  proved require identical(entries, source.rules.by_id[..])
   claim @is_right(source) and 0 < result < @cursors.size and @cursors[result] == cursor
   claim @has_totals_of(old self)
 
-  beginning = Cursor { address, expansion: Position { ..expansion, step: 0 } }
+  lineup = position.lineup
+  var offset = position.step
+  for turn in 0..position.turn { offset += steps_of_turn(lineup, turn, entries).size }
   for start in [@starts[address / word_size], @resumed] {
-    if @cursors[start] == beginning {
-      proof steps_are_in_order(self, source, start, expansion.step)
-      return start + expansion.step
+    if @cursors[start].address == address
+        and @cursors[start].is_first_step()
+        and @cursors[start].expansion is some(first)
+        and first.lineup == lineup {
+      return start + offset
     }
   }
 
@@ -178,11 +178,10 @@ pub fn Cache.resume(
   @make_room(source)
   spec before = self
   @resumed = narrow(@micros.size)
-  @push_expansion(address, expansion.word, expansion.rule, rule)
+  @push_expansion(address, lineup, entries, source)
   proof earlier_stay_right(before, self, @resumed, source)
   proof totals_are_kept(before, self, @resumed, source)
-  proof expansion_is_right(self, @resumed, beginning, rule, source)
-  @resumed + expansion.step
+  @resumed + offset
 }
 
 fn Cache.make_room(edit self, source: ProofOnly<Source>) {
@@ -207,25 +206,28 @@ fn Cache.begin_word(edit self, address: u32) -> Size {
   @micros.size
 }
 
-fn Cache.push_expansion(edit self, address: u32, word: u32, id: RuleId, rule: Rule) {
-  spec first = Cursor { address, expansion: Position { rule: id, word, step: 0 } }
-
+// The turns are stored one after another, so a skip to the end of one lands on what's next.
+fn Cache.push_expansion(
+  edit self,
+  address: u32,
+  lineup: Lineup,
+  entries: [Entry],
+  source: ProofOnly<Source>,
+) {
   proved require @micros.size == @cursors.size
-  claim @ends_with(old @micros.size, first, rule.steps)
   claim every at in 0..old @micros.size {
     @micros[at] == (old @micros)[at] and @cursors[at] == (old @cursors)[at]
   }
 
   claim identical(self, Cache { ..old self, micros: @micros, cursors: @cursors })
 
-  start = @micros.size
-  for index, step in rule.steps {
-    invariant @micros.size == start + index and @cursors.size == start + index
-    invariant every at in start..start + index { @has_step(at, start, first, rule.steps) }
-
-    var micro = lower(step.fill(word, address), address)
-    if step.skips_to is some(target) { micro.target = narrow(start + target) }
-    @push(micro, Cursor { address, expansion: Position { rule: id, word, step: index } })
+  for turn in 0..lineup.probes().size + 1 {
+    start = @micros.size
+    for index, step in steps_of_turn(lineup, turn, entries) {
+      var micro = lower(step.fill(lineup.word, address), address)
+      if step.skips_to is some(target) { micro.target = narrow(start + target) }
+      @push(micro, Cursor { address, expansion: Position { lineup, turn, step: index } })
+    }
   }
 
   @push_link(address +% word_size)
@@ -233,13 +235,15 @@ fn Cache.push_expansion(edit self, address: u32, word: u32, id: RuleId, rule: Ru
 
 fn Cache.push_link(edit self, address: u32) { @push(Micro { imm: address }, Cursor { address }) }
 
-fn Cache.push(edit self, micro: Micro, cursor: Cursor) {
+fn Cache.push(edit self, micro: Micro, take cursor: Cursor) {
   @micros.push(micro)
   @cursors.push(cursor)
 }
 
 // A cache passes its capacity by at most one expansion.
-fn narrow(index: Int) -> u32 { u32.of(index) else panic("a rule has about 2^32 steps") }
+fn narrow(index: Int) -> u32 {
+  u32.of(index) else panic("an expansion has about 2^32 steps")
+}
 
 fn lower(instruction: Instruction, address: u32) -> Micro {
   op = instruction.op
@@ -259,9 +263,9 @@ pub spec data Source { memory: List<u8>, rules: Rules }
 
 // A core is only left inside an expansion once a step of that has run.
 pub spec fn Source.can_resume(self, cursor: Cursor) -> Bool {
-  expansion = cursor.expansion else return true
-  expansion.step > 0
-    and @rules.step_at(cursor) is not none
+  if cursor.expansion is none { return true }
+  not cursor.is_first_step()
+    and @rules.can_run_from(cursor)
     and cursor.address / 4 < @memory.size / 4
 }
 
@@ -325,7 +329,7 @@ pub spec fn is_right_at(
   (if cursor.expansion is none {
     is_start(starts, cursor.address, index)
   } else {
-    rules.step_at(cursor) is not none and cursor.address / 4 < starts.size
+    rules.can_run_from(cursor) and cursor.address / 4 < starts.size
   })
     and micro.performs(rules.instruction_at(cursor, source.memory), cursor.address)
     and is_at(cursors, starts, index + 1, rules.after(cursor))
@@ -337,11 +341,11 @@ pub spec fn is_right_at(
 }
 
 // Whether going on from this index is going on from this cursor. The first step of a copy that
-// `resume` made isn't, since its word may have another rule by now.
+// `resume` made isn't, since its word may have another lineup by now.
 pub spec fn is_at(cursors: [Cursor], starts: [u32], index: Int, cursor: Cursor) -> Bool {
   0 < index < cursors.size
     and cursors[index].settled() == cursor
-    and (cursors[index].expansion?.step != 0 or is_start(starts, cursor.address, index))
+    and (not cursors[index].is_first_step() or is_start(starts, cursor.address, index))
 }
 
 pub spec fn is_start(starts: [u32], address: u32, index: Int) -> Bool {

@@ -5,8 +5,9 @@ must only panic explicitly
 import ./cache {
   Cache, Source, is_at, only_code_matters, runs_are_counted, slot, slot_count, start_of, unknown,
 }
+import ./catalog { Entry }
 import ./counts { Counts, Tally }
-import ./cursor { Cursor }
+import ./cursor { Cursor, Lineup }
 import ./execute { Event, Registers, values_of }
 import ./interrupts { Interrupts }
 import ./isa { Register, word_size }
@@ -17,6 +18,7 @@ import ./pattern { Pattern }
 import ./pattern_table {
   PatternTable, Refusal, RuleId, can_add, is_needed, is_reason_not_to_add, is_reason_to_keep,
 }
+import ./probe { Probe }
 import ./rule { Rule }
 
 // Addresses have 32 bits.
@@ -30,7 +32,7 @@ OutsideMemory is Shown {
 
 pub type Core {
   pub readonly memory: List<u8>,
-  // Where the next step is. It has an expansion only if a step of that has run.
+  // Where the next step is. It names a rule or a probe only if a step of that word has run.
   pub readonly place: Place = Place { address: 0 },
   cursor: Cursor = Cursor { address: 0 },
   registers: Registers = [0; slot_count],
@@ -38,15 +40,20 @@ pub type Core {
   interrupts: Interrupts = Interrupts.new(),
   interrupts_taken: Int = 0,
   patterns: PatternTable = PatternTable.new(),
-  // Every rule by its id, including removed ones, whose expansions may still have to finish.
-  rules: List<Rule> = [],
+  // The probes that are installed, oldest first.
+  probes: List<RuleId> = [],
+  // Every rule and probe by its id, including removed ones.
+  entries: List<Entry> = [],
   cache: Cache,
   // Every step that has run. It's only for proofs, and isn't stored.
   history: ProofOnly<List<Cursor>> = proof_only([]),
 }
   // The table leads from each pattern to a rule that has that pattern.
-  claim every pattern, id in @patterns.rules {
-    0 <= Int(id) < @rules.size and @rules[Int(id)].pattern == pattern
+  claim every pattern, id in @patterns.rules { @rule_set().rule(id)?.pattern == pattern }
+  claim every id in @probes { @rule_set().probe(id) is not none }
+  // The probes are in the order that they were installed, and none is there twice.
+  claim every later in 0..@probes.size {
+    every sooner in 0..later { Int(@probes[sooner]) < Int(@probes[later]) }
   }
   claim @memory.size <= 1 << 32
   // The cache is never stale.
@@ -59,7 +66,9 @@ pub type Core {
   claim every pub method {
     if (old self).shows_its_place() { @shows_its_place() }
   }
-  claim every pub method except [install, remove] { identical(@rule_set(), (old self).rule_set()) }
+  claim every pub method except [install, install_probe, remove] {
+    identical(@rule_set(), (old self).rule_set())
+  }
 
 // Makes a core that will start at address 0, with the image there. All else is zero.
 pub fn Core.new(image: [u8], memory_size: MemorySize) -> Core fails OutsideMemory {
@@ -67,7 +76,8 @@ pub fn Core.new(image: [u8], memory_size: MemorySize) -> Core fails OutsideMemor
   claim if succeeds {
     result.machine() == Machine.loaded(image + repeated_byte(0, memory_size - image.size))
       and result.patterns.rules.is_empty()
-      and result.rules.is_empty()
+      and result.probes.is_empty()
+      and result.entries.is_empty()
       and result.shows_its_place()
   }
 
@@ -121,15 +131,15 @@ pub fn Core.install(edit self, take rule: Rule) -> ignorable RuleId fails Refusa
   spec pattern = (old rule).pattern
   spec before = old @patterns.rules
 
-  claim @machine() == (old self).machine()
+  claim @machine() == (old self).machine() and @probes == old @probes
   claim succeeds == can_add(pattern, before)
   claim if fails refusal {
     is_reason_not_to_add(refusal, pattern, before) and identical(self, old self)
   }
 
   claim if succeeds {
-    Int(result) == old @rules.size
-      and @rules == old @rules + [old rule]
+    Int(result) == old @entries.size
+      and @entries == old @entries + [Entry.rule(old rule)]
       and @patterns.rules.get(pattern) == result
   }
 
@@ -137,20 +147,37 @@ pub fn Core.install(edit self, take rule: Rule) -> ignorable RuleId fails Refusa
     other == pattern or @patterns.rules.get(other) == before.get(other)
   }
 
-  id = RuleId(@rules.size)
+  id = RuleId(@entries.size)
   @patterns.add(rule.pattern, id)
-  @rules.push(rule)
+  @entries.push(:rule(rule))
   @cache.clear()
   id
 }
 
-// An expansion of the rule that has already begun still runs to its end.
+// The probe applies from the next instruction that begins, after all that are installed already.
+pub fn Core.install_probe(edit self, take probe: Probe) -> ignorable RuleId {
+  claim @machine() == (old self).machine() and identical(@patterns, old @patterns)
+  claim Int(result) == old @entries.size and @entries == old @entries + [Entry.probe(old probe)]
+  claim @probes == old @probes + [result]
+
+  id = RuleId(@entries.size)
+  @probes.push(id)
+  @entries.push(:probe(probe))
+  @cache.clear()
+  id
+}
+
+// Removes a rule or a probe. An expansion that has already begun still runs all that it had.
 pub fn Core.remove(edit self, id: RuleId) fails Refusal {
   spec before = old @patterns.rules
 
-  claim @machine() == (old self).machine() and identical(@rules, old @rules)
+  claim @machine() == (old self).machine() and identical(@entries, old @entries)
   claim if fails { identical(self, old self) }
-  claim if not any _, each in before { each == id } { fails :not_installed }
+  claim @probes == (old @probes).filter(other => other != id)
+  claim if not any _, each in before { each == id } {
+    if (old @probes).has(id) { succeeds } else { fails :not_installed }
+  }
+
   claim every pattern, each in before {
     if each == id {
       succeeds == not is_needed(pattern, before)
@@ -165,20 +192,25 @@ pub fn Core.remove(edit self, id: RuleId) fails Refusal {
     }
   }
 
-  pattern = @rules.get(Int(id))?.pattern else fail :not_installed
-  if @patterns.rules.get(pattern) != id { fail :not_installed }
-  @patterns.remove(pattern)
+  match @entries.get(Int(id)) {
+    some(:rule(rule)) if @patterns.rules.get(rule.pattern) == id => @patterns.remove(rule.pattern)
+    some(:probe(_)) if @probes.has(id) => @probes.retain(other => other != id)
+    else => fail :not_installed
+  }
+
   @cache.clear()
 }
 
-// The totals for all runs so far. A removed rule keeps its counts. This takes time in proportion
-// to the amount of code that has run.
+// The totals for all runs so far. A removed rule or probe keeps its counts. This takes time in
+// proportion to the amount of code that has run.
 pub fn Core.counts(self) -> Counts {
   claim every tally: Tally { result.of(tally) == tally.count_in(@machine().history) }
-  claim result.interrupts == @machine().interrupts_taken and result.rules.size >= @rules.size
+  claim result.interrupts == @machine().interrupts_taken and result.rules.size >= @entries.size
+  claim every id, entry in @entries { result.rules[id].is_probe == (entry is :probe(_)) }
 
   var totals = Counts { ..@cache.counts(), interrupts: @interrupts_taken }
-  totals.list_rules(@rules.size)
+  totals.list_rules(@entries.size)
+  for id, entry in @entries { totals.rules[id].is_probe = entry is :probe(_) }
   totals
 }
 
@@ -321,16 +353,26 @@ fn Core.find_next_step(edit self) -> Size fails Stop {
 
   address = @cursor.address
   if @cursor.expansion is some(expansion) {
-    return @cache.resume(address, expansion, @rules[Int(expansion.rule)], proof_only(@source()))
+    return @cache.resume(address, expansion, @entries, proof_only(@source()))
   }
 
   if execute.access_fault(address, word_size, @memory.size) is some(stop) { fail stop }
   if start_of(@cache.starts, address) is some(start) { return start }
   word = @memory.load_le32(address)
-  pattern =
-    @patterns.winner(word) else return @cache.add_plain(address, word, proof_only(@source()))
-  id = @patterns.rules[pattern]
-  @cache.add_expanded(address, word, id, @rules[Int(id)], proof_only(@source()))
+  lineup =
+    @line_up(address, word) else return @cache.add_plain(address, word, proof_only(@source()))
+  @cache.add_expanded(address, lineup, @entries, proof_only(@source()))
+}
+
+// Returns the probes and the rule for a fetched word, unless it has none of either.
+fn Core.line_up(self, address: u32, word: u32) -> Lineup? {
+  claim result == @rule_set().first_step(address, word).expansion?.lineup
+  claim if result is some(lineup) { @rule_set().can_run(lineup) }
+
+  rule = @patterns.winner(word).map(pattern => @patterns.rules[pattern])
+  probes = @probes.filter(id => @entries[Int(id)] is :probe(probe) and probe.watches(address, word))
+  if not probes.is_empty() { return Lineup { word, probe_list: Frozen.of(probes), rule } }
+  if rule is none { none } else { Lineup { word, probe_list: none, rule } }
 }
 
 // The core as model.stet sees it.
@@ -353,6 +395,8 @@ spec fn Core.machine(self) -> Machine {
 
 spec fn Core.shows_its_place(self) -> Bool { @place == @cursor.place() }
 
-spec fn Core.rule_set(self) -> Rules { Rules { patterns: @patterns, by_id: @rules } }
+spec fn Core.rule_set(self) -> Rules {
+  Rules { patterns: @patterns, probes: @probes, by_id: @entries }
+}
 
 spec fn Core.source(self) -> Source { Source { memory: @memory, rules: @rule_set() } }

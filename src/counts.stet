@@ -4,18 +4,20 @@ import ./cursor { Cursor }
 import ./outcome { Place }
 import ./pattern_table { RuleId }
 
-// A match is counted when the first step of its expansion has run.
-pub data RuleCounts { matches: Int, steps: Int }
+// What a rule or a probe has run. A match is counted when its own first step has.
+pub data RuleCounts { matches: Int, steps: Int, is_probe: Bool = false }
 
-// The steps that the rule added, beyond one for each word that it replaced.
-pub fn RuleCounts.overhead(self) -> Int { @steps - @matches }
+// The steps that it added. That's all of a probe's, and all but one in each match of a rule.
+pub fn RuleCounts.overhead(self) -> Int {
+  if @is_probe { @steps } else { @steps - @matches }
+}
 
 // `instructions` counts the program's own words, whether or not they were expanded.
 pub data Counts { instructions: Int, steps: Int, interrupts: Int, rules: List<RuleCounts> }
 
 pub fn Counts.overhead(self) -> Int { @steps - @instructions }
 
-// A rule that hadn't been installed when these counts were taken has run nothing.
+// A rule or a probe that hadn't been installed when these counts were taken has run nothing.
 pub fn Counts.of_rule(self, id: RuleId) -> RuleCounts {
   claim result.steps == @of(:steps_of(id)) and result.matches == @of(:matches_of(id))
   claim never panics
@@ -37,9 +39,9 @@ internal fn Counts.record(edit self, place: Place, runs: Int) {
     @of(tally) == (old self).of(tally) + if tally.includes(place) { runs } else { 0 }
   }
 
-  // A rule only skips forward, so its first step runs exactly once in each match.
+  // A rule or a probe only skips forward, so its first step runs exactly once in each match.
   words = if (place.expansion?.step else 0) == 0 { runs } else { 0 }
-  @instructions += words
+  if place.expansion?.is_probe != true { @instructions += words }
   @steps += runs
 
   id = Int(place.expansion?.rule else return)
@@ -55,7 +57,8 @@ internal spec type Tally = steps | instructions | steps_of(RuleId) | matches_of(
 internal spec fn Tally.includes(self, place: Place) -> Bool {
   match self {
     :steps => true
-    :instructions => place.expansion is none or place.expansion?.step == 0
+    :instructions =>
+      place.expansion is none or (place.expansion?.step == 0 and place.expansion?.is_probe == false)
     :steps_of(id) => place.expansion?.rule == id
     :matches_of(id) => place.expansion?.rule == id and place.expansion?.step == 0
   }

@@ -6,15 +6,34 @@ import ./pattern_table { RuleId }
 // The address is always the program's own. Every step of an expansion has the matched word's.
 pub data Cursor { address: u32, expansion: Position? = none }
 
-// The word is the one that was matched, even if memory has changed since. Steps count from 0.
-pub data Position { rule: RuleId, word: u32, step: Size }
+// Each probe has a turn, and then the word has the last one. Turns and their steps count from 0.
+pub data Position { lineup: Lineup, turn: Size = 0, step: Size = 0 }
 
-// Until its first step has run, a word isn't tied to a rule, so it sees any change to either.
+// What a word runs under, even if memory or the table has changed since it was matched. With no
+// rule, it runs bare. An empty list of probes is left out, so that a rule alone allocates nothing.
+pub data Lineup { word: u32, probe_list: Frozen<List<RuleId>>?, rule: RuleId? }
+
+pub fn Lineup.probes(self) -> [RuleId] {
+  if @probe_list is some(list) { list.value } else { [] }
+}
+
+// The probe or the rule that has this turn. A bare word has neither.
+pub fn Lineup.owner(self, turn: Size) -> RuleId? { @probes().get(turn) else @rule }
+
+pub fn Position.is_in_probe(self) -> Bool { @turn < @lineup.probes().size }
+
+pub fn Cursor.is_first_step(self) -> Bool {
+  @expansion is some(position) and position.turn == 0 and position.step == 0
+}
+
+// Until its first step has run, a word isn't tied to a lineup, so it sees any change to either.
 pub fn Cursor.settled(self) -> Cursor {
-  if @expansion?.step == 0 { Cursor { address: @address } } else { self }
+  if @is_first_step() { Cursor { address: @address } } else { self }
 }
 
 pub fn Cursor.place(self) -> Place {
-  Position { rule, word, step } = @expansion else return Place { address: @address }
-  Place { address: @address, expansion: Expansion { rule, word, step } }
+  position = @expansion else return Place { address: @address }
+  rule = position.lineup.owner(position.turn) else return Place { address: @address }
+  (word, step, is_probe) = (position.lineup.word, position.step, position.is_in_probe())
+  Place { address: @address, expansion: Expansion { rule, word, step, is_probe } }
 }

@@ -1,11 +1,13 @@
 // What a run means, for a processor that has no cache. Only proofs use this.
 
-import ./cursor { Cursor, Position }
+import ./catalog { Entry }
+import ./cursor { Cursor, Lineup, Position }
 import ./isa { Instruction }
 import ./meaning { RegisterValues, bad_access, word_at, wrapped }
 import ./outcome { Outcome, Stop }
-import ./pattern_table { PatternTable }
-import ./rule { Rule, Step }
+import ./pattern_table { PatternTable, RuleId }
+import ./probe { Probe }
+import ./rule { Rule, Step, bare }
 
 // All of a core that a run can change.
 pub spec data Machine {
@@ -120,44 +122,85 @@ pub spec fn Machine.return_to(self, saved: Saved) -> Machine {
   Machine { ..self, cursor: saved.cursor, registers, suspended: none }
 }
 
-// The table, and every rule that has ever been in it.
-pub spec data Rules { patterns: PatternTable, by_id: List<Rule> }
+// The table of rules, the installed probes in order, and all of either that it has ever had.
+pub spec data Rules { patterns: PatternTable, probes: List<RuleId>, by_id: List<Entry> }
 
-// The first step of the word at an address, which is that of the rule that the table picks.
+pub spec fn Rules.probe(self, id: RuleId) -> Probe? {
+  if @by_id.get(Int(id)) is some(:probe(probe)) { some(probe) } else { none }
+}
+
+pub spec fn Rules.rule(self, id: RuleId) -> Rule? {
+  if @by_id.get(Int(id)) is some(:rule(rule)) { some(rule) } else { none }
+}
+
+pub spec fn Rules.is_watching(self, id: RuleId, address: u32, word: u32) -> Bool {
+  @probe(id) is some(probe)
+    and probe.pattern.matches(word)
+    and probe.first <= address
+    and address <= probe.last
+}
+
+// The first step of the word at an address. It's lined up with every probe that watches it, and
+// the rule that the table picks.
 pub spec fn Rules.first_step(self, address: u32, word: u32) -> Cursor {
   opaque
 
   claim result.address == address and result.settled() == Cursor { address }
 
-  pattern = @patterns.winner(word) else return Cursor { address }
-  Cursor { address, expansion: Position { rule: @patterns.rules[pattern], word, step: 0 } }
+  probes = @probes.filter(id => @is_watching(id, address, word))
+  rule = if @patterns.winner(word) is some(pattern) { some(@patterns.rules[pattern]) } else { none }
+  if probes.is_empty() and rule is none { return Cursor { address } }
+  probe_list = if probes.is_empty() { none } else { some(Frozen.of(probes)) }
+  Cursor { address, expansion: Position { lineup: Lineup { word, probe_list, rule } } }
 }
 
-// The steps of the expansion that a cursor is in. It has none if it's outside one.
+// The steps that a lineup has in one turn: a probe's, or in the last, the rule's or the bare word.
+pub spec fn Rules.steps_in(self, lineup: Lineup, turn: Int) -> [Step] {
+  if lineup.probes().get(turn) is some(id) { return @probe(id)?.steps else [] }
+  if turn != lineup.probes().size { return [] }
+  if lineup.rule is some(id) { @rule(id)?.steps else [] } else { bare }
+}
+
+// The steps of the turn that a cursor is in. It has none if it's outside an expansion.
 pub spec fn Rules.steps_at(self, cursor: Cursor) -> [Step] {
-  expansion = cursor.expansion else return []
-  if 0 <= Int(expansion.rule) < @by_id.size { @by_id[Int(expansion.rule)].steps } else { [] }
+  position = cursor.expansion else return []
+  @steps_in(position.lineup, position.turn)
 }
 
 pub spec fn Rules.step_at(self, cursor: Cursor) -> Step? {
   @steps_at(cursor).get(try cursor.expansion?.step)
 }
 
-// A step of an expansion comes from its rule, and is never looked up in the table.
+// Whether a lineup's ids are those of probes and a rule, installed or not.
+pub spec fn Rules.can_run(self, lineup: Lineup) -> Bool {
+  (every id in lineup.probes() { @probe(id) is not none })
+    and if lineup.rule is some(id) { @rule(id) is not none }
+}
+
+pub spec fn Rules.can_run_from(self, cursor: Cursor) -> Bool {
+  cursor.expansion is some(position) and @can_run(position.lineup) and @step_at(cursor) is not none
+}
+
+// A step of an expansion comes from its lineup, and is never looked up in the table.
 pub spec fn Rules.instruction_at(self, cursor: Cursor, memory: [u8]) -> Instruction {
-  if cursor.expansion is some(expansion) and @step_at(cursor) is some(step) {
-    step.fill(expansion.word, cursor.address)
+  if cursor.expansion is some(position) and @step_at(cursor) is some(step) {
+    step.fill(position.lineup.word, cursor.address)
   } else {
     isa.decode(word_at(memory, cursor.address))
   }
 }
 
-// A later step of the same expansion, or the program's next word if there's no such step.
+// A later step of the same turn. If there's no such step, it's the next turn after a probe, and
+// otherwise the program's next word.
 pub spec fn Rules.onward(self, cursor: Cursor, step: Int) -> Cursor {
-  if cursor.expansion is some(expansion) and 0 <= step < @steps_at(cursor).size {
-    Cursor { ..cursor, expansion: Position { ..expansion, step } }
+  next_word = Cursor { address: wrapped(cursor.address + 4) }
+  position = cursor.expansion else return next_word
+  if 0 <= step < @steps_at(cursor).size {
+    Cursor { ..cursor, expansion: Position { ..position, step } }
+  } else if position.is_in_probe() {
+    Cursor { ..cursor, expansion: Position { ..position, turn: position.turn + 1, step: 0 } }
   } else {
-    Cursor { address: wrapped(cursor.address + 4) }
+    next_word
   }
 }
 
@@ -165,7 +208,7 @@ pub spec fn Rules.after(self, cursor: Cursor) -> Cursor {
   @onward(cursor, (cursor.expansion?.step else 0) + 1)
 }
 
-// Where the step at a cursor goes if it's taken, when that's one of its rule's labels.
+// Where the step at a cursor goes if it's taken, when that's a label of its own rule or probe.
 pub spec fn Rules.skip_from(self, cursor: Cursor) -> Cursor? {
   @onward(cursor, try @step_at(cursor)?.skips_to)
 }

@@ -5,13 +5,15 @@ import ./pattern_table { RuleId }
 // The address is always the program's own. Every step of an expansion has the matched word's.
 pub data Place { address: u32, expansion: Expansion? = none }
 
-// The word is the one that was matched, even if memory has changed since. Steps count from 0.
-pub data Expansion { rule: RuleId, word: u32, step: Size }
+// The word is the one that was matched, even if memory has changed since. In a probe, `rule` is
+// that probe's id. Each rule and each probe counts its own steps from 0.
+pub data Expansion { rule: RuleId, word: u32, step: Size, is_probe: Bool = false }
 
 Place is Shown {
   fn text(self) -> Text {
     expansion = @expansion else return "0x{@address.hex(4)}"
-    "0x{@address.hex(4)}, step {expansion.step} of rule {Int(expansion.rule)}"
+    kind = if expansion.is_probe { "probe" } else { "rule" }
+    "0x{@address.hex(4)}, step {expansion.step} of {kind} {Int(expansion.rule)}"
   }
 }
 

@@ -6,7 +6,7 @@ must not panic
 
 import ./pattern { Pattern, laws_of_overlap, overlap_means_shared_words }
 
-// A core numbers its rules from 0 as they're installed, and never reuses a number.
+// A core numbers its rules and probes from 0 as they're installed, and never reuses a number.
 pub type RuleId = distinct Int
 
 pub type PatternTable {

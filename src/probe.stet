@@ -54,6 +54,10 @@ pub fn Probe.new(pattern: Pattern, text: Str, first: u32 = 0, last: u32 = 0xffff
   Probe { pattern, first, last, steps }
 }
 
+pub fn Probe.watches(self, address: u32, word: u32) -> Bool {
+  @first <= address <= @last and @pattern.matches(word)
+}
+
 // Why a probe can't have this step, if it can't.
 fn objection_to(step: Step) -> Str? {
   op = step.op else return "a probe can't use `original`, since the word runs after its probes"

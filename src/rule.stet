@@ -22,6 +22,9 @@ pub type Step {
   pub readonly skips_to: Size? = none,
 }
 
+// The steps of a word that has probes, but no rule.
+pub const bare: List<Step> = [Step {}]
+
 // A skip only goes forward, and at most to the end, so every expansion finishes.
 pub type Rule { pub readonly pattern: Pattern, internal readonly steps: List<Step> }
   where not steps.is_empty(),

@@ -24,24 +24,6 @@ pub proof fn only_code_matters(
   }
 }
 
-// An expansion's steps are stored in order.
-proof fn steps_are_in_order(cache: Cache, source: Source, start: Int, step: Int) {
-  require cache.is_right(source) and 0 < start < cache.cursors.size
-  require cache.cursors[start].expansion?.step == 0
-  require 0 <= step < source.rules.steps_at(cache.cursors[start]).size
-  decreases step
-  claim start + step < cache.cursors.size
-    and cache.cursors[start + step] == source.rules.onward(cache.cursors[start], step)
-
-  if step > 0 {
-    steps_are_in_order(cache, source, start, step - 1)
-    previous = start + step - 1
-
-    // The step before this one is right, so what follows it is its rule's next step.
-    prove is_right_at(cache.micros[previous], previous, cache.cursors, cache.starts, source)
-  }
-}
-
 // Whether a cache has kept its micro-ops before `start`, and still has all that they lead to.
 spec fn Cache.extends(self, before: Cache, start: Int) -> Bool {
   0 < start <= before.cursors.size <= @cursors.size
@@ -65,45 +47,6 @@ proof fn earlier_stay_right(before: Cache, after: Cache, start: Int, source: Sou
   require before.is_right(source) and after.extends(before, start)
   claim every index in 1..start {
     is_right_at(after.micros[index], index, after.cursors, after.starts, source)
-  }
-}
-
-// Whether a cache ends with the steps of an expansion, and then a link.
-spec fn Cache.ends_with(self, start: Int, first: Cursor, steps: [Step]) -> Bool {
-  link = start + steps.size
-  0 <= start
-    and @micros.size == link + 1
-    and @cursors.size == link + 1
-    and (every index in start..link { @has_step(index, start, first, steps) })
-    and @micros[link] == Micro { imm: first.address +% 4 }
-    and @cursors[link] == Cursor { address: first.address +% 4 }
-}
-
-spec fn Cache.has_step(self, index: Int, start: Int, first: Cursor, steps: [Step]) -> Bool {
-  require 0 <= start <= index < start + steps.size
-    and index < @micros.size
-    and index < @cursors.size
-
-  expansion = first.expansion else return false
-  step = steps[index - start]
-  @micros[index].performs(step.fill(expansion.word, first.address), first.address)
-    and @micros[index].runs == 0
-    and @micros[index].target == (if step.skips_to is some(target) { start + target } else { 0 })
-    and @cursors[index].address == first.address
-    and @cursors[index].expansion is some(own)
-    and own.rule == expansion.rule
-    and own.word == expansion.word
-    and own.step == index - start
-}
-
-proof fn expansion_is_right(cache: Cache, start: Int, first: Cursor, rule: Rule, source: Source) {
-  require start > 0
-    and cache.ends_with(start, first, rule.steps)
-    and source.rules.steps_at(first) == rule.steps
-  require first.address / 4 < cache.starts.size
-  require every word in 0..cache.starts.size { cache.starts[word] <= start }
-  claim every index in start..cache.micros.size {
-    is_right_at(cache.micros[index], index, cache.cursors, cache.starts, source)
   }
 }
 
