@@ -168,27 +168,56 @@ fn any_step(edit rng: Rng, index: Size, size: Size) -> (PlainStep, Text) {
   (PlainStep { op, a, b, c, imm, label }, "{op} {operands}")
 }
 
+fn any_probe_step(edit rng: Rng, index: Size, size: Size) -> (PlainStep, Text) {
+  loop {
+    (step, line) = any_step(edit rng, index, size)
+    class = names.find_where(ops => ops.has(step.op)) else continue
+    if class == 4 or step.op is "halt" | "iret" { continue }
+    if class is 5 | 6 and step.label is none { continue }
+    if class is 1 | 2 | 3 | 6 and step.a is "$a" | "$b" | "$c" | "r1" { continue }
+    return (step, line)
+  }
+}
+
 // Which rules are refused has its own model, in pattern_table.tests.
-fn install_any_rule(edit rng: Rng, edit core: Core, edit plain: PlainCore) {
+fn install_any(edit rng: Rng, edit core: Core, edit plain: PlainCore, covers: (u32, u32)?) {
   mask = rng.choice([u32(0), 0xe000_0000, 0xf000_0000, 0xff00_0000, 0xf030_0000]) else never
   bits = any_word(edit rng) & mask
   size = 1 + rng.below(5)
   var steps = List<PlainStep>(), text = ""
   for index in 0..size {
-    (step, line) = any_step(edit rng, index, size)
+    (step, line) = if covers is none {
+      any_step(edit rng, index, size)
+    } else {
+      any_probe_step(edit rng, index, size)
+    }
+
     steps.push(step)
     text.add("step{index}: {line}\n")
   }
 
-  rule = Rule.new(Pattern { mask, bits }, "{text}step{size}:")
-  core.install(rule) catch _ { return }
-  plain.install(PlainRule { mask, bits, steps })
+  text.add("step{size}:")
+  id = if covers is some((first, last)) {
+    core.install_probe(Probe.new(Pattern { mask, bits }, text, first, last))
+  } else {
+    rule = Rule.new(Pattern { mask, bits }, text)
+    core.install(rule) catch _ { return }
+  }
+
+  expect Int(id) == plain.rules.size
+  plain.install(PlainRule { mask, bits, steps, covers })
 }
 
-fn change_both(edit rng: Rng, edit core: Core, edit plain: PlainCore, origin: u32) {
+fn change_both(
+  edit rng: Rng,
+  edit core: Core,
+  edit plain: PlainCore,
+  origin: u32,
+  has_probes: Bool,
+) {
   address = origin + any_address(edit rng)
   match rng.below(13) {
-    0 | 1 => install_any_rule(edit rng, edit core, edit plain)
+    0 | 1 => install_any(edit rng, edit core, edit plain, covers: none)
     2 => {
       id = rng.below(plain.rules.size + 1)
       core.remove(RuleId(id)) catch _ { return }
@@ -218,22 +247,39 @@ fn change_both(edit rng: Rng, edit core: Core, edit plain: PlainCore, origin: u3
       core.write(start, bytes)
       plain.memory[start..start + size].copy_from(bytes)
     }
+    8 | 9 if has_probes => {
+      first = address + u32(rng.below(2))
+      covers = if rng.chance(0.5) {
+        (u32(0), u32.max_value())
+      } else {
+        (first, first + any_address(edit rng))
+      }
+
+      install_any(edit rng, edit core, edit plain, covers)
+    }
+    10 if has_probes => {
+      // The probe that's running, if one is. Otherwise a check that always fails would stay.
+      expansion = plain.place.expansion else return
+      if not expansion.is_probe or not plain.rules[Int(expansion.rule)].is_installed { return }
+      core.remove(expansion.rule)
+      plain.rules[Int(expansion.rule)].is_installed = false
+    }
     else => {}
   }
 }
 
 // Runs a random program that's at `origin`, and ends `spare` bytes before memory does.
-fn compare_with_plain_core(seed: u64, origin: u32, spare: Size) {
+fn compare_with_plain_core(seed: u64, origin: u32, spare: Size, has_probes: Bool = false) {
   var rng = random.new(seed), image = List.filled(origin, u8(0))
   for _ in 0..word_count { image.put_le32(any_word(edit rng)) }
   image.grow_by(spare, 0)
   var core = Core.new(image, image.size), plain = PlainCore { memory: image }
   if rng.chance(0.3) { core.cache = Cache.new(image.size, capacity: rng.below(12)) }
   core.jump(origin)
-  plain.place = Place { address: origin }
+  plain.jump(origin)
 
   for _ in 0..200 {
-    change_both(edit rng, edit core, edit plain, origin)
+    change_both(edit rng, edit core, edit plain, origin, has_probes)
     max_steps = rng.choice([0, 1, 1, 2, 3, 20]) else never
     outcome = core.run(max_steps)
     expect outcome == plain.run(max_steps)
@@ -246,7 +292,7 @@ fn compare_with_plain_core(seed: u64, origin: u32, spare: Size) {
     if outcome.stop is not :out_of_steps | :trap(_) and rng.chance(0.8) {
       address = origin + any_address(edit rng)
       core.jump(address)
-      (plain.place, plain.halt) = (Place { address }, none)
+      plain.jump(address)
     }
   }
 }
@@ -259,4 +305,14 @@ test "it agrees with a plain core, whatever happens between steps" (seed: u64) {
 test "it agrees with a plain core across 64 KiB, in memory that ends inside a word" (seed: u64) {
   set_time_limit(120s)
   compare_with_plain_core(seed, origin: 0xffe0, spare: 1 + Int(seed % 3))
+}
+
+test "it agrees with a plain core while probes come and go too" (seed: u64) {
+  set_time_limit(120s)
+  compare_with_plain_core(
+    seed,
+    origin: if seed % 4 == 0 { 0xffe0 } else { 0 },
+    spare: 0,
+    has_probes: true,
+  )
 }

@@ -27,22 +27,38 @@ pub data PlainStep {
   label: Size? = none,
 }
 
-pub data PlainRule { mask: u32, bits: u32, steps: List<PlainStep>, is_installed: Bool = true }
+// A probe has the first and last address that it covers, and a rule has none.
+pub data PlainRule {
+  mask: u32,
+  bits: u32,
+  steps: List<PlainStep>,
+  covers: (u32, u32)? = none,
+  is_installed: Bool = true,
+}
+
+// A step that a word still has to run, and how a stop there is reported.
+pub data Pending { step: PlainStep, place: Place }
 
 pub data PlainCore {
   memory: List<u8>,
   registers: Map<Text, Int> = Map(),
   place: Place = Place { address: 0 },
+  // What's left of the word at `place`, once one of its steps has run.
+  pending: List<Pending> = [],
   rules: List<PlainRule> = [],
   counts: Counts = Counts { instructions: 0, steps: 0, interrupts: 0, rules: [] },
   waiting: List<u32> = [],
-  suspended: (Place, Map<Text, Int>)? = none,
+  suspended: (Place, List<Pending>, Map<Text, Int>)? = none,
   halt: Outcome? = none,
 }
 
 pub fn PlainCore.install(edit self, rule: PlainRule) {
   @rules.push(rule)
-  @counts.rules.push(RuleCounts { matches: 0, steps: 0 })
+  @counts.rules.push(RuleCounts { matches: 0, steps: 0, is_probe: rule.covers is not none })
+}
+
+pub fn PlainCore.jump(edit self, address: u32) {
+  (@place, @pending, @halt) = (Place { address }, [], none)
 }
 
 pub fn PlainCore.get(self, register: Str) -> Int { @registers.get(register) else 0 }
@@ -55,8 +71,8 @@ pub fn PlainCore.run(edit self, max_steps: Size) -> Outcome {
   if @halt is some(outcome) { return outcome }
   for _ in 0..max_steps {
     if @suspended is none and not @waiting.is_empty() {
-      @suspended = (@place, @registers)
-      @place = Place { address: @waiting.remove(0) }
+      @suspended = (@place, @pending, @registers)
+      @jump(@waiting.remove(0))
       @counts.interrupts += 1
     }
 
@@ -67,44 +83,44 @@ pub fn PlainCore.run(edit self, max_steps: Size) -> Outcome {
 }
 
 fn PlainCore.step(edit self) -> Outcome? {
-  var place = @place
-  word = place.expansion?.word
-    else (u32(@load(place.address, 4)) catch stop { return Outcome { stop, place } })
-
-  if place.expansion is none and @winner(word) is some(id) {
-    place.expansion = Expansion { rule: RuleId(id), word, step: 0 }
+  var left = copy @pending
+  if left.is_empty() {
+    left = @fetch(@place.address) catch stop { return Outcome { stop, place: @place } }
   }
 
-  steps = if place.expansion is some(e) { copy @rules[Int(e.rule)].steps } else { [PlainStep {}] }
-  index = place.expansion?.step else 0
-  step = filled(steps[index], word, place.address)
+  Pending { step, place } = left.remove(0)
   jump = @perform(step, place.address) catch stop { return Outcome { stop, place } }
 
   @counts.steps += 1
-  if index == 0 { @counts.instructions += 1 }
   if place.expansion is some(e) {
     @counts.rules[Int(e.rule)].steps += 1
-    if index == 0 { @counts.rules[Int(e.rule)].matches += 1 }
+    if e.step == 0 { @counts.rules[Int(e.rule)].matches += 1 }
+    if e.step == 0 and not e.is_probe { @counts.instructions += 1 }
+  } else {
+    @counts.instructions += 1
   }
 
-  next = if jump is none { index + 1 } else { step.label else steps.size }
-  @place = if step.label is none and jump is some(address) {
-    Place { address: u32.wrap(address) }
-  } else if next < steps.size and place.expansion is some(e) {
-    Place { ..place, expansion: Expansion { ..e, step: next } }
+  if jump is not none and step.label is some(label) {
+    left.remove_range(0, label - (place.expansion?.step else never) - 1)
+  }
+
+  if step.label is none and jump is some(address) {
+    @jump(u32.wrap(address))
+  } else if left.first() is some(next) {
+    (@place, @pending) = (next.place, left)
   } else {
-    Place { address: place.address + 4 }
+    @jump(place.address + 4)
   }
 
   match step.op {
     "trap" => return Outcome { stop: :trap(u32(number(step.imm))), place }
     "halt" => {
+      @jump(place.address)
       @halt = Outcome { stop: :halted(u32(@get(step.a))), place }
-      @place = Place { address: place.address }
     }
     "iret" => {
-      (before, saved) = @suspended.take() else never
-      @place = before
+      (before, pending, saved) = @suspended.take() else never
+      (@place, @pending) = (before, pending)
       @registers.retain((name, _) => name.starts_with("p"))
       for name, value in saved {
         if not name.starts_with("p") { @registers[name] = value }
@@ -116,11 +132,31 @@ fn PlainCore.step(edit self) -> Outcome? {
   @halt
 }
 
-fn PlainCore.winner(self, word: u32) -> Int? {
-  List
+// Writes out every step of the word at an address: its probes', and then its rule's or its own.
+fn PlainCore.fetch(self, address: u32) -> List<Pending> fails Stop {
+  word = u32(@load(address, 4))
+  matching = List
     .filled_by(@rules.size, id => id)
     .filter(id => @rules[id].is_installed and (word & @rules[id].mask) == @rules[id].bits)
-    .max_by(id => @rules[id].mask.count_ones())
+  var ids =
+    matching.filter(id => @rules[id].covers is some((first, last)) and first <= address <= last)
+  winner =
+    matching.filter(id => @rules[id].covers is none).max_by(id => @rules[id].mask.count_ones())
+  if winner is some(id) { ids.push(id) }
+
+  var steps = List<Pending>()
+  for id in ids {
+    for index, step in @rules[id].steps {
+      expansion = Expansion { rule: RuleId(id), word, step: index, is_probe: id != winner }
+      steps.push(Pending { step: filled(step, word, address), place: Place { address, expansion } })
+    }
+  }
+
+  if winner is none {
+    steps.push(Pending { step: filled(PlainStep {}, word, address), place: Place { address } })
+  }
+
+  steps
 }
 
 fn filled(step: PlainStep, word: u32, address: u32) -> PlainStep {
