@@ -1,9 +1,9 @@
-// Ready-made patterns and rules. A more specific rule replaces one of these for the words that it
-// matches, so it has to repeat any check that it wants to keep.
+// Ready-made patterns, rules and probes. A more specific rule replaces one of these rules for the
+// words that it matches, so to keep a check whatever else is installed, use a probe.
 
 pub module
 
-import ./rewriter { Pattern, Register, Rule }
+import ./rewriter { BadAddresses, Pattern, Probe, Register, Rule, SyntaxError }
 
 pub const everything: Pattern = Pattern { mask: 0, bits: 0 }
 pub const loads: Pattern = Pattern { mask: 0xf000_0000, bits: 0x3000_0000 }
@@ -31,22 +31,58 @@ pub fn count_in(counter: PRegister, pattern: Pattern) -> Rule {
   assembled(pattern, "addi {counter.name}, {counter.name}, 1\noriginal")
 }
 
-// The last check catches an access whose end has wrapped around to 0. The access goes through t0,
-// so it uses the address that was checked even if the caller changes its base register meanwhile.
-// The address is checked before its end is worked out, so the caller can mend a stray one in t0.
+// Adds 1 to a register before each matching instruction from `first` to `last`.
+pub fn count_probe(
+  counter: PRegister,
+  pattern: Pattern,
+  first: u32 = 0,
+  last: u32 = 0xffff_ffff,
+) -> Probe fails BadAddresses {
+  assembled_probe(pattern, "addi {counter.name}, {counter.name}, 1", first, last)
+}
+
+// Stops each matching load or store from `first` to `last` just as `check_stores` would, with its
+// address in t0, and lets other instructions by. The word itself still uses its own base register,
+// so don't mend the address in t0. If you change that register, or move or narrow the range, `jump`
+// to the word to have it checked again.
+pub fn range_probe(
+  low: PRegister,
+  high: PRegister,
+  code: u32,
+  pattern: Pattern,
+  first: u32 = 0,
+  last: u32 = 0xffff_ffff,
+) -> Probe fails BadAddresses {
+  steps = "li t1, $size\nbeq t1, r0, end\n{range_checks(low, high, code)}\nend:"
+  assembled_probe(pattern, steps, first, last)
+}
+
+// The access goes through t0, so it uses the address that was checked even if the caller changes
+// its base register meanwhile.
 fn check_range(pattern: Pattern, low: PRegister, high: PRegister, code: u32) -> Rule {
-  replacement = """
+  assembled(pattern, "{range_checks(low, high, code)}\noriginal b=t0, imm=0")
+}
+
+// The last check catches an access whose end has wrapped around to 0. The address is checked before
+// its end is worked out, so under a rule the caller can mend a stray one in t0.
+fn range_checks(low: PRegister, high: PRegister, code: u32) -> Text {
+  """
     addi  t0, $b, $imm
     ckgeu t0, {low.name}, {code}
     ckltu t0, {high.name}, {code}
     addi  t1, t0, $size
     ckgeu {high.name}, t1, {code}
     ckgeu t1, t0, {code}
-    original b=t0, imm=0
     """
-  assembled(pattern, replacement)
 }
 
 fn assembled(pattern: Pattern, replacement: Str) -> Rule {
   Rule.new(pattern, replacement) catch e { panic("a stock rule doesn't assemble: {e}") }
+}
+
+fn assembled_probe(pattern: Pattern, steps: Str, first: u32, last: u32) -> Probe
+    fails BadAddresses {
+  Probe.new(pattern, steps, first, last) catch SyntaxError(e) {
+    panic("a stock probe doesn't assemble: {e}")
+  }
 }

@@ -1,4 +1,4 @@
-import ./rewriter { Core, Op, assemble }
+import ./rewriter { Core, Op, Stop, assemble }
 
 fn guarded(text: Str, low: u32, high: u32) -> Core {
   var core = Core.new(assemble(text).bytes, 128)
@@ -177,4 +177,88 @@ test "a program that passes its checks can't tell that they're there" {
   expect checked.memory == bare.memory
   expect Register.all[..16].all(register => checked.register(register) == bare.register(register))
   expect checked.counts().instructions == bare.counts().steps
+}
+
+test "a range probe checks just one routine, and a narrower rule doesn't turn it off" {
+  text = """
+          addi r1, r0, 256
+          addi r2, r0, 268
+    fill: sw   r1, r1, 0
+          addi r1, r1, 4
+          bltu r1, r2, fill
+          sw   r2, r0, 512
+          halt r1
+    """
+  var core = Core.new(assemble(text).bytes, 1024)
+  core.set_register(:p0, 256)
+  core.set_register(:p1, 264)
+  check = core.install_probe(range_probe(:p0, :p1, 7, stores, first: 8, last: 8))
+  core.install(count_in(:p5, Pattern.for_op(:sw)))
+  expect "{core.run(99)}" == "check_failed(7) at 0x0008, step 4 of probe 0"
+  expect core.counts().instructions == 8 and core.memory.le32(264) == 0
+  expect core.register(:t0) == 264 and core.register(:p5) == 2
+
+  core.set_register(:p1, 268)
+  expect core.run(99).stop == :halted(268) and core.memory.le32(512) == 268
+  expect core.register(:p5) == 4 and core.counts().of_rule(check).matches == 3
+}
+
+test "a range probe stops a load or a store exactly when the stock rules do" {
+  op = each("sb", "sh", "sw", "lb", "lbu", "lh", "lhu", "lw")
+  var with_rules = Core.new(assemble("{op} r1, r2, -3\nhalt r1").bytes, 128)
+  var with_probe = copy with_rules
+  with_rules.install(check_stores(:p6, :p3, code: 70_000))
+  with_rules.install(check_loads(:p6, :p3, code: 70_000))
+  with_probe.install_probe(range_probe(:p6, :p3, 70_000, everything))
+
+  addresses = near_an_edge() + [64, 65, 66, 67, 68]
+  for low in addresses {
+    for high in addresses {
+      for address in addresses {
+        expect ending(with_probe, low, high, address) == ending(with_rules, low, high, address)
+      }
+    }
+  }
+}
+
+fn ending(take core: Core, low: u32, high: u32, address: u32) -> (Stop, u32, List<u8>) {
+  core.set_register(:p6, low)
+  core.set_register(:p3, high)
+  core.set_register(:r1, 0x0102_0304)
+  core.set_register(:r2, address +% 3)
+  (core.run(99).stop, core.register(:t0), core.memory)
+}
+
+test "a range probe lets by every word that isn't a load or a store" {
+  code = each(0..256)
+  is_access = 0x30 <= code <= 0x34 or 0x40 <= code <= 0x42
+  var bare = Core.new(assemble(".word {(code << 24) + 0x11_0040}").bytes, 128), probed = copy bare
+  probed.install_probe(range_probe(:p0, :p1, 1, everything, last: 0))
+  stop = probed.run(9)
+  expect if is_access { stop.stop == :check_failed(1) } else { stop == bare.run(9) }
+}
+
+test "a counter probe adds to the register that it's given, at the addresses that it's given" {
+  counter = each(p_registers)
+  var core = Core.new(assemble("nop\nnop\nadd r0, r0, r0\nnop\nnop\nhalt r0").bytes, 24)
+  core.install_probe(count_probe(counter, Pattern.for_op(:nop), first: 4, last: 12))
+  core.install_probe(count_probe(counter, everything))
+  expect core.run(99).stop == :halted(0)
+  expect Register.all.all(other => core.register(other) == if other == counter { 8 } else { 0 })
+}
+
+test "a stock probe's first address can't be above its last" {
+  expect count_probe(:p0, stores, 12, 8) fails BadAddresses { first: 12, last: 8 }
+  expect range_probe(:p0, :p1, 1, stores, 12, 8) fails BadAddresses { first: 12, last: 8 }
+}
+
+test "a program that passes its probes can't tell that they're there" {
+  var bare = Core.new(assemble(checksum).bytes, 128), probed = copy bare
+  probed.set_register(:p1, 68)
+  probed.install_probe(range_probe(:p0, :p1, 1, everything))
+  probed.install_probe(count_probe(:p2, everything))
+  expect probed.run(9999) == bare.run(9999) and probed.memory == bare.memory
+  expect Register.all[..16].all(register => probed.register(register) == bare.register(register))
+  expect probed.counts().instructions == bare.counts().steps
+  expect probed.register(:p2) == bare.counts().steps
 }
