@@ -48,10 +48,16 @@ fn time_hot_code() {
       _ = timed.run(2)
     }
   })
+
+  core.install_probe(stock.range_probe(:p0, :p1, code: 2, pattern: stock.loads))
+  core.install_probe(stock.count_probe(:p2, stock.everything))
+  time("The same checks, and two probes", edit core, (edit timed) => {
+    _ = timed.run(1_000_000_000)
+  })
 }
 
 // Each word runs once, so all the time goes on matching and decoding.
-fn time_cold_code(rule_count: Size) {
+fn time_cold_code(rule_count: Size, probe_count: Size) {
   var image = List<u8>()
   for index in 0..1_000_000 { image.put_le32(0x2011_0000 | u32(u16.wrap(index))) }
   var core = Core.new(image, memory_size)
@@ -59,14 +65,19 @@ fn time_cold_code(rule_count: Size) {
     core.install(stock.count_in(:p0, Pattern { mask: 0xffff, bits: u32(imm) }))
   }
 
-  time("Code that runs once, with {rule_count} rules", edit core, (edit timed) => {
+  for imm in 0..probe_count {
+    core.install_probe(stock.count_probe(:p0, Pattern { mask: 0xffff, bits: u32(imm) }))
+  }
+
+  time("Code that runs once, {rule_count} rules, {probe_count} probes", edit core, (edit timed) => {
     _ = timed.run(10_000_000)
   })
 }
 
 fn main() {
   time_hot_code()
-  for rule_count in [0, 10, 10_000] { time_cold_code(rule_count) }
+  for rule_count in [0, 10, 10_000] { time_cold_code(rule_count, probe_count: 0) }
+  for probe_count in [10, 1000] { time_cold_code(rule_count: 0, probe_count) }
   var core = Core.new(assemble(self_modifying).bytes, memory_size)
   time("Code that overwrites itself", edit core, (edit timed) => { _ = timed.run(10_000_000) })
 }

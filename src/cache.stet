@@ -71,7 +71,7 @@ pub fn Cache.clear(edit self) {
       @starts[word] == unknown or (@starts[word] == (old @starts)[word] and @starts[word] >= index)
     }
 
-    @earlier.record(cursor.place(), @micros[index].runs)
+    if @micros[index].runs != 0 { @earlier.record(cursor.place(), @micros[index].runs) }
     if edit @starts.get(cursor.address / word_size) is some(start) { start = unknown }
   }
 
@@ -105,7 +105,12 @@ pub inline fn start_of(starts: [u32], address: u32) -> u32? {
 }
 
 // Decodes a word that has no probe or rule, and returns the index of its micro-op.
-pub fn Cache.add_plain(edit self, address: u32, word: u32, source: ProofOnly<Source>) -> Size {
+pub inline fn Cache.add_plain(
+  edit self,
+  address: u32,
+  word: u32,
+  source: ProofOnly<Source>,
+) -> Size {
   proved require @is_right(source) and is_start_free(@starts, address)
   proved require word == word_at(source.memory, address)
   proved require source.rules.first_step(address, word) == Cursor { address }
@@ -198,8 +203,8 @@ fn Cache.begin_word(edit self, address: u32) -> Size {
 
   // If the last link leads here, this word can take its place.
   if @micros.size > 1 and @cursors[@cursors.size - 1].address == address {
-    _ = @micros.pop()
-    _ = @cursors.pop()
+    @micros.truncate(@micros.size - 1)
+    @cursors.truncate(@cursors.size - 1)
   }
 
   @starts[address / word_size] = narrow(@micros.size)

@@ -11,7 +11,7 @@ import ./rule { Rule, Step, bare }
 pub type Entry = rule(Rule) | probe(Probe)
 
 pub fn steps_of_turn(lineup: Lineup, turn: Size, entries: [Entry]) -> [Step] {
-  id = lineup.owner(turn) else return bare
+  id = lineup.probes().get(turn) else lineup.rule else return bare
   match entries[Int(id)] {
     :rule(rule) => rule.steps
     :probe(probe) => probe.steps

@@ -17,9 +17,6 @@ pub fn Lineup.probes(self) -> [RuleId] {
   if @probe_list is some(list) { list.value } else { [] }
 }
 
-// The probe or the rule that has this turn. A bare word has neither.
-pub fn Lineup.owner(self, turn: Size) -> RuleId? { @probes().get(turn) else @rule }
-
 pub fn Position.is_in_probe(self) -> Bool { @turn < @lineup.probes().size }
 
 pub fn Cursor.is_first_step(self) -> Bool {
@@ -28,12 +25,21 @@ pub fn Cursor.is_first_step(self) -> Bool {
 
 // Until its first step has run, a word isn't tied to a lineup, so it sees any change to either.
 pub fn Cursor.settled(self) -> Cursor {
-  if @is_first_step() { Cursor { address: @address } } else { self }
+  if @expansion is none or @is_first_step() { Cursor { address: @address } } else { self }
 }
 
 pub fn Cursor.place(self) -> Place {
-  position = @expansion else return Place { address: @address }
-  rule = position.lineup.owner(position.turn) else return Place { address: @address }
-  (word, step, is_probe) = (position.lineup.word, position.step, position.is_in_probe())
-  Place { address: @address, expansion: Expansion { rule, word, step, is_probe } }
+  Position { lineup, turn, step } = @expansion else return Place { address: @address }
+  word = lineup.word
+
+  // Every pause comes here, so a word with no probes doesn't look for one.
+  if lineup.probe_list is some(probes) and probes.value.get(turn) is some(probe) {
+    return Place {
+      address: @address,
+      expansion: Expansion { rule: probe, word, step, is_probe: true },
+    }
+  }
+
+  rule = lineup.rule else return Place { address: @address }
+  Place { address: @address, expansion: Expansion { rule, word, step } }
 }
