@@ -6,7 +6,7 @@ must only panic explicitly
 
 part proofs/cache
 
-import ./catalog { Entry, steps_of_turn }
+import ./catalog { Catalog }
 import ./counts { Counts, Tally }
 import ./cursor { Cursor, Lineup, Position }
 import ./isa { Instruction, Op, Register, word_size }
@@ -132,20 +132,20 @@ pub fn Cache.add_expanded(
   edit self,
   address: u32,
   lineup: Lineup,
-  entries: [Entry],
+  catalog: Catalog,
   source: ProofOnly<Source>,
 ) -> Size {
   spec first = Cursor { address, expansion: Position { lineup } }
 
   proved require @is_right(source) and is_start_free(@starts, address)
   proved require source.rules.first_step(address, word_at(source.memory, address)) == first
-  proved require identical(entries, source.rules.by_id[..]) and source.rules.can_run(lineup)
+  proved require identical(catalog, source.rules.catalog) and catalog.has(lineup)
   claim @is_right(source) and is_start(@starts, address, result) and @has_totals_of(old self)
 
   @make_room(source)
   spec before = self
   start = @begin_word(address)
-  @push_expansion(address, lineup, entries, source)
+  @push_expansion(address, lineup, catalog, source)
   proof earlier_stay_right(before, self, start, source)
   proof totals_are_kept(before, self, start, source)
   start
@@ -157,19 +157,19 @@ pub fn Cache.resume(
   edit self,
   address: u32,
   position: Position,
-  entries: [Entry],
+  catalog: Catalog,
   source: ProofOnly<Source>,
 ) -> Size {
   spec cursor = Cursor { address, expansion: position }
 
   proved require @is_right(source) and source.can_resume(cursor)
-  proved require identical(entries, source.rules.by_id[..])
+  proved require identical(catalog, source.rules.catalog)
   claim @is_right(source) and 0 < result < @cursors.size and @cursors[result] == cursor
   claim @has_totals_of(old self)
 
   lineup = position.lineup
   var offset = position.step
-  for turn in 0..position.turn { offset += steps_of_turn(lineup, turn, entries).size }
+  for turn in 0..position.turn { offset += catalog.steps_of_turn(lineup, turn).size }
   for start in [@starts[address / word_size], @resumed] {
     if @cursors[start].address == address
         and @cursors[start].is_first_step()
@@ -183,7 +183,7 @@ pub fn Cache.resume(
   @make_room(source)
   spec before = self
   @resumed = narrow(@micros.size)
-  @push_expansion(address, lineup, entries, source)
+  @push_expansion(address, lineup, catalog, source)
   proof earlier_stay_right(before, self, @resumed, source)
   proof totals_are_kept(before, self, @resumed, source)
   @resumed + offset
@@ -216,7 +216,7 @@ fn Cache.push_expansion(
   edit self,
   address: u32,
   lineup: Lineup,
-  entries: [Entry],
+  catalog: Catalog,
   source: ProofOnly<Source>,
 ) {
   proved require @micros.size == @cursors.size
@@ -228,7 +228,7 @@ fn Cache.push_expansion(
 
   for turn in 0..lineup.probes().size + 1 {
     start = @micros.size
-    for index, step in steps_of_turn(lineup, turn, entries) {
+    for index, step in catalog.steps_of_turn(lineup, turn) {
       var micro = lower(step.fill(lineup.word, address), address)
       if step.skips_to is some(target) { micro.target = narrow(start + target) }
       @push(micro, Cursor { address, expansion: Position { lineup, turn, step: index } })

@@ -1,5 +1,5 @@
-// A core lists every rule and probe that it has been given, by id. A removed one stays listed,
-// since an expansion that has begun may still have to run it.
+// Every rule and probe that a core has been given, by id, and which of the probes are installed. A
+// removed one stays listed, since an expansion that has begun may still have to run it.
 
 must only panic explicitly
 
@@ -10,10 +10,67 @@ import ./rule { Rule, Step, bare }
 
 pub type Entry = rule(Rule) | probe(Probe)
 
-pub fn steps_of_turn(lineup: Lineup, turn: Size, entries: [Entry]) -> [Step] {
+pub type Catalog { pub readonly entries: List<Entry> = [], pub readonly probes: List<RuleId> = [] }
+  claim every id in @probes { @probe(id) is not none }
+  // The installed probes are oldest first, and none is there twice.
+  claim every later in 0..@probes.size {
+    every sooner in 0..later { Int(@probes[sooner]) < Int(@probes[later]) }
+  }
+
+pub fn Catalog.new() -> Catalog {
+  claim result.entries.is_empty() and result.probes.is_empty()
+
+  Catalog {}
+}
+
+pub fn Catalog.next_id(self) -> RuleId { RuleId(@entries.size) }
+
+pub fn Catalog.add(edit self, take entry: Entry) {
+  claim @entries == old @entries + [old entry]
+  claim @probes
+    == if old entry is :probe(_) { old @probes + [(old self).next_id()] } else { old @probes }
+
+  if entry is :probe(_) { @probes.push(@next_id()) }
+  @entries.push(entry)
+}
+
+// Returns whether that was the id of an installed probe.
+pub fn Catalog.remove_probe(edit self, id: RuleId) -> Bool {
+  claim result == (old @probes).has(id) and identical(@entries, old @entries)
+  claim every other: RuleId {
+    @probes.has(other) == ((old @probes).has(other) and other != id)
+  }
+
+  claim result or identical(self, old self)
+
+  index = @probes.find(id) else return false
+  _ = @probes.remove(index)
+  true
+}
+
+// The installed probes that match a word and cover its address, oldest first.
+pub fn Catalog.watchers(self, address: u32, word: u32) -> List<RuleId> {
+  @probes.filter(id => @entries[Int(id)] is :probe(probe) and probe.watches(address, word))
+}
+
+pub fn Catalog.steps_of_turn(self, lineup: Lineup, turn: Size) -> [Step] {
   id = lineup.probes().get(turn) else lineup.rule else return bare
-  match entries[Int(id)] {
+  match @entries[Int(id)] {
     :rule(rule) => rule.steps
     :probe(probe) => probe.steps
   }
+}
+
+pub spec fn Catalog.probe(self, id: RuleId) -> Probe? {
+  if @entries.get(Int(id)) is some(:probe(probe)) { some(probe) } else { none }
+}
+
+pub spec fn Catalog.rule(self, id: RuleId) -> Rule? {
+  if @entries.get(Int(id)) is some(:rule(rule)) { some(rule) } else { none }
+}
+
+// Whether a lineup's ids are those of probes and a rule, installed or not.
+pub spec fn Catalog.has(self, lineup: Lineup) -> Bool {
+  (every id in lineup.probes() { @probe(id) is not none })
+    and if lineup.rule is some(id) { @rule(id) is not none }
 }

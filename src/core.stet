@@ -5,7 +5,7 @@ must only panic explicitly
 import ./cache {
   Cache, Source, is_at, only_code_matters, runs_are_counted, slot, slot_count, start_of, unknown,
 }
-import ./catalog { Entry }
+import ./catalog { Catalog, Entry }
 import ./counts { Counts, Tally }
 import ./cursor { Cursor, Lineup }
 import ./execute { Event, Registers, values_of }
@@ -40,21 +40,13 @@ pub type Core {
   interrupts: Interrupts = Interrupts.new(),
   interrupts_taken: Int = 0,
   patterns: PatternTable = PatternTable.new(),
-  // The probes that are installed, oldest first.
-  probes: List<RuleId> = [],
-  // Every rule and probe by its id, including removed ones.
-  entries: List<Entry> = [],
+  catalog: Catalog = Catalog.new(),
   cache: Cache,
   // Every step that has run. It's only for proofs, and isn't stored.
   history: ProofOnly<List<Cursor>> = proof_only([]),
 }
   // The table leads from each pattern to a rule that has that pattern.
-  claim every pattern, id in @patterns.rules { @rule_set().rule(id)?.pattern == pattern }
-  claim every id in @probes { @rule_set().probe(id) is not none }
-  // The probes are in the order that they were installed, and none is there twice.
-  claim every later in 0..@probes.size {
-    every sooner in 0..later { Int(@probes[sooner]) < Int(@probes[later]) }
-  }
+  claim every pattern, id in @patterns.rules { @catalog.rule(id)?.pattern == pattern }
   claim @memory.size <= 1 << 32
   // The cache is never stale.
   claim @cache.is_right(@source())
@@ -76,8 +68,8 @@ pub fn Core.new(image: [u8], memory_size: MemorySize) -> Core fails OutsideMemor
   claim if succeeds {
     result.machine() == Machine.loaded(image + repeated_byte(0, memory_size - image.size))
       and result.patterns.rules.is_empty()
-      and result.probes.is_empty()
-      and result.entries.is_empty()
+      and result.catalog.probes.is_empty()
+      and result.catalog.entries.is_empty()
       and result.shows_its_place()
   }
 
@@ -131,15 +123,15 @@ pub fn Core.install(edit self, take rule: Rule) -> ignorable RuleId fails Refusa
   spec pattern = (old rule).pattern
   spec before = old @patterns.rules
 
-  claim @machine() == (old self).machine() and @probes == old @probes
+  claim @machine() == (old self).machine() and @catalog.probes == old @catalog.probes
   claim succeeds == can_add(pattern, before)
   claim if fails refusal {
     is_reason_not_to_add(refusal, pattern, before) and identical(self, old self)
   }
 
   claim if succeeds {
-    Int(result) == old @entries.size
-      and @entries == old @entries + [Entry.rule(old rule)]
+    Int(result) == old @catalog.entries.size
+      and @catalog.entries == old @catalog.entries + [Entry.rule(old rule)]
       and @patterns.rules.get(pattern) == result
   }
 
@@ -147,9 +139,9 @@ pub fn Core.install(edit self, take rule: Rule) -> ignorable RuleId fails Refusa
     other == pattern or @patterns.rules.get(other) == before.get(other)
   }
 
-  id = RuleId(@entries.size)
+  id = @catalog.next_id()
   @patterns.add(rule.pattern, id)
-  @entries.push(:rule(rule))
+  @catalog.add(:rule(rule))
   @cache.clear()
   id
 }
@@ -157,12 +149,12 @@ pub fn Core.install(edit self, take rule: Rule) -> ignorable RuleId fails Refusa
 // The probe applies from the next instruction that begins, after all that are installed already.
 pub fn Core.install_probe(edit self, take probe: Probe) -> ignorable RuleId {
   claim @machine() == (old self).machine() and identical(@patterns, old @patterns)
-  claim Int(result) == old @entries.size and @entries == old @entries + [Entry.probe(old probe)]
-  claim @probes == old @probes + [result]
+  claim Int(result) == old @catalog.entries.size
+    and @catalog.entries == old @catalog.entries + [Entry.probe(old probe)]
+  claim @catalog.probes == old @catalog.probes + [result]
 
-  id = RuleId(@entries.size)
-  @probes.push(id)
-  @entries.push(:probe(probe))
+  id = @catalog.next_id()
+  @catalog.add(:probe(probe))
   @cache.clear()
   id
 }
@@ -171,11 +163,14 @@ pub fn Core.install_probe(edit self, take probe: Probe) -> ignorable RuleId {
 pub fn Core.remove(edit self, id: RuleId) fails Refusal {
   spec before = old @patterns.rules
 
-  claim @machine() == (old self).machine() and identical(@entries, old @entries)
+  claim @machine() == (old self).machine() and identical(@catalog.entries, old @catalog.entries)
   claim if fails { identical(self, old self) }
-  claim @probes == (old @probes).filter(other => other != id)
+  claim every other: RuleId {
+    @catalog.probes.has(other) == ((old @catalog.probes).has(other) and other != id)
+  }
+
   claim if not any _, each in before { each == id } {
-    if (old @probes).has(id) { succeeds } else { fails :not_installed }
+    if (old @catalog.probes).has(id) { succeeds } else { fails :not_installed }
   }
 
   claim every pattern, each in before {
@@ -192,10 +187,10 @@ pub fn Core.remove(edit self, id: RuleId) fails Refusal {
     }
   }
 
-  match @entries.get(Int(id)) {
-    some(:rule(rule)) if @patterns.rules.get(rule.pattern) == id => @patterns.remove(rule.pattern)
-    some(:probe(_)) if @probes.has(id) => @probes.retain(other => other != id)
-    else => fail :not_installed
+  if not @catalog.remove_probe(id) {
+    some(:rule(rule)) = @catalog.entries.get(Int(id)) else fail :not_installed
+    if @patterns.rules.get(rule.pattern) != id { fail :not_installed }
+    @patterns.remove(rule.pattern)
   }
 
   @cache.clear()
@@ -205,12 +200,13 @@ pub fn Core.remove(edit self, id: RuleId) fails Refusal {
 // proportion to the amount of code that has run.
 pub fn Core.counts(self) -> Counts {
   claim every tally: Tally { result.of(tally) == tally.count_in(@machine().history) }
-  claim result.interrupts == @machine().interrupts_taken and result.rules.size >= @entries.size
-  claim every id, entry in @entries { result.rules[id].is_probe == (entry is :probe(_)) }
+  claim result.interrupts == @machine().interrupts_taken
+    and result.rules.size >= @catalog.entries.size
+  claim every id, entry in @catalog.entries { result.rules[id].is_probe == (entry is :probe(_)) }
 
   var totals = Counts { ..@cache.counts(), interrupts: @interrupts_taken }
-  totals.list_rules(@entries.size)
-  for id, entry in @entries { totals.rules[id].is_probe = entry is :probe(_) }
+  totals.list_rules(@catalog.entries.size)
+  for id, entry in @catalog.entries { totals.rules[id].is_probe = entry is :probe(_) }
   totals
 }
 
@@ -353,7 +349,7 @@ fn Core.find_next_step(edit self) -> Size fails Stop {
 
   address = @cursor.address
   if @cursor.expansion is some(expansion) {
-    return @cache.resume(address, expansion, @entries, proof_only(@source()))
+    return @cache.resume(address, expansion, @catalog, proof_only(@source()))
   }
 
   if execute.access_fault(address, word_size, @memory.size) is some(stop) { fail stop }
@@ -361,16 +357,16 @@ fn Core.find_next_step(edit self) -> Size fails Stop {
   word = @memory.load_le32(address)
   lineup =
     @line_up(address, word) else return @cache.add_plain(address, word, proof_only(@source()))
-  @cache.add_expanded(address, lineup, @entries, proof_only(@source()))
+  @cache.add_expanded(address, lineup, @catalog, proof_only(@source()))
 }
 
 // Returns the probes and the rule for a fetched word, unless it has none of either.
 fn Core.line_up(self, address: u32, word: u32) -> Lineup? {
   claim result == @rule_set().first_step(address, word).expansion?.lineup
-  claim if result is some(lineup) { @rule_set().can_run(lineup) }
+  claim if result is some(lineup) { @catalog.has(lineup) }
 
   rule = @patterns.winner(word).map(pattern => @patterns.rules[pattern])
-  probes = @probes.filter(id => @entries[Int(id)] is :probe(probe) and probe.watches(address, word))
+  probes = @catalog.watchers(address, word)
   if not probes.is_empty() { return Lineup { word, probe_list: Frozen.of(probes), rule } }
   if rule is none { none } else { Lineup { word, probe_list: none, rule } }
 }
@@ -395,8 +391,6 @@ spec fn Core.machine(self) -> Machine {
 
 spec fn Core.shows_its_place(self) -> Bool { @place == @cursor.place() }
 
-spec fn Core.rule_set(self) -> Rules {
-  Rules { patterns: @patterns, probes: @probes, by_id: @entries }
-}
+spec fn Core.rule_set(self) -> Rules { Rules { patterns: @patterns, catalog: @catalog } }
 
 spec fn Core.source(self) -> Source { Source { memory: @memory, rules: @rule_set() } }

@@ -1,13 +1,12 @@
 // What a run means, for a processor that has no cache. Only proofs use this.
 
-import ./catalog { Entry }
+import ./catalog { Catalog }
 import ./cursor { Cursor, Lineup, Position }
 import ./isa { Instruction }
 import ./meaning { RegisterValues, bad_access, word_at, wrapped }
 import ./outcome { Outcome, Stop }
 import ./pattern_table { PatternTable, RuleId }
-import ./probe { Probe }
-import ./rule { Rule, Step, bare }
+import ./rule { Step, bare }
 
 // All of a core that a run can change.
 pub spec data Machine {
@@ -122,19 +121,11 @@ pub spec fn Machine.return_to(self, saved: Saved) -> Machine {
   Machine { ..self, cursor: saved.cursor, registers, suspended: none }
 }
 
-// The table of rules, the installed probes in order, and all of either that it has ever had.
-pub spec data Rules { patterns: PatternTable, probes: List<RuleId>, by_id: List<Entry> }
-
-pub spec fn Rules.probe(self, id: RuleId) -> Probe? {
-  if @by_id.get(Int(id)) is some(:probe(probe)) { some(probe) } else { none }
-}
-
-pub spec fn Rules.rule(self, id: RuleId) -> Rule? {
-  if @by_id.get(Int(id)) is some(:rule(rule)) { some(rule) } else { none }
-}
+// The table of rules, and the catalog that has their steps and the probes.
+pub spec data Rules { patterns: PatternTable, catalog: Catalog }
 
 pub spec fn Rules.is_watching(self, id: RuleId, address: u32, word: u32) -> Bool {
-  @probe(id) is some(probe)
+  @catalog.probe(id) is some(probe)
     and probe.pattern.matches(word)
     and probe.first <= address
     and address <= probe.last
@@ -147,7 +138,7 @@ pub spec fn Rules.first_step(self, address: u32, word: u32) -> Cursor {
 
   claim result.address == address and result.settled() == Cursor { address }
 
-  probes = @probes.filter(id => @is_watching(id, address, word))
+  probes = @catalog.probes.filter(id => @is_watching(id, address, word))
   rule = if @patterns.winner(word) is some(pattern) { some(@patterns.rules[pattern]) } else { none }
   if probes.is_empty() and rule is none { return Cursor { address } }
   probe_list = if probes.is_empty() { none } else { some(Frozen.of(probes)) }
@@ -156,9 +147,9 @@ pub spec fn Rules.first_step(self, address: u32, word: u32) -> Cursor {
 
 // The steps that a lineup has in one turn: a probe's, or in the last, the rule's or the bare word.
 pub spec fn Rules.steps_in(self, lineup: Lineup, turn: Int) -> [Step] {
-  if lineup.probes().get(turn) is some(id) { return @probe(id)?.steps else [] }
+  if lineup.probes().get(turn) is some(id) { return @catalog.probe(id)?.steps else [] }
   if turn != lineup.probes().size { return [] }
-  if lineup.rule is some(id) { @rule(id)?.steps else [] } else { bare }
+  if lineup.rule is some(id) { @catalog.rule(id)?.steps else [] } else { bare }
 }
 
 // The steps of the turn that a cursor is in. It has none if it's outside an expansion.
@@ -171,14 +162,10 @@ pub spec fn Rules.step_at(self, cursor: Cursor) -> Step? {
   @steps_at(cursor).get(try cursor.expansion?.step)
 }
 
-// Whether a lineup's ids are those of probes and a rule, installed or not.
-pub spec fn Rules.can_run(self, lineup: Lineup) -> Bool {
-  (every id in lineup.probes() { @probe(id) is not none })
-    and if lineup.rule is some(id) { @rule(id) is not none }
-}
-
 pub spec fn Rules.can_run_from(self, cursor: Cursor) -> Bool {
-  cursor.expansion is some(position) and @can_run(position.lineup) and @step_at(cursor) is not none
+  cursor.expansion is some(position)
+    and @catalog.has(position.lineup)
+    and @step_at(cursor) is not none
 }
 
 // A step of an expansion comes from its lineup, and is never looked up in the table.
