@@ -6,7 +6,6 @@ import ./src/isa { Instruction }
 import ./src/meaning { bad_access, word_at, wrapped }
 import ./src/model { Machine, Progress, Rules, Saved }
 import ./src/pattern { within_means_fewer_words }
-import ./src/pattern_table { PatternTable }
 
 // Rule 1. A word runs under the most specific rule that matches it, and bare only if none does.
 pub proof fn most_specific_rule_runs(machine: Machine, rules: Rules) {
@@ -17,8 +16,12 @@ pub proof fn most_specific_rule_runs(machine: Machine, rules: Rules) {
   require machine.cursor.expansion is none and has_run(machine, after)
 
   claim if last_step(after).expansion is some(ran) {
-    ran.step == 0 and ran.lineup.word == word and any best, id in installed {
-      id == ran.lineup.rule and best.matches(word) and every other, _ in installed {
+    ran.turn == 0 and ran.step == 0 and ran.lineup.word == word
+  }
+
+  claim if last_step(after).expansion?.lineup.rule is some(rule) {
+    any best, id in installed {
+      id == rule and best.matches(word) and every other, _ in installed {
         if other.matches(word) { best.is_within(other) }
       }
     }
@@ -27,23 +30,30 @@ pub proof fn most_specific_rule_runs(machine: Machine, rules: Rules) {
   }
 }
 
+// Neither the order that the rules came in nor any probe affects which rule a word has.
 pub proof fn order_of_installing_is_ignored(one: Rules, other: Rules, address: u32, word: u32) {
+  spec first = one.first_step(address, word)
+  spec second = other.first_step(address, word)
+
   require one.patterns.rules == other.patterns.rules
-  claim one.first_step(address, word) == other.first_step(address, word)
+
+  claim first.expansion?.lineup.rule == second.expansion?.lineup.rule
+  claim if one.catalog.probes.is_empty() and other.catalog.probes.is_empty() { first == second }
 
   if one.patterns.winner(word) is some(p) and other.patterns.winner(word) is some(q) {
     within_means_fewer_words(p, q, word)
   }
 }
 
-// Rule 3. Once a word has its rule, no table could change what any of that rule's steps does.
+// Rule 3. Once a word has its lineup, no table and no set of installed probes could change what any
+// of its steps does.
 pub proof fn replacements_are_not_expanded(
   machine: Machine,
   rules: Rules,
-  patterns: PatternTable,
+  others: Rules,
   cursor: Cursor,
 ) {
-  spec others = Rules { ..rules, patterns }
+  require identical(rules.catalog.entries, others.catalog.entries)
 
   claim machine.perform(cursor, rules) == machine.perform(cursor, others)
   claim if machine.cursor.expansion is not none { machine.step(rules) == machine.step(others) }
@@ -51,7 +61,7 @@ pub proof fn replacements_are_not_expanded(
 
 // Rule 4. An expansion that has begun runs the step that it's at, and then moves on by exactly
 // one, unless that step takes a branch, jumps, halts or returns. Even those can't repeat a step. A
-// word that no rule matches moves on in the same way.
+// word that has no probe or rule moves on in the same way.
 pub proof fn no_step_is_lost_or_repeated(machine: Machine, rules: Rules) {
   spec after = machine.step(rules)
   spec ran = last_step(after)
@@ -79,18 +89,24 @@ pub proof fn no_step_is_lost_or_repeated(machine: Machine, rules: Rules) {
   claim if after.machine.cursor.expansion is some(next) and op != :iret {
     ran.expansion is some(step)
       and next.lineup == step.lineup
-      and next.step > step.step
+      and if next.turn == step.turn {
+        next.step > step.step
+      } else {
+        next.turn == step.turn + 1 and next.step == 0
+      }
       and after.machine.cursor.address == ran.address
   }
 
   prove after == machine.perform(ran, rules)
 }
 
-// Whether a machine is at this step of the word that ran, or at the next word if it has no such
-// step.
+// Whether a machine is at this step of the turn that ran. If there's no such step, it has to be at
+// the next turn after a probe, and otherwise at the next word.
 spec fn has_reached(machine: Machine, step: Int, ran: Cursor, rules: Rules) -> Bool {
   if step < rules.steps_at(ran).size {
-    machine.cursor.expansion?.step == step
+    machine.cursor.expansion?.turn == ran.expansion?.turn and machine.cursor.expansion?.step == step
+  } else if ran.expansion is some(position) and position.is_in_probe() {
+    machine.cursor.expansion?.turn == position.turn + 1 and machine.cursor.expansion?.step == 0
   } else {
     machine.cursor == Cursor { address: wrapped(ran.address + 4) }
   }
@@ -154,19 +170,49 @@ pub proof fn bytes_and_addresses_stay(machine: Machine, rules: Rules) {
   }
 }
 
-// Rule 6. A word that no rule matches does the same whatever the private registers hold, and leaves
-// them alone, except that an iret puts back the t registers.
+// Rule 6. A bare word, with probes before it or not, does the same whatever the private registers
+// hold, and leaves them alone, except that an iret puts back the t registers.
 pub proof fn private_registers_are_hidden(machine: Machine, other: Machine, rules: Rules) {
-  spec word = word_at(machine.memory, machine.cursor.address)
-  spec (one, two) = (machine.step(rules), other.step(rules))
+  spec one = machine.step(rules)
+  spec two = other.step(rules)
+  spec cursor = next_cursor(machine, rules)
+  spec instruction = next_instruction(machine, rules)
 
-  require machine.cursor.expansion is none and rules.patterns.winner(word) is none
+  require cursor.place().expansion is none
   require looks_the_same(machine, other)
 
   claim one.stopped == two.stopped and looks_the_same(one.machine, two.machine)
   claim every i in 16..28 {
-    one.machine.registers[i] == machine.registers[i] or (i >= 24 and isa.decode(word).op == :iret)
+    one.machine.registers[i] == machine.registers[i] or (i >= 24 and instruction.op == :iret)
   }
+
+  prove Int(instruction.a) < 16 and Int(instruction.b) < 16 and Int(instruction.c) < 16
+  if can_fetch(machine) {
+    prove one == machine.perform(cursor, rules) and two == other.perform(cursor, rules)
+    only_named_registers_matter(machine, other, rules, cursor)
+  }
+}
+
+proof fn only_named_registers_matter(
+  machine: Machine,
+  other: Machine,
+  rules: Rules,
+  cursor: Cursor,
+) {
+  spec one = machine.perform(cursor, rules)
+  spec two = other.perform(cursor, rules)
+  spec instruction = rules.instruction_at(cursor, machine.memory)
+
+  require Int(instruction.a) < 16 and Int(instruction.b) < 16 and Int(instruction.c) < 16
+  require looks_the_same(machine, other)
+
+  claim one.stopped == two.stopped and looks_the_same(one.machine, two.machine)
+  claim every i in 16..28 {
+    one.machine.registers[i] == machine.registers[i] or (i >= 24 and instruction.op == :iret)
+  }
+
+  prove meaning.effect(instruction, cursor.address, machine.registers, machine.memory)
+    == meaning.effect(instruction, cursor.address, other.registers, other.memory)
 }
 
 spec fn looks_the_same(one: Machine, two: Machine) -> Bool {
@@ -227,9 +273,13 @@ spec fn can_fetch(machine: Machine) -> Bool {
     or bad_access(machine.cursor.address, 4, machine.memory) is none
 }
 
-// The instruction that a machine's next step tries, whether or not it faults.
-spec fn next_instruction(machine: Machine, rules: Rules) -> Instruction {
+// The step that a machine tries next, whether or not it faults.
+spec fn next_cursor(machine: Machine, rules: Rules) -> Cursor {
   Cursor { address, expansion } = machine.cursor
-  first = rules.first_step(address, word_at(machine.memory, address))
-  rules.instruction_at(if expansion is none { first } else { machine.cursor }, machine.memory)
+  if expansion is not none { return machine.cursor }
+  rules.first_step(address, word_at(machine.memory, address))
+}
+
+spec fn next_instruction(machine: Machine, rules: Rules) -> Instruction {
+  rules.instruction_at(next_cursor(machine, rules), machine.memory)
 }

@@ -148,6 +148,7 @@ pub fn Cache.add_expanded(
   @push_expansion(address, lineup, catalog, source)
   proof earlier_stay_right(before, self, start, source)
   proof totals_are_kept(before, self, start, source)
+  proof expansion_is_right(self, start, address, lineup, source)
   start
 }
 
@@ -168,14 +169,44 @@ pub fn Cache.resume(
   claim @has_totals_of(old self)
 
   lineup = position.lineup
-  var offset = position.step
-  for turn in 0..position.turn { offset += catalog.steps_of_turn(lineup, turn).size }
+  var index = @find_expansion(address, lineup, catalog, source)
+  prove are_in_order(@cursors, 1, source.rules) by { right_means_in_order(self, source) }
+  for turn in 0..position.turn {
+    invariant 0 < index < @cursors.size
+      and @cursors[index] == Cursor { address, expansion: Position { lineup, turn } }
+
+    size = catalog.steps_of_turn(lineup, turn).size
+    proof steps_follow(@cursors, 1, source.rules, index, size)
+    index += size
+  }
+
+  proof if position.step > 0 {
+    steps_follow(@cursors, 1, source.rules, index, position.step)
+  }
+
+  index + position.step
+}
+
+// Returns the index of an expansion's first step, and decodes it again if it's no longer here.
+fn Cache.find_expansion(
+  edit self,
+  address: u32,
+  lineup: Lineup,
+  catalog: Catalog,
+  source: ProofOnly<Source>,
+) -> Size {
+  proved require @is_right(source) and address / 4 < @starts.size
+  proved require identical(catalog, source.rules.catalog) and catalog.has(lineup)
+  claim @is_right(source) and @has_totals_of(old self)
+  claim 0 < result < @cursors.size
+    and @cursors[result] == Cursor { address, expansion: Position { lineup } }
+
   for start in [@starts[address / word_size], @resumed] {
     if @cursors[start].address == address
         and @cursors[start].is_first_step()
         and @cursors[start].expansion is some(first)
         and first.lineup == lineup {
-      return start + offset
+      return start
     }
   }
 
@@ -186,7 +217,8 @@ pub fn Cache.resume(
   @push_expansion(address, lineup, catalog, source)
   proof earlier_stay_right(before, self, @resumed, source)
   proof totals_are_kept(before, self, @resumed, source)
-  @resumed + offset
+  proof expansion_is_right(self, @resumed, address, lineup, source)
+  @resumed
 }
 
 fn Cache.make_room(edit self, source: ProofOnly<Source>) {
@@ -219,7 +251,12 @@ fn Cache.push_expansion(
   catalog: Catalog,
   source: ProofOnly<Source>,
 ) {
+  spec first = old @micros.size
+  spec rules = source.rules
+
   proved require @micros.size == @cursors.size
+  proved require identical(catalog, rules.catalog) and catalog.has(lineup)
+  claim @ends_with(first, address, lineup, rules)
   claim every at in 0..old @micros.size {
     @micros[at] == (old @micros)[at] and @cursors[at] == (old @cursors)[at]
   }
@@ -227,8 +264,25 @@ fn Cache.push_expansion(
   claim identical(self, Cache { ..old self, micros: @micros, cursors: @cursors })
 
   for turn in 0..lineup.probes().size + 1 {
+    invariant @leads_to(turn_at(address, lineup, turn, 0), first, address, lineup, rules)
+
     start = @micros.size
-    for index, step in catalog.steps_of_turn(lineup, turn) {
+    steps = catalog.steps_of_turn(lineup, turn)
+    prove steps == rules.steps_in(lineup, turn) and steps.size > 0
+    for index, step in steps {
+      invariant @micros.size == start + index
+      invariant @leads_to(
+        if index < steps.size {
+          turn_at(address, lineup, turn, index)
+        } else {
+          turn_at(address, lineup, turn + 1, 0)
+        },
+        first,
+        address,
+        lineup,
+        rules,
+      )
+
       var micro = lower(step.fill(lineup.word, address), address)
       if step.skips_to is some(target) { micro.target = narrow(start + target) }
       @push(micro, Cursor { address, expansion: Position { lineup, turn, step: index } })

@@ -54,6 +54,8 @@ pub fn Catalog.watchers(self, address: u32, word: u32) -> List<RuleId> {
 }
 
 pub fn Catalog.steps_of_turn(self, lineup: Lineup, turn: Size) -> [Step] {
+  proved require @has(lineup)
+
   id = lineup.probes().get(turn) else lineup.rule else return bare
   match @entries[Int(id)] {
     :rule(rule) => rule.steps

@@ -50,6 +50,136 @@ proof fn earlier_stay_right(before: Cache, after: Cache, start: Int, source: Sou
   }
 }
 
+// A step of a word's turn, or the next word if it has no such turn.
+spec fn turn_at(address: u32, lineup: Lineup, turn: Int, step: Int) -> Cursor {
+  if 0 <= turn <= lineup.probes().size and 0 <= step <= 1 << 48 {
+    Cursor { address, expansion: Position { lineup, turn, step } }
+  } else {
+    Cursor { address: address +% 4 }
+  }
+}
+
+// Whether a cache ends with the steps of an expansion that come before `next`.
+spec fn Cache.leads_to(
+  self,
+  next: Cursor,
+  start: Int,
+  address: u32,
+  lineup: Lineup,
+  rules: Rules,
+) -> Bool {
+  @micros.size == @cursors.size
+    and has_steps(@micros, @cursors, next, start, address, lineup, rules)
+}
+
+spec fn has_steps(
+  micros: [Micro],
+  cursors: [Cursor],
+  next: Cursor,
+  start: Int,
+  address: u32,
+  lineup: Lineup,
+  rules: Rules,
+) -> Bool {
+  0 <= start <= cursors.size
+    and micros.size == cursors.size
+    and (cursors.get(start) else next) == Cursor { address, expansion: Position { lineup } }
+    and every index in start..cursors.size {
+      is_step(micros[index], cursors[index], index, address, lineup, rules)
+        and rules.after(cursors[index]) == (cursors.get(index + 1) else next)
+    }
+}
+
+// Whether a cache ends with all the steps of an expansion, and then a link.
+spec fn Cache.ends_with(self, start: Int, address: u32, lineup: Lineup, rules: Rules) -> Bool {
+  link = @cursors.size - 1
+  0 <= start < link
+    and @micros.size == @cursors.size
+    and @cursors[start] == Cursor { address, expansion: Position { lineup } }
+    and (every index in start..link {
+      is_step(@micros[index], @cursors[index], index, address, lineup, rules)
+        and rules.after(@cursors[index]) == @cursors[index + 1]
+    })
+    and @micros[link] == Micro { imm: address +% 4 }
+    and @cursors[link] == Cursor { address: address +% 4 }
+}
+
+spec fn is_step(
+  micro: Micro,
+  cursor: Cursor,
+  index: Int,
+  address: u32,
+  lineup: Lineup,
+  rules: Rules,
+) -> Bool {
+  position = cursor.expansion else return false
+  step = rules.step_at(cursor) else return false
+  cursor.address == address
+    and position.lineup == lineup
+    and micro.performs(step.fill(lineup.word, address), address)
+    and micro.runs == 0
+    and micro.target
+      == if step.skips_to is some(target) { index - position.step + target } else { 0 }
+}
+
+// Whether each step of an expansion, from `start` on, is stored just before the next.
+spec fn are_in_order(cursors: [Cursor], start: Int, rules: Rules) -> Bool {
+  start >= 0 and every index in start..cursors.size {
+    cursors[index].expansion is none
+      or (index + 1 < cursors.size and cursors[index + 1].settled() == rules.after(cursors[index]))
+  }
+}
+
+proof fn right_means_in_order(cache: Cache, source: Source) {
+  require cache.is_right(source)
+  claim are_in_order(cache.cursors, 1, source.rules)
+}
+
+// So counting on from a step reaches each later step of its turn, and then what follows that turn.
+proof fn steps_follow(cursors: [Cursor], start: Int, rules: Rules, index: Int, count: Int) {
+  require are_in_order(cursors, start, rules) and start <= index < cursors.size and count > 0
+  require cursors[index].expansion is some(position)
+    and position.step + count <= rules.steps_at(cursors[index]).size
+  decreases count
+  claim index + count < cursors.size
+    and cursors[index + count].settled()
+      == rules.onward(cursors[index], (cursors[index].expansion?.step else 0) + count)
+
+  if count > 1 { steps_follow(cursors, start, rules, index, count - 1) }
+}
+
+proof fn expansion_is_right(
+  cache: Cache,
+  start: Int,
+  address: u32,
+  lineup: Lineup,
+  source: Source,
+) {
+  spec cursors = cache.cursors
+  spec rules = source.rules
+
+  require start > 0 and cache.ends_with(start, address, lineup, rules) and rules.catalog.has(lineup)
+  require address / 4 < cache.starts.size
+  require every word in 0..cache.starts.size { cache.starts[word] <= start }
+
+  claim every index in start..cache.micros.size {
+    is_right_at(cache.micros[index], index, cursors, cache.starts, source)
+  }
+
+  prove are_in_order(cursors, start, rules)
+  prove every index in start + 1..cursors.size { not cursors[index].is_first_step() }
+  prove every index in start..cursors.size - 1 {
+    is_right_at(cache.micros[index], index, cursors, cache.starts, source)
+  } by {
+    prove is_step(cache.micros[index], cursors[index], index, address, lineup, rules)
+    if cursors[index].expansion is some(position)
+        and rules.step_at(cursors[index])?.skips_to is some(label) {
+      prove position.step < label <= rules.steps_at(cursors[index]).size
+      steps_follow(cursors, start, rules, index, label - position.step)
+    }
+  }
+}
+
 // Micro-ops that haven't run add nothing to a total.
 proof fn totals_are_kept(before: Cache, after: Cache, start: Int, source: Source) {
   require before.is_right(source)
