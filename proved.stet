@@ -1,11 +1,13 @@
 // What the rules in NOTES.md are there to prevent, each proved of the plain processor in
 // src/model.stet. `Core.run` is proved to do just what that does, so they hold for a Core too.
 
-import ./src/cursor { Cursor }
+import ./src/cursor { Cursor, Position }
 import ./src/isa { Instruction }
 import ./src/meaning { bad_access, word_at, wrapped }
 import ./src/model { Machine, Progress, Rules, Saved }
+import ./src/outcome { Expansion, Place }
 import ./src/pattern { within_means_fewer_words }
+import ./src/pattern_table { RuleId }
 
 // Rule 1. A word runs under the most specific rule that matches it, and bare only if none does.
 pub proof fn most_specific_rule_runs(machine: Machine, rules: Rules) {
@@ -246,6 +248,96 @@ pub proof fn faults_have_no_effect(machine: Machine, rules: Rules) {
   } else {
     has_run(machine, after) and after.machine.history == machine.history + [last_step(after)]
   }
+}
+
+// Rule 8. A fetched word is lined up with just the installed probes that match it and cover its
+// address, each once and oldest first, and it begins with the first step of the first.
+pub proof fn every_probe_is_lined_up(machine: Machine, rules: Rules) {
+  spec address = machine.cursor.address
+  spec word = word_at(machine.memory, address)
+  spec after = machine.step(rules)
+  spec ran = last_step(after)
+  spec probes = probes_of(ran)
+
+  require machine.cursor.expansion is none and has_run(machine, after)
+
+  claim ran.expansion is none or ran.is_first_step()
+  claim every id: RuleId {
+    probes.has(id)
+      == (rules.catalog.probes.has(id)
+        and rules.catalog.probe(id) is some(probe)
+        and (word & probe.pattern.mask) == probe.pattern.bits
+        and probe.first <= address <= probe.last)
+  }
+
+  claim every later in 0..probes.size {
+    every sooner in 0..later { Int(probes[sooner]) < Int(probes[later]) }
+  }
+
+  prove ran == rules.first_step(address, word)
+  prove probes == rules.catalog.probes.filter(id => rules.is_watching(id, address, word))
+}
+
+spec fn probes_of(cursor: Cursor) -> [RuleId] {
+  if cursor.expansion is some(position) { position.lineup.probes() } else { [] }
+}
+
+// Each turn runs the steps of its own probe, and the last runs the rule's or the bare word. That's
+// also the place that a stop there reports, and that the counts go by.
+pub proof fn each_turn_has_its_own_steps(cursor: Cursor, rules: Rules, memory: [u8]) {
+  spec address = cursor.address
+  spec instruction = rules.instruction_at(cursor, memory)
+
+  require rules.can_run_from(cursor)
+
+  claim cursor.expansion is some(Position { lineup, turn, step }) and {
+    word = lineup.word
+    if lineup.probes().get(turn) is some(id) {
+      rules.catalog.steps_of(id).get(step) is some(own)
+        and instruction == own.fill(word, address)
+        and cursor.place()
+          == Place { address, expansion: Expansion { rule: id, word, step, is_probe: true } }
+    } else if lineup.rule is some(id) {
+      rules.catalog.steps_of(id).get(step) is some(own)
+        and instruction == own.fill(word, address)
+        and cursor.place() == Place { address, expansion: Expansion { rule: id, word, step } }
+    } else {
+      step == 0 and instruction == isa.decode(word) and cursor.place() == Place { address }
+    }
+  }
+}
+
+// Rules 8 and 9. Whatever a probe's step is, it leaves the program's registers, memory and
+// interrupts alone, and can't halt. Unless it faults, it goes on to a later step of that probe or
+// to the start of the very next turn, so it can't pass over another probe or the word.
+pub proof fn probes_only_watch(machine: Machine, rules: Rules) {
+  spec cursor = next_cursor(machine, rules)
+  spec after = machine.step(rules).machine
+
+  require cursor.expansion is some(position) and position.is_in_probe()
+  require machine.cursor.expansion is none or rules.can_run_from(cursor)
+
+  claim after == Machine {
+    ..machine,
+    registers: after.registers,
+    cursor: after.cursor,
+    history: after.history,
+  }
+
+  claim every i in 0..16 { after.registers[i] == machine.registers[i] }
+  claim after.cursor.address == machine.cursor.address
+  claim not has_run(machine, machine.step(rules))
+    or (cursor.expansion is some(ran)
+      and after.cursor.expansion is some(next)
+      and next.lineup == ran.lineup
+      and if next.turn == ran.turn {
+        next.step > ran.step
+      } else {
+        next.turn == ran.turn + 1 and next.step == 0
+      })
+
+  prove rules.step_at(cursor) is not none
+  if can_fetch(machine) { prove machine.step(rules) == machine.perform(cursor, rules) }
 }
 
 proof fn steps_add_up(start: Progress, rules: Rules, first: Int, second: Int) {

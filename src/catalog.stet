@@ -71,6 +71,10 @@ pub spec fn Catalog.rule(self, id: RuleId) -> Rule? {
   if @entries.get(Int(id)) is some(:rule(rule)) { some(rule) } else { none }
 }
 
+pub spec fn Catalog.steps_of(self, id: RuleId) -> [Step] {
+  @probe(id)?.steps else @rule(id)?.steps else []
+}
+
 // Whether a lineup's ids are those of probes and a rule, installed or not.
 pub spec fn Catalog.has(self, lineup: Lineup) -> Bool {
   (every id in lineup.probes() { @probe(id) is not none })
