@@ -1,6 +1,6 @@
 # rewriter
 
-Adds checks or counters to a running binary without moving any of its bytes. It's an invented 32-bit processor whose decoder holds a table of bit patterns. When an instruction matches one, the core runs that rule's steps in its place.
+Adds checks or counters to a running binary without moving any of its bytes. It's an invented 32-bit processor whose decoder holds a table of bit patterns. When an instruction matches one, the core runs that rule's steps in its place. Any number of probes can also watch an instruction, without replacing it.
 
 Add it to a Stet program with `stet add PATH/TO/THIS/FOLDER local/rewriter`.
 
@@ -39,15 +39,15 @@ demo/main.stet is a longer example, with interrupts. Build and run it with `stet
 | Call | What it does |
 |-|-|
 | `Core.new(image, memory_size)` | Loads the image at address 0, and starts there. Memory can be up to 4 GiB. |
-| `install(rule)`, `remove(id)` | Changes the table, between any two steps. Either fails with a `Refusal` that says what's in the way. |
-| `run(max_steps)` | Returns why it stopped, and where: the program's address, and the rule and step if it's in an expansion. |
+| `install(rule)`, `install_probe(probe)`, `remove(id)` | Changes the table, between any two steps. Rules and probes take ids from one series. `install` and `remove` can fail with a `Refusal` that says what's in the way. |
+| `run(max_steps)` | Returns why it stopped, and where: the program's address, and the rule or probe and its step if it's in one. |
 | `interrupt(handler)` | Has the code at that address run before the next step. Use `run(n)` to choose the step. |
-| `counts()` | The program's instructions, the steps that they took, and each rule's matches and steps. Overhead is steps minus instructions. |
+| `counts()` | The program's instructions, the steps that they took, and through `of_rule(id)` each rule's or probe's matches and steps. Overhead is steps minus instructions. |
 | `register`, `set_register`, `memory`, `write`, `place`, `jump` | Reads or changes the state between runs. |
 
 After `out_of_steps` or `trap`, the next run goes on. After a failed check or another fault, it tries the same step again, so mend the cause or `jump` elsewhere. A halted core stays halted until a `jump`.
 
-A handler ends with `iret`, which puts back the place and the r and t registers. So an interrupted expansion resumes at its next step, even if its rule was removed or its word overwritten meanwhile. Rules apply to handlers too. An interrupt that arrives during a handler waits its turn.
+A handler ends with `iret`, which puts back the place and the r and t registers. So an interrupted expansion resumes at its next step, even if its rule or probes were removed or its word overwritten meanwhile. Rules and probes apply to handlers too. An interrupt that arrives during a handler waits its turn.
 
 ## Instructions
 Each is a little-endian word: `op` in bits 31–24, `a` in 23–20, `b` in 19–16, and either a signed `imm` in 15–0 or `c` in 3–0. The registers are r0 to r15, and r0 is always 0. The op's high four bits are its class. Its low four count from 0, in the order given here.
@@ -68,7 +68,7 @@ Each is a little-endian word: `op` in bits 31–24, `a` in 23–20, `b` in 19–
 ## Rules
 `Pattern.parse("0100 xxxx xxxx 1111")` matches stores whose base is r15. Bits that are left off the end match anything.
 
-**Only the most specific matching rule runs.** So a narrow rule has to repeat any check of a wider one that it wants to keep. If two patterns overlap and neither is inside the other, the second is refused until you install a rule for their overlap. The refusal gives that pattern.
+**Only the most specific matching rule runs.** So a narrow rule turns off the check in a wider one, unless it repeats it. A check in a probe can't be lost that way. If two patterns overlap and neither is inside the other, the second is refused until you install a rule for their overlap. The refusal gives that pattern.
 
 A replacement is assembly code, and is never expanded again. Its numbers can have all 32 bits, and it can also use these:
 
@@ -83,29 +83,57 @@ A replacement is assembly code, and is never expanded again. Its numbers can hav
 
 Any other taken jump leaves the expansion, as do `halt` and `iret`. So put a counter before `original`. The module `stock` has ready-made rules and patterns.
 
+## Probes
+**Choose a probe to check, count or log, and a rule to change what an instruction does.** Probes stack: they may overlap each other and any rule, and each can cover just one routine. A probe costs at least one step for each match, and can't see the instruction's result.
+
+With the `program` above, and `Probe` imported:
+
+```stet
+var core = Core.new(assemble(program).bytes, memory_size: 1024)
+core.set_register(:p0, 256)
+core.set_register(:p1, 272)
+
+// Check the stores in just the loop, which is at the addresses 4 to 12.
+core.install_probe(stock.range_probe(:p0, :p1, code: 7, pattern: stock.stores, first: 4, last: 12))
+
+// A probe of your own: total the values that sw stores. The check still runs.
+total = core.install_probe(Probe.new(Pattern.for_op(:sw), "add p2, p2, $a"))
+
+Console.print("{core.run(max_steps: 1000)}")  // check_failed(7) at 0x0004, step 4 of probe 0
+Console.print("{core.register(:p2)} {core.counts().of_rule(total).matches}")  // 1048 4
+```
+
+`Probe.new(pattern, steps, first, last)` covers the program's addresses from `first` to `last`, both included, or all of them if you leave those out. Its steps are written as a rule's are, and share the same private registers. They may read any register, load, check, `trap`, and skip forward to their own labels. `original`, a store, `halt`, `iret`, any other branch or jump, and a result anywhere but a p register, a t register or r0 are refused with a `SyntaxError`. A `first` above `last` fails with `BadAddresses`.
+
+Every probe that matches a word and covers its address runs, oldest first, and then the word runs under its rule or bare. That's all one expansion, which is fixed once its first step has run. In a probe, a place's `expansion` has `is_probe` set, and its `rule` is the probe's id. All of a probe's steps are overhead, and the instruction isn't counted until the word's own first step has run.
+
+`stock.count_probe` and `stock.range_probe` take any pattern and addresses. The range probe checks the address that the word names, and leaves it in t0, but can't redirect the access. So mending t0 only gets a stray store past the check. Mend the base register instead, and `jump` to the word, which runs all its probes again.
+
 ## What's proved
-**A run does just what a plain processor with no cache would.** That covers its outcome, memory, the registers, the place, the interrupts and which steps ran, for every program, table and size of memory, whatever calls came before. So the cache never runs stale code. The plain processor is src/model.stet, and src/meaning.stet has what each instruction does. proved.stet proves these of it:
-- A word runs under the most specific rule that matches it, whatever order the rules came in, and runs bare only if none matches.
-- Replacements aren't expanded again: what a rule's step does never depends on the table.
+**A run does just what a plain processor with no cache would.** That covers its outcome, memory, the registers, the place, the interrupts and which steps ran, for every program, set of rules and probes, and size of memory, whatever calls came before. So the cache never runs stale code. The plain processor is src/model.stet, and src/meaning.stet has what each instruction does. proved.stet proves these of it:
+- A word runs under the most specific rule that matches it, whatever order the rules came in and whatever probes there are, and runs bare only if none matches.
+- A word gets exactly the installed probes that match it and cover its address, oldest first and each once. It starts with the first, and the end of each leads to the start of the next, and then to the word. A stop in a probe names that probe and its own step.
+- A probe's step never changes memory, the r registers, the program's address or the interrupts, and never halts. That rests on which steps a `Probe` may hold, which is checked whenever one is made.
+- Steps aren't expanded again: once a word has begun, what its steps do never depends on which rules and probes are installed.
 - An expansion goes on one step at a time, and the program one word at a time, unless a step takes a branch, jumps, halts or returns. A skip lands on its label, and an expansion never goes back.
 - However long a handler runs, its `iret` always puts back the exact place and the r and t registers, and leaves the p registers alone. No other step ends a handler.
 - Only a store changes memory. Only a branch, a jump, an `iret` or an interrupt takes the program anywhere but its next word, and `jal` and `jalr` link the next word's address, even in an expansion.
-- A word that no rule matches does the same whatever the private registers hold. It doesn't change them, except that `iret` puts back the t registers.
+- A bare word, even after probes, does the same whatever the private registers hold. It doesn't change them, except that `iret` puts back the t registers.
 - Pausing a run changes nothing. A step that faults has no effect, and every other step is counted once.
 
 These are proved too:
-- `counts()` gives exactly the steps and instructions that have run, each rule's steps and matches, and the interrupts taken. `of_rule` reads them for any id.
-- `install` refuses a rule exactly when it's a duplicate or leaves an overlap ambiguous. `remove` refuses exactly when the rule isn't installed, or is the overlap of two others. A refusal names rules that really are in the way, and changes nothing. Neither call touches another rule, memory, a register, the place, the interrupts or the counts.
+- `counts()` gives exactly the steps and instructions that have run, each rule's and probe's steps and matches, and the interrupts taken. `of_rule` reads them for any id.
+- `install` refuses a rule exactly when it's a duplicate or leaves an overlap ambiguous. `install_probe` never refuses. `remove` refuses exactly when the rule or probe isn't installed, or is a rule for the overlap of two others. A refusal names rules that really are in the way, and changes nothing. None of the three touches another rule or probe, memory, a register, the place, the interrupts or the counts.
 - `Core.new`, `write`, `set_register`, `jump` and `interrupt` change just what they say. The first two fail exactly when the bytes don't fit.
 - A word's fields are where this page says, and `$a`, `$pc` and the other blanks stand for what it says.
 - A run always ends, and no index in the core, its cache or its inner loop is out of range.
 
 ## What's only tested
-The proofs start from a `Pattern` and from a rule's list of steps. Reading those from text is only tested, and so are the assembler, the stock rules, all printing, and the subtraction in `overhead`. The plain processor shares the table of op codes and `$size`s with the real one, so only tests check that.
+The proofs start from a `Pattern` and from a rule's or a probe's list of steps. Reading those from text is only tested, and so are that `Probe.new` accepts all that it should, the assembler, the stock rules and probes, all printing, and the arithmetic in `overhead`. The plain processor shares the table of op codes and `$size`s with the real one, so only tests check that.
 
-Whether the plain processor is what this page describes is also tested. The core is compared with a third one, written separately, on random programs that overwrite themselves, while rules, patches, interrupts and pauses come at random steps.
+Whether the plain processor is what this page describes is also tested. The core is compared with a third one, written separately, on random programs that overwrite themselves, while rules, probes, patches, interrupts and pauses come at random steps.
 
-These are checked at run time, and panic: a count that passes 2^63, a rule of about 2^32 steps, and an argument that's outside its type, such as a negative size, a `Pattern` with bits outside its mask, or a stock rule's register that isn't a p register. So are the indexes in the assembler and in adding up a rule's counts, and that a rule's steps only skip forward, though only a bug could fail those. Nothing is proved about time or memory.
+These are checked at run time, and panic: a count that passes 2^63, an expansion of about 2^32 steps, and an argument that's outside its type, such as a negative size, a `Pattern` with bits outside its mask, or a stock rule's or probe's register that isn't a p register. So are the indexes in the assembler and in adding up a rule's counts, that a rule's or a probe's steps only skip forward, and that a probe has none that it should have refused, though only a bug could fail those. Nothing is proved about time or memory.
 
 ## Speed
-A word is matched and expanded once, and then cached. On one x86-64 server core, a cached step took 1.2 to 2.4 ns with or without rules, and a word's first run took 50 to 100 ns, even with 10,000 rules that share a mask. Changing the table, or overwriting code that has run, empties the cache. Installing a rule compares it with every other. To time it yourself, run `stet build bench/main.stet -o tmp/bench && tmp/bench`.
+A word is matched and expanded once, and then cached. On one x86-64 server core, a cached step took 1.2 to 2.4 ns with or without rules and probes, and a word's first run took 50 to 100 ns, even with 10,000 rules that share a mask. Changing the table, or overwriting code that has run, empties the cache. Installing a rule compares it with every other. Each installed probe adds about 2 ns to a word's first run, and going on from a pause inside a word takes a few ns for each of its probes. To time it yourself, run `stet build bench/main.stet -o tmp/bench && tmp/bench`.
