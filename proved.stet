@@ -188,11 +188,9 @@ pub proof fn private_registers_are_hidden(machine: Machine, other: Machine, rule
     one.machine.registers[i] == machine.registers[i] or (i >= 24 and instruction.op == :iret)
   }
 
+  // A word's fields can only name r0 to r15.
   prove Int(instruction.a) < 16 and Int(instruction.b) < 16 and Int(instruction.c) < 16
-  if can_fetch(machine) {
-    prove one == machine.perform(cursor, rules) and two == other.perform(cursor, rules)
-    only_named_registers_matter(machine, other, rules, cursor)
-  }
+  if can_fetch(machine) { only_named_registers_matter(machine, other, rules, cursor) }
 }
 
 proof fn only_named_registers_matter(

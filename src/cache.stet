@@ -268,7 +268,6 @@ fn Cache.push_expansion(
 
     start = @micros.size
     steps = catalog.steps_of_turn(lineup, turn)
-    prove steps == rules.steps_in(lineup, turn) and steps.size > 0
     for index, step in steps {
       invariant @micros.size == start + index
       invariant @leads_to(

@@ -118,6 +118,8 @@ pub fn run(
       prove now.perform(cursor, rules)
         == event.finish(moved(machine, cursor, registers, memory, history), cursor, rules)
       prove is_right_at(micro, index, cursors, starts, source)
+
+      // The cache is still right, unless the step stored to code.
       prove are_right(micros, cursors, starts, source)
       proof if event != :wrote_code {
         only_code_matters(micros, cursors, starts, source, Source { memory, rules })

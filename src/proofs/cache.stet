@@ -68,8 +68,7 @@ spec fn Cache.leads_to(
   lineup: Lineup,
   rules: Rules,
 ) -> Bool {
-  @micros.size == @cursors.size
-    and has_steps(@micros, @cursors, next, start, address, lineup, rules)
+  has_steps(@micros, @cursors, next, start, address, lineup, rules)
 }
 
 spec fn has_steps(
