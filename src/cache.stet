@@ -264,18 +264,14 @@ fn Cache.push_expansion(
   claim identical(self, Cache { ..old self, micros: @micros, cursors: @cursors })
 
   for turn in 0..lineup.probes().size + 1 {
-    invariant @leads_to(turn_at(address, lineup, turn, 0), first, address, lineup, rules)
+    invariant @leads_to(after_steps(address, lineup, turn, 0, rules), first, address, lineup, rules)
 
     start = @micros.size
     steps = catalog.steps_of_turn(lineup, turn)
     for index, step in steps {
       invariant @micros.size == start + index
       invariant @leads_to(
-        if index < steps.size {
-          turn_at(address, lineup, turn, index)
-        } else {
-          turn_at(address, lineup, turn + 1, 0)
-        },
+        after_steps(address, lineup, turn, index, rules),
         first,
         address,
         lineup,

@@ -50,13 +50,10 @@ proof fn earlier_stay_right(before: Cache, after: Cache, start: Int, source: Sou
   }
 }
 
-// A step of a word's turn, or the next word if it has no such turn.
-spec fn turn_at(address: u32, lineup: Lineup, turn: Int, step: Int) -> Cursor {
-  if 0 <= turn <= lineup.probes().size and 0 <= step <= 1 << 48 {
-    Cursor { address, expansion: Position { lineup, turn, step } }
-  } else {
-    Cursor { address: address +% 4 }
-  }
+// Where a word is once this many steps of one of its turns have run in order.
+spec fn after_steps(address: u32, lineup: Lineup, turn: Size, count: Int, rules: Rules) -> Cursor {
+  if turn > lineup.probes().size { return Cursor { address: address +% 4 } }
+  rules.onward(Cursor { address, expansion: Position { lineup, turn } }, count)
 }
 
 // Whether a cache ends with the steps of an expansion that come before `next`.
@@ -68,24 +65,12 @@ spec fn Cache.leads_to(
   lineup: Lineup,
   rules: Rules,
 ) -> Bool {
-  has_steps(@micros, @cursors, next, start, address, lineup, rules)
-}
-
-spec fn has_steps(
-  micros: [Micro],
-  cursors: [Cursor],
-  next: Cursor,
-  start: Int,
-  address: u32,
-  lineup: Lineup,
-  rules: Rules,
-) -> Bool {
-  0 <= start <= cursors.size
-    and micros.size == cursors.size
-    and (cursors.get(start) else next) == Cursor { address, expansion: Position { lineup } }
-    and every index in start..cursors.size {
-      is_step(micros[index], cursors[index], index, address, lineup, rules)
-        and rules.after(cursors[index]) == (cursors.get(index + 1) else next)
+  0 <= start <= @cursors.size
+    and @micros.size == @cursors.size
+    and (@cursors.get(start) else next) == Cursor { address, expansion: Position { lineup } }
+    and every index in start..@cursors.size {
+      is_step(@micros[index], @cursors[index], index, address, lineup, rules)
+        and rules.after(@cursors[index]) == (@cursors.get(index + 1) else next)
     }
 }
 
