@@ -19,6 +19,7 @@ pub type Expansion = outcome.Expansion
 pub type Core = core.Core
 pub type MemorySize = core.MemorySize
 pub type OutsideMemory = core.OutsideMemory
+pub type NothingToWaive = core.NothingToWaive
 pub type Outcome = outcome.Outcome
 pub type Stop = outcome.Stop
 pub type Place = outcome.Place

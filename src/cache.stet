@@ -43,7 +43,7 @@ pub type Cache {
   pub readonly starts: List<u32>,
   // The index of the latest expansion that `resume` had to decode again.
   resumed: u32 = unknown,
-  // What was run by the micro-ops that have been cleared.
+  // What was run by the micro-ops that have been cleared, and the checks that were waived.
   earlier: Counts = Counts { instructions: 0, steps: 0, interrupts: 0, rules: [] },
   // The cache starts again when it has this many micro-ops, which bounds its memory.
   capacity: Size,
@@ -88,6 +88,9 @@ pub fn Cache.counts(self) -> Counts {
   for index, cursor in @cursors { totals.record(cursor.place(), @micros[index].runs) }
   totals
 }
+
+// Counts a step that no micro-op has run.
+pub fn Cache.record(edit self, step: Cursor) { @earlier.record(step.place(), 1) }
 
 // Call this when the word at an address changes.
 pub fn Cache.forget(edit self, address: u32) {

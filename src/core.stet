@@ -7,7 +7,7 @@ import ./cache {
 }
 import ./catalog { Catalog, Entry }
 import ./counts { Counts, Tally }
-import ./cursor { Cursor, Lineup }
+import ./cursor { Cursor, Lineup, Position }
 import ./execute { Event, Registers, values_of }
 import ./interrupts { Interrupts }
 import ./isa { Register, word_size }
@@ -30,6 +30,12 @@ OutsideMemory is Shown {
   fn text(self) -> Text { "memory doesn't have {@size} bytes at 0x{@address.hex(4)}" }
 }
 
+pub data NothingToWaive {}
+
+NothingToWaive is Shown {
+  fn text(self) -> Text { "there's no probe's failed check to waive" }
+}
+
 pub type Core {
   pub readonly memory: List<u8>,
   // Where the next step is. It names a rule or a probe only if a step of that word has run.
@@ -37,6 +43,9 @@ pub type Core {
   cursor: Cursor = Cursor { address: 0 },
   registers: Registers = [0; slot_count],
   halt: Outcome? = none,
+  // The probe's check that stopped the last run, until a jump or a waiver. Unlike `cursor`, it has
+  // the word's lineup even if it's the word's first step.
+  waivable: Cursor? = none,
   interrupts: Interrupts = Interrupts.new(),
   interrupts_taken: Int = 0,
   patterns: PatternTable = PatternTable.new(),
@@ -240,6 +249,20 @@ pub fn Core.jump(edit self, address: u32) {
   @cursor = Cursor { address }
   @place = @cursor.place()
   @halt = none
+  @waivable = none
+}
+
+// Counts the probe's failed check that stopped the last run as a step, and passes over the rest of
+// that probe, this once. The next run goes on with the word's later probes and then the word, all
+// as they were when it stopped.
+pub fn Core.waive(edit self) fails NothingToWaive {
+  check = @waivable else fail NothingToWaive {}
+  Position { lineup, turn, .. } = check.expansion else never
+  @cache.record(check)
+  @history = proof_only(@history + [check])
+  @cursor = Cursor { address: check.address, expansion: Position { lineup, turn: turn + 1 } }
+  @place = @cursor.place()
+  @waivable = none
 }
 
 // Runs until the program stops, or for `max_steps` steps. A halted core stays halted.
@@ -250,6 +273,7 @@ pub fn Core.run(edit self, max_steps: Size) -> Outcome {
   claim @machine() == plain.machine and result == plain.outcome()
   claim terminates
 
+  @waivable = none
   outcome = @run_steps(max_steps)
   @place = @cursor.place()
   outcome
@@ -313,6 +337,7 @@ fn Core.advance(edit self, edit steps_left: Int) -> Outcome? {
     :paused => @cursor = cursor.settled()
     :faulted(stop) => {
       @cursor = cursor.settled()
+      if stop is :check_failed(_) and cursor.is_in_probe() { @waivable = cursor }
       return Outcome { stop, place: cursor.place() }
     }
     :jumped(address) => @cursor = Cursor { address }

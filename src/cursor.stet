@@ -19,6 +19,8 @@ pub fn Lineup.probes(self) -> [RuleId] {
 
 pub fn Position.is_in_probe(self) -> Bool { @turn < @lineup.probes().size }
 
+pub fn Cursor.is_in_probe(self) -> Bool { @expansion is some(position) and position.is_in_probe() }
+
 pub fn Cursor.is_first_step(self) -> Bool {
   @expansion is some(position) and position.turn == 0 and position.step == 0
 }
