@@ -268,8 +268,27 @@ fn change_both(
   }
 }
 
+fn waive_both(edit core: Core, edit plain: PlainCore) {
+  if plain.waive() { core.waive() } else { expect core.waive() fails NothingToWaive {} }
+  expect_same_state(core, plain)
+}
+
+fn expect_same_state(core: Core, plain: PlainCore) {
+  expect core.memory == plain.memory and core.counts() == plain.counts
+  expect Register.all.all(register => core.register(register) == plain.get(register.name))
+  expect core.pending_interrupts() == plain.waiting.size
+  expect core.is_in_handler() == (plain.suspended is not none)
+  expect core.place == plain.place
+}
+
 // Runs a random program that's at `origin`, and ends `spare` bytes before memory does.
-fn compare_with_plain_core(seed: u64, origin: u32, spare: Size, has_probes: Bool = false) {
+fn compare_with_plain_core(
+  seed: u64,
+  origin: u32,
+  spare: Size,
+  has_probes: Bool = false,
+  has_waivers: Bool = false,
+) {
   var rng = random.new(seed), image = List.filled(origin, u8(0))
   for _ in 0..word_count { image.put_le32(any_word(edit rng)) }
   image.grow_by(spare, 0)
@@ -280,16 +299,19 @@ fn compare_with_plain_core(seed: u64, origin: u32, spare: Size, has_probes: Bool
 
   for _ in 0..200 {
     change_both(edit rng, edit core, edit plain, origin, has_probes)
+    while has_waivers and rng.chance(0.6) {
+      waive_both(edit core, edit plain)
+      change_both(edit rng, edit core, edit plain, origin, has_probes)
+    }
+
     max_steps = rng.choice([0, 1, 1, 2, 3, 20]) else never
     outcome = core.run(max_steps)
     expect outcome == plain.run(max_steps)
-    expect core.memory == plain.memory and core.counts() == plain.counts
-    expect Register.all.all(register => core.register(register) == plain.get(register.name))
-    expect core.pending_interrupts() == plain.waiting.size
-    expect core.is_in_handler() == (plain.suspended is not none)
-    expect core.place == plain.place
+    expect_same_state(core, plain)
 
-    if outcome.stop is not :out_of_steps | :trap(_) and rng.chance(0.8) {
+    // A jump would end the chance of a waiver.
+    jump_chance = if has_waivers and outcome.stop is :check_failed(_) { 0.2 } else { 0.8 }
+    if outcome.stop is not :out_of_steps | :trap(_) and rng.chance(jump_chance) {
       address = origin + any_address(edit rng)
       core.jump(address)
       plain.jump(address)
@@ -315,4 +337,9 @@ test "it agrees with a plain core while probes come and go too" (seed: u64) {
     spare: 0,
     has_probes: true,
   )
+}
+
+test "it agrees with a plain core on waivers, whatever comes before or after them" (seed: u64) {
+  set_time_limit(120s)
+  compare_with_plain_core(seed, origin: 0, spare: 0, has_probes: true, has_waivers: true)
 }

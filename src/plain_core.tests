@@ -50,6 +50,8 @@ pub data PlainCore {
   waiting: List<u32> = [],
   suspended: (Place, List<Pending>, Map<Text, Int>)? = none,
   halt: Outcome? = none,
+  // If a probe's check stopped the last run, that check and all that its word had left.
+  failed_check: List<Pending> = [],
 }
 
 pub fn PlainCore.install(edit self, rule: PlainRule) {
@@ -58,7 +60,17 @@ pub fn PlainCore.install(edit self, rule: PlainRule) {
 }
 
 pub fn PlainCore.jump(edit self, address: u32) {
-  (@place, @pending, @halt) = (Place { address }, [], none)
+  (@place, @pending, @halt, @failed_check) = (Place { address }, [], none, [])
+}
+
+// Returns whether there was a check to waive.
+pub fn PlainCore.waive(edit self) -> Bool {
+  check = @failed_check.first() else return false
+  @count(check.place)
+  @pending = @failed_check.filter(left => left.place.expansion?.rule != check.place.expansion?.rule)
+  @place = @pending[0].place
+  @failed_check = []
+  true
 }
 
 pub fn PlainCore.get(self, register: Str) -> Int { @registers.get(register) else 0 }
@@ -68,6 +80,7 @@ pub fn PlainCore.set(edit self, register: Str, value: Int) {
 }
 
 pub fn PlainCore.run(edit self, max_steps: Size) -> Outcome {
+  @failed_check = []
   if @halt is some(outcome) { return outcome }
   for _ in 0..max_steps {
     if @suspended is none and not @waiting.is_empty() {
@@ -89,17 +102,15 @@ fn PlainCore.step(edit self) -> Outcome? {
   }
 
   Pending { step, place } = left.remove(0)
-  jump = @perform(step, place.address) catch stop { return Outcome { stop, place } }
+  jump = @perform(step, place.address) catch stop {
+    if step.op.starts_with("ck") and place.expansion?.is_probe == true {
+      @failed_check = [Pending { step, place }] + left
+    }
 
-  @counts.steps += 1
-  if place.expansion is some(e) {
-    @counts.rules[Int(e.rule)].steps += 1
-    if e.step == 0 { @counts.rules[Int(e.rule)].matches += 1 }
-    if e.step == 0 and not e.is_probe { @counts.instructions += 1 }
-  } else {
-    @counts.instructions += 1
+    return Outcome { stop, place }
   }
 
+  @count(place)
   if jump is not none and step.label is some(label) {
     left.remove_range(0, label - (place.expansion?.step else never) - 1)
   }
@@ -130,6 +141,17 @@ fn PlainCore.step(edit self) -> Outcome? {
   }
 
   @halt
+}
+
+fn PlainCore.count(edit self, place: Place) {
+  @counts.steps += 1
+  if place.expansion is some(e) {
+    @counts.rules[Int(e.rule)].steps += 1
+    if e.step == 0 { @counts.rules[Int(e.rule)].matches += 1 }
+    if e.step == 0 and not e.is_probe { @counts.instructions += 1 }
+  } else {
+    @counts.instructions += 1
+  }
 }
 
 // Writes out every step of the word at an address: its probes', and then its rule's or its own.
