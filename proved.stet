@@ -235,6 +235,7 @@ pub proof fn pausing_changes_nothing(machine: Machine, rules: Rules, first: Int,
   claim paused.machine.run(rules, second) == machine.run(rules, first + second)
 
   steps_add_up(Progress { machine, stopped: machine.halt }, rules, first, second)
+  only_a_probes_failed_check_is_waivable(machine, rules, first)
 }
 
 // A step is counted once, or else it faults and has no effect at all.
@@ -336,6 +337,44 @@ pub proof fn probes_only_watch(machine: Machine, rules: Rules) {
 
   prove rules.step_at(cursor) is not none
   if can_fetch(machine) { prove machine.step(rules) == machine.perform(cursor, rules) }
+}
+
+// A run leaves something to waive exactly when it stops at a failed check in a probe. That's the
+// very step that it tried, with the word, the probes and the rule that it had then.
+pub proof fn only_a_probes_failed_check_is_waivable(machine: Machine, rules: Rules, steps: Int) {
+  spec after = machine.run(rules, steps)
+  spec outcome = after.outcome()
+
+  require machine.halt is none or machine.halt?.stop is some(:halted(_))
+  decreases steps
+
+  claim (after.waivable is not none)
+    == (outcome.stop is :check_failed(_) and outcome.place.expansion?.is_probe == true)
+  claim if after.waivable is some(check) {
+    check == next_cursor(after.machine, rules) and check.place() == outcome.place
+  }
+
+  if steps > 0 and machine.halt is none {
+    only_a_probes_failed_check_is_waivable(
+      machine.take_interrupt().step(rules).machine,
+      rules,
+      steps - 1,
+    )
+  }
+}
+
+// Rules 8, 10 and 11. A waiver counts one step, and goes to the start of the same word's very next
+// turn. So it can't pass over another probe or the word, and it leaves nothing behind that could
+// let a later check through.
+pub proof fn waiver_passes_over_one_probe(machine: Machine, rules: Rules, check: Cursor) {
+  spec after = machine.waive(check, rules)
+
+  require check.is_in_probe()
+
+  claim after == Machine { ..machine, cursor: after.cursor, history: machine.history + [check] }
+  claim after.cursor.address == check.address
+  claim check.expansion is some(waived)
+    and after.cursor.expansion == Position { lineup: waived.lineup, turn: waived.turn + 1, step: 0 }
 }
 
 proof fn steps_add_up(start: Progress, rules: Rules, first: Int, second: Int) {

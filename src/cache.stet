@@ -90,7 +90,14 @@ pub fn Cache.counts(self) -> Counts {
 }
 
 // Counts a step that no micro-op has run.
-pub fn Cache.record(edit self, step: Cursor) { @earlier.record(step.place(), 1) }
+pub fn Cache.record(edit self, step: Cursor) {
+  claim identical(self, Cache { ..old self, earlier: @earlier })
+  claim every tally: Tally {
+    @total(tally) == (old self).total(tally) + if tally.includes(step.place()) { 1 } else { 0 }
+  }
+
+  @earlier.record(step.place(), 1)
+}
 
 // Call this when the word at an address changes.
 pub fn Cache.forget(edit self, address: u32) {
@@ -324,6 +331,11 @@ pub spec fn Source.can_resume(self, cursor: Cursor) -> Bool {
   not cursor.is_first_step()
     and @rules.can_run_from(cursor)
     and cursor.address / 4 < @memory.size / 4
+}
+
+// Whether this is a probe's step, in a word that can go on once it's waived.
+pub spec fn Source.can_waive(self, check: Cursor) -> Bool {
+  check.is_in_probe() and @rules.can_run_from(check) and check.address / 4 < @memory.size / 4
 }
 
 // Whether each micro-op is what this memory and these rules would be decoded to now.

@@ -64,6 +64,11 @@ pub type Core {
   // An expansion that has begun can always go on.
   claim @source().can_resume(@cursor)
   claim if @interrupts.suspended is some(saved) { @source().can_resume(saved.cursor) }
+  // Only the step that the core is stopped at can be waived.
+  claim if @waivable is some(check) {
+    check.settled() == @cursor and @halt is none and @source().can_waive(check)
+  }
+  claim every pub method except [run, jump, waive] { @waivable == old @waivable }
   claim every pub method {
     if (old self).shows_its_place() { @shows_its_place() }
   }
@@ -80,6 +85,7 @@ pub fn Core.new(image: [u8], memory_size: MemorySize) -> Core fails OutsideMemor
       and result.catalog.probes.is_empty()
       and result.catalog.entries.is_empty()
       and result.shows_its_place()
+      and result.waivable is none
   }
 
   var core = Core { memory: List.filled(memory_size, u8(0)), cache: Cache.new(memory_size) }
@@ -245,6 +251,7 @@ pub fn Core.is_in_handler(self) -> Bool {
 // that has begun, but doesn't end a handler.
 pub fn Core.jump(edit self, address: u32) {
   claim @machine() == Machine { ..(old self).machine(), cursor: Cursor { address }, halt: none }
+  claim @waivable is none
 
   @cursor = Cursor { address }
   @place = @cursor.place()
@@ -256,6 +263,18 @@ pub fn Core.jump(edit self, address: u32) {
 // that probe, this once. The next run goes on with the word's later probes and then the word, all
 // as they were when it stopped.
 pub fn Core.waive(edit self) fails NothingToWaive {
+  claim if old @waivable is some(waived) {
+    succeeds and @machine() == (old self).machine().waive(waived, @rule_set())
+  } else {
+    fails and identical(self, old self)
+  }
+
+  // There's no second waiver, and the first leaves the core at the same word with the same data.
+  claim @waivable is none
+  claim @cursor.address == old @cursor.address
+    and @memory == old @memory
+    and @registers == old @registers
+
   check = @waivable else fail NothingToWaive {}
   Position { lineup, turn, .. } = check.expansion else never
   @cache.record(check)
@@ -271,9 +290,11 @@ pub fn Core.run(edit self, max_steps: Size) -> Outcome {
 
   // It does just what the plain processor in model.stet would.
   claim @machine() == plain.machine and result == plain.outcome()
+  claim @waivable == plain.waivable
   claim terminates
 
-  @waivable = none
+  // Testing first is cheaper than always dropping the old value, and a run may be just one step.
+  if @waivable is not none { @waivable = none }
   outcome = @run_steps(max_steps)
   @place = @cursor.place()
   outcome
@@ -282,13 +303,15 @@ pub fn Core.run(edit self, max_steps: Size) -> Outcome {
 fn Core.run_steps(edit self, max_steps: Size) -> Outcome {
   spec plain = (old self).machine().run((old self).rule_set(), max_steps)
 
-  claim @machine() == plain.machine and result == plain.outcome()
+  proved require @waivable is none
+  claim @machine() == plain.machine and result == plain.outcome() and @waivable == plain.waivable
   claim identical(@rule_set(), (old self).rule_set())
 
   if @halt is some(outcome) { return outcome }
   var steps_left: Int = max_steps
   while steps_left > 0 {
     invariant plain == Progress { machine: @machine() }.go_on(@rule_set(), steps_left)
+    invariant @waivable is none
 
     spec before = @machine()
     if @interrupts.enter(edit @cursor, @registers) { @interrupts_taken += 1 }
@@ -302,10 +325,14 @@ fn Core.run_steps(edit self, max_steps: Size) -> Outcome {
 // Runs the inner loop once, and deals with what ended it. Returns an outcome if that ends the run.
 fn Core.advance(edit self, edit steps_left: Int) -> Outcome? {
   proved require steps_left > 0 and @halt is none and not @machine().has_interrupt_to_take()
+  proved require @waivable is none
   claim identical(@rule_set(), (old self).rule_set()) and (result is not none or @halt is none)
-  claim result is not none or steps_left < old steps_left
+  claim result is not none or (steps_left < old steps_left and @waivable is none)
   claim Progress { machine: (old self).machine() }.go_on(@rule_set(), old steps_left)
-    == Progress { machine: @machine(), stopped: result }.go_on(@rule_set(), steps_left)
+    == Progress { machine: @machine(), stopped: result, waivable: @waivable }.go_on(
+      @rule_set(),
+      steps_left,
+    )
 
   first = @find_next_step() catch stop { return Outcome { stop, place: @cursor.place() } }
   ending = execute.run(

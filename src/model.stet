@@ -37,8 +37,8 @@ pub spec fn Machine.loaded(memory: [u8]) -> Machine {
   }
 }
 
-// A machine, and what has stopped it if anything has.
-pub spec data Progress { machine: Machine, stopped: Outcome? = none }
+// A machine, and what has stopped it if anything has. If that's a probe's check, it can be waived.
+pub spec data Progress { machine: Machine, stopped: Outcome? = none, waivable: Cursor? = none }
 
 pub spec fn Machine.run(self, rules: Rules, max_steps: Int) -> Progress {
   Progress { machine: self, stopped: @halt }.go_on(rules, max_steps)
@@ -112,7 +112,14 @@ pub spec fn Machine.perform(self, cursor: Cursor, rules: Rules) -> Progress {
 }
 
 pub spec fn Machine.stop(self, stop: Stop, cursor: Cursor) -> Progress {
-  Progress { machine: self, stopped: Outcome { stop, place: cursor.place() } }
+  waivable = if stop is :check_failed(_) and cursor.is_in_probe() { some(cursor) } else { none }
+  Progress { machine: self, stopped: Outcome { stop, place: cursor.place() }, waivable }
+}
+
+// A waived check is a step that has run, and that skips to the end of its probe.
+pub spec fn Machine.waive(self, check: Cursor, rules: Rules) -> Machine {
+  end = rules.steps_at(check).size
+  Machine { ..self, cursor: rules.onward(check, end), history: @history + [check] }
 }
 
 // All is put back but p0 to p7.
