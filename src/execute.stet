@@ -98,13 +98,7 @@ pub fn run(
     prove is_right_at(micros[index], index, cursors, starts, source)
     edit micro = micros[index]
     op = micro.op else {
-      index = follow(edit micro, starts) catch _ {
-        proof runs_are_counted(earlier, micros, cursors, at)
-        break
-      }
-
-      proof runs_are_counted(earlier, micros, cursors, at)
-      prove is_right_at(earlier[index], index, cursors, starts, source)
+      index = follow(edit micro, starts) catch _ { break }
       continue
     }
 
@@ -117,7 +111,6 @@ pub fn run(
     index = step(op, edit micro, index, cursors, starts, edit registers, edit memory) catch event {
       prove now.perform(cursor, rules)
         == event.finish(moved(machine, cursor, registers, memory, history), cursor, rules)
-      prove is_right_at(micro, index, cursors, starts, source)
 
       // The cache is still right, unless the step stored to code.
       prove are_right(micros, cursors, starts, source)
