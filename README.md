@@ -41,11 +41,12 @@ demo/main.stet is a longer example, with interrupts. Build and run it with `stet
 | `Core.new(image, memory_size)` | Loads the image at address 0, and starts there. Memory can be up to 4 GiB. |
 | `install(rule)`, `install_probe(probe)`, `remove(id)` | Changes the table, between any two steps. Rules and probes take ids from one series. `install` and `remove` can fail with a `Refusal` that says what's in the way. |
 | `run(max_steps)` | Returns why it stopped, and where: the program's address, and the rule or probe and its step if it's in one. |
+| `waive()` | Lets the instruction past the probe whose failed check stopped the last run, this once. It fails with `NothingToWaive` if there's no such check. |
 | `interrupt(handler)` | Has the code at that address run before the next step. Use `run(n)` to choose the step. |
 | `counts()` | The program's instructions, the steps that they took, and through `of_rule(id)` each rule's or probe's matches and steps. Overhead is steps minus instructions. |
 | `register`, `set_register`, `memory`, `write`, `place`, `jump` | Reads or changes the state between runs. |
 
-After `out_of_steps` or `trap`, the next run goes on. After a failed check or another fault, it tries the same step again, so mend the cause or `jump` elsewhere. A halted core stays halted until a `jump`.
+After `out_of_steps` or `trap`, the next run goes on. After a failed check or another fault, it tries the same step again, so mend the cause, `jump` elsewhere, or `waive` it if it's a probe's check. A halted core stays halted until a `jump`.
 
 A handler ends with `iret`, which puts back the place and the r and t registers. So an interrupted expansion resumes at its next step, even if its rule or probes were removed or its word overwritten meanwhile. Rules and probes apply to handlers too. An interrupt that arrives during a handler waits its turn.
 
@@ -109,21 +110,39 @@ Every probe that matches a word and covers its address runs, oldest first, and t
 
 `stock.count_probe` and `stock.range_probe` take any pattern and addresses. The range probe checks the address that the word names, and leaves it in t0, but can't redirect the access. So mending t0 only gets a stray store past the check. Mend the base register instead, and `jump` to the word, which runs all its probes again.
 
+### Waiving a failed check
+If a probe stops an honest instruction, `waive` lets it through this once. Going on from the example above, where the store to 272 was stopped:
+
+```stet
+core.waive()
+Console.print("{core.place}")  // 0x0004, step 0 of probe 1
+
+// The store is made, and the next one is checked as usual.
+Console.print("{core.run(max_steps: 1000)}")  // check_failed(7) at 0x0004, step 4 of probe 0
+Console.print("{core.memory.le32(272) else 0} {core.register(:t0)}")  // 272 276
+```
+
+The check counts as a step that the probe has run, and the rest of that probe is passed over and isn't counted. `waive` runs nothing itself. The next run takes any waiting interrupt, and then goes on with the word's later probes and the word, under its rule or bare. Those are all as they were at the stop, even if you've overwritten the word or changed the table since. A check in a later probe or in the rule can still stop it.
+
+A waiver is allowed only when the last run stopped at a failed check in a probe, with no `jump` or waiver since. A check in a rule or in the program can't be waived, and nor can any other fault.
+
 ## What's proved
 **A run does just what a plain processor with no cache would.** That covers its outcome, memory, the registers, the place, the interrupts and which steps ran, for every program, set of rules and probes, and size of memory, whatever calls came before. So the cache never runs stale code. The plain processor is src/model.stet, and src/meaning.stet has what each instruction does. proved.stet proves these of it:
 - A word runs under the most specific rule that matches it, whatever order the rules came in and whatever probes there are, and runs bare only if none matches.
 - A word gets exactly the installed probes that match it and cover its address, oldest first and each once. It starts with the first, and the end of each leads to the start of the next, and then to the word. A stop in a probe names that probe and its own step.
+- A run leaves something to waive exactly when it stops at a failed check in a probe. A waiver counts that one step, and goes to the start of the next probe or the word, with the word, the probes and the rule that it had at the stop. It changes nothing else, so it can't let a later check through.
 - A probe's step never changes memory, the r registers, the program's address or the interrupts, and never halts. That rests on which steps a `Probe` may hold, which is checked whenever one is made.
 - Steps aren't expanded again: once a word has begun, what its steps do never depends on which rules and probes are installed.
-- An expansion goes on one step at a time, and the program one word at a time, unless a step takes a branch, jumps, halts or returns. A skip lands on its label, and an expansion never goes back.
+- Waivers aside, an expansion goes on one step at a time, and the program one word at a time, unless a step takes a branch, jumps, halts or returns. A skip lands on its label, and an expansion never goes back.
 - However long a handler runs, its `iret` always puts back the exact place and the r and t registers, and leaves the p registers alone. No other step ends a handler.
 - Only a store changes memory. Only a branch, a jump, an `iret` or an interrupt takes the program anywhere but its next word, and `jal` and `jalr` link the next word's address, even in an expansion.
 - A bare word, even after probes, does the same whatever the private registers hold. It doesn't change them, except that `iret` puts back the t registers.
-- Pausing a run changes nothing. A step that faults has no effect, and every other step is counted once.
+- Pausing a run changes nothing. A step that faults has no effect unless it's then waived, and every other step is counted once.
 
 These are proved too:
 - `counts()` gives exactly the steps and instructions that have run, each rule's and probe's steps and matches, and the interrupts taken. `of_rule` reads them for any id.
 - `install` refuses a rule exactly when it's a duplicate or leaves an overlap ambiguous. `install_probe` never refuses. `remove` refuses exactly when the rule or probe isn't installed, or is a rule for the overlap of two others. A refusal names rules that really are in the way, and changes nothing. None of the three touches another rule or probe, memory, a register, the place, the interrupts or the counts.
+- `waive` does just what the plain processor's does, and changes no register and no memory. It succeeds exactly when the last run left something to waive, with no `jump` or waiver since, whatever other calls came between. A refused one changes nothing.
 - `Core.new`, `write`, `set_register`, `jump` and `interrupt` change just what they say. The first two fail exactly when the bytes don't fit.
 - A word's fields are where this page says, and `$a`, `$pc` and the other blanks stand for what it says.
 - A run always ends, and no index in the core, its cache or its inner loop is out of range.
@@ -131,9 +150,9 @@ These are proved too:
 ## What's only tested
 The proofs start from a `Pattern` and from a rule's or a probe's list of steps. Reading those from text is only tested, and so are that `Probe.new` accepts all that it should, the assembler, the stock rules and probes, all printing, and the arithmetic in `overhead`. The plain processor shares the table of op codes and `$size`s with the real one, so only tests check that.
 
-Whether the plain processor is what this page describes is also tested. The core is compared with a third one, written separately, on random programs that overwrite themselves, while rules, probes, patches, interrupts and pauses come at random steps.
+Whether the plain processor is what this page describes is also tested. The core is compared with a third one, written separately, on random programs that overwrite themselves, while rules, probes, waivers, patches, interrupts and pauses come at random steps.
 
 These are checked at run time, and panic: a count that passes 2^63, an expansion of about 2^32 steps, and an argument that's outside its type, such as a negative size, a `Pattern` with bits outside its mask, or a stock rule's or probe's register that isn't a p register. So are the indexes in the assembler and in adding up a rule's counts, that a rule's or a probe's steps only skip forward, and that a probe has none that it should have refused, though only a bug could fail those. Nothing is proved about time or memory.
 
 ## Speed
-A word is matched and expanded once, and then cached. On one x86-64 server core, a cached step took 1.2 to 2.4 ns with or without rules and probes, and a word's first run took 50 to 100 ns, even with 10,000 rules that share a mask. Changing the table, or overwriting code that has run, empties the cache. Installing a rule compares it with every other. Each installed probe adds about 2 ns to a word's first run, and going on from a pause inside a word takes a few ns for each of its probes. To time it yourself, run `stet build bench/main.stet -o tmp/bench && tmp/bench`.
+A word is matched and expanded once, and then cached. On one x86-64 server core, a cached step took 1.2 to 2.4 ns with or without rules and probes, and a word's first run took 50 to 100 ns, even with 10,000 rules that share a mask. Changing the table, or overwriting code that has run, empties the cache. Installing a rule compares it with every other. Each installed probe adds about 2 ns to a word's first run, and going on from a pause or a waiver inside a word takes a few ns for each of its probes. To time it yourself, run `stet build bench/main.stet -o tmp/bench && tmp/bench`.
