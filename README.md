@@ -127,28 +127,33 @@ The check counts as a step that the probe has run, and the rest of that probe is
 A waiver is allowed only when the last run stopped at a failed check in a probe, with no `jump` or waiver since. A check in a rule or in the program can't be waived, and nor can any other fault.
 
 ## What's proved
-**A run does just what a plain processor with no cache would.** That covers its outcome, memory, the registers, the place, the interrupts and which steps ran, for every program, set of rules and probes, and size of memory, whatever calls came before. So the cache never runs stale code. The plain processor is src/model.stet, and src/meaning.stet has what each instruction does. proved.stet proves these of it:
+**A run does just what a plain processor with no cache would.** That covers its outcome, memory, the registers, the place, the interrupts and which steps ran, for every program, set of rules and probes, and size of memory, whatever calls came before. So the cache never runs stale code. The plain processor is src/model.stet, and src/meaning.stet has what each instruction does. proved.stet proves these of the plain processor, so they hold for a `Core` too:
 - A word runs under the most specific rule that matches it, whatever order the rules came in and whatever probes there are, and runs bare only if none matches.
-- A word gets exactly the installed probes that match it and cover its address, oldest first and each once. It starts with the first, and the end of each leads to the start of the next, and then to the word. A stop in a probe names that probe and its own step.
-- A run leaves something to waive exactly when it stops at a failed check in a probe. A waiver counts that one step, and goes to the start of the next probe or the word, with the word, the probes and the rule that it had at the stop. It changes nothing else, so it can't let a later check through.
-- A probe's step never changes memory, the r registers, the program's address or the interrupts, and never halts. That rests on which steps a `Probe` may hold, which is checked whenever one is made.
+- A word gets exactly the installed probes that match it and cover its address, and they run once each, oldest first and before the word. A stop in a probe names that probe and its own step.
+- A waiver counts the failed check as one step, and passes over the rest of that probe, including its other checks. It passes over nothing else, and doesn't carry over to the word's next run. The word, its probes and its rule stay as they were at the stop.
+- A probe's step never changes memory, the r registers, the program's address or the interrupts, and never halts. That rests on which steps a `Probe` may hold, which is checked whenever one is made. A probe can change the p and t registers, and so affect a rule or another probe that reads them.
 - Steps aren't expanded again: once a word has begun, what its steps do never depends on which rules and probes are installed.
-- Waivers aside, an expansion goes on one step at a time, and the program one word at a time, unless a step takes a branch, jumps, halts or returns. A skip lands on its label, and an expansion never goes back.
+- Waivers and interrupts aside, an expansion goes on one step at a time, and the program one word at a time, unless a step takes a branch, jumps, halts or returns. A skip lands on its label, and an expansion never goes back.
 - However long a handler runs, its `iret` always puts back the exact place and the r and t registers, and leaves the p registers alone. No other step ends a handler.
-- Only a store changes memory. Only a branch, a jump, an `iret` or an interrupt takes the program anywhere but its next word, and `jal` and `jalr` link the next word's address, even in an expansion.
-- A bare word, even after probes, does the same whatever the private registers hold. It doesn't change them, except that `iret` puts back the t registers.
-- Pausing a run changes nothing. A step that faults has no effect unless it's then waived, and every other step is counted once.
+- In a run, only a store changes memory, whether it's the program's or a rule's. Only a branch, a jump, an `iret` or an interrupt takes the program anywhere but its next word. `jal` and `jalr` link the next word's address, even in an expansion.
+- A word that has no rule, even after probes, does the same whatever the private registers hold. It doesn't change them, except that `iret` puts back the t registers.
+- Pausing a run changes nothing.
+- A step that faults has no effect, though the earlier steps of its expansion aren't undone. It's counted only if it's waived, and every other step is counted once.
 
 These are proved too:
 - `counts()` gives exactly the steps and instructions that have run, each rule's and probe's steps and matches, and the interrupts taken. `of_rule` reads them for any id.
 - `install` refuses a rule exactly when it's a duplicate or leaves an overlap ambiguous. `install_probe` never refuses. `remove` refuses exactly when the rule or probe isn't installed, or is a rule for the overlap of two others. A refusal names rules that really are in the way, and changes nothing. None of the three touches another rule or probe, memory, a register, the place, the interrupts or the counts.
-- `waive` does just what the plain processor's does, and changes no register and no memory. It succeeds exactly when the last run left something to waive, with no `jump` or waiver since, whatever other calls came between. A refused one changes nothing.
+- `waive` succeeds exactly when the last run stopped at a failed check in a probe, with no `jump` or waiver since. It makes the waiver described above, and changes no register and no memory. A refused one changes nothing.
 - `Core.new`, `write`, `set_register`, `jump` and `interrupt` change just what they say. The first two fail exactly when the bytes don't fit.
 - A word's fields are where this page says, and `$a`, `$pc` and the other blanks stand for what it says.
-- A run always ends, and no index in the core, its cache or its inner loop is out of range.
+- A call to `run` never hangs, and no index in the core, its cache or its inner loop is out of range.
 
 ## What's only tested
-The proofs start from a `Pattern` and from a rule's or a probe's list of steps. Reading those from text is only tested, and so are that `Probe.new` accepts all that it should, the assembler, the stock rules and probes, all printing, and the arithmetic in `overhead`. The plain processor shares the table of op codes and `$size`s with the real one, so only tests check that.
+The proofs start from a `Pattern` and from a rule's or a probe's list of steps. These are only tested:
+- That `Pattern.parse`, `Pattern.for_op`, `Rule.new` and `Probe.new` make what you wrote, and accept all that they should.
+- The stock patterns, rules and probes. So it isn't proved that a range check stops every stray access.
+- The assembler, all printing, and the arithmetic in `overhead`.
+- The table of op codes and `$size`s, which the plain processor shares with the real one.
 
 Whether the plain processor is what this page describes is also tested. The core is compared with a third one, written separately, on random programs that overwrite themselves, while rules, probes, waivers, patches, interrupts and pauses come at random steps.
 
