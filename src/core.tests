@@ -126,8 +126,9 @@ test "bytes that don't fit in memory are refused" {
   expect core.memory == [0, 0]
 }
 
-// The rest of this file compares the core with plain_core.tests. Programs are tiny and there are
-// few registers, so that they often loop, overwrite themselves and use each other's results.
+// The rest of this file runs random programs, mostly to compare the core with plain_core.tests.
+// They're tiny and have few registers, so that they often loop, overwrite themselves and use each
+// other's results.
 const word_count = 16
 
 fn pick(edit rng: Rng, choices: Str) -> Text { rng.choice(choices.words().list()) else never }
@@ -179,9 +180,13 @@ fn any_probe_step(edit rng: Rng, index: Size, size: Size) -> (PlainStep, Text) {
   }
 }
 
+fn any_mask(edit rng: Rng) -> u32 {
+  rng.choice([u32(0), 0xe000_0000, 0xf000_0000, 0xff00_0000, 0xf030_0000]) else never
+}
+
 // Which rules are refused has its own model, in pattern_table.tests.
 fn install_any(edit rng: Rng, edit core: Core, edit plain: PlainCore, covers: (u32, u32)?) {
-  mask = rng.choice([u32(0), 0xe000_0000, 0xf000_0000, 0xff00_0000, 0xf030_0000]) else never
+  mask = any_mask(edit rng)
   bits = any_word(edit rng) & mask
   size = 1 + rng.below(5)
   var steps = List<PlainStep>(), text = ""
@@ -342,4 +347,56 @@ test "it agrees with a plain core while probes come and go too" (seed: u64) {
 test "it agrees with a plain core on waivers, whatever comes before or after them" (seed: u64) {
   set_time_limit(120s)
   compare_with_plain_core(seed, origin: 0, spare: 0, has_probes: true, has_waivers: true)
+}
+
+// One of the things that a caller might try at a stop. What it is depends only on `rng`.
+fn mend(edit rng: Rng, edit core: Core, address: u32) {
+  match rng.below(8) {
+    0 | 1 => core.write(address, any_word(edit rng).le_bytes()) catch _ {}
+    2 | 3 => {
+      mask = any_mask(edit rng)
+      size = 1 + rng.below(3)
+      steps = List.filled_by(size, index => "step{index}: {any_step(edit rng, index, size).1}\n")
+      pattern = Pattern { mask, bits: (core.memory.le32(address) else 0) & mask }
+      rule = Rule.new(pattern, "{steps.join("")}step{size}:")
+      _ = core.install(rule) catch _ {}
+    }
+    4 => core.remove(RuleId(core.catalog.entries.size - 1 - rng.below(3))) catch _ {}
+    5 => core.set_register(Register.all[rng.below(4)], any_address(edit rng))
+    6 if not core.is_in_handler() => {
+      // A handler that overwrites the word.
+      handler = "li r9, {any_word(edit rng)}\nli r10, {address}\nsw r9, r10, 0\niret"
+      core.write(4 * word_count, assemble(handler).bytes)
+      core.interrupt(4 * word_count)
+    }
+    else => core.jump(any_address(edit rng))
+  }
+}
+
+test "probes that only count never change how a run stops, however it's mended" (seed: u64) {
+  var rng = random.new(seed), image = List<u8>()
+  for _ in 0..word_count { image.put_le32(any_word(edit rng)) }
+  var counted = Core.new(image, 128)
+  counters = List.filled_by(1 + rng.below(3), _ => {
+    mask = any_mask(edit rng)
+    pattern = Pattern { mask, bits: any_word(edit rng) & mask }
+    counted.install_probe(Probe.new(pattern, "addi p3, p3, 1"))
+  })
+
+  var alone = copy counted
+  for id in counters { alone.remove(id) }
+  for _ in 0..100 {
+    // A pause would find the two at different words, so a run that doesn't stop isn't made.
+    var trial = copy alone
+    if trial.run(50).stop != :out_of_steps {
+      expect counted.run(1000) == alone.run(50)
+      expect counted.place == alone.place and counted.memory == alone.memory
+      expect Register.all.all(name => name == :p3 or counted.register(name) == alone.register(name))
+      expect counted.counts().instructions == alone.counts().instructions
+    }
+
+    var same = copy rng
+    mend(edit same, edit counted, alone.place.address)
+    mend(edit rng, edit alone, alone.place.address)
+  }
 }

@@ -45,10 +45,12 @@ pub data PlainCore {
   place: Place = Place { address: 0 },
   // What's left of the word at `place`, once one of its steps has run.
   pending: List<Pending> = [],
+  // The word whose probes have run at `place`, if it has any.
+  probed: u32? = none,
   rules: List<PlainRule> = [],
   counts: Counts = Counts { instructions: 0, steps: 0, interrupts: 0, rules: [] },
   waiting: List<u32> = [],
-  suspended: (Place, List<Pending>, Map<Text, Int>)? = none,
+  suspended: (Place, List<Pending>, u32?, Map<Text, Int>)? = none,
   halt: Outcome? = none,
   // If a probe's check stopped the last run, that check and all that its word had left.
   failed_check: List<Pending> = [],
@@ -60,7 +62,7 @@ pub fn PlainCore.install(edit self, rule: PlainRule) {
 }
 
 pub fn PlainCore.jump(edit self, address: u32) {
-  (@place, @pending, @halt, @failed_check) = (Place { address }, [], none, [])
+  (@place, @pending, @probed, @halt, @failed_check) = (Place { address }, [], none, none, [])
 }
 
 // Returns whether there was a check to waive.
@@ -84,7 +86,7 @@ pub fn PlainCore.run(edit self, max_steps: Size) -> Outcome {
   if @halt is some(outcome) { return outcome }
   for _ in 0..max_steps {
     if @suspended is none and not @waiting.is_empty() {
-      @suspended = (@place, @pending, @registers)
+      @suspended = (@place, @pending, @probed, @registers)
       @jump(@waiting.remove(0))
       @counts.interrupts += 1
     }
@@ -105,6 +107,11 @@ fn PlainCore.step(edit self) -> Outcome? {
   jump = @perform(step, place.address) catch stop {
     if step.op.starts_with("ck") and place.expansion?.is_probe == true {
       @failed_check = [Pending { step, place }] + left
+    }
+
+    // The next try of a word's own first step starts from memory and the table.
+    if place.expansion is none or place.expansion is some(Expansion { step: 0, is_probe: false, .. }) {
+      (@place, @pending) = (Place { address: place.address }, [])
     }
 
     return Outcome { stop, place }
@@ -130,8 +137,8 @@ fn PlainCore.step(edit self) -> Outcome? {
       @halt = Outcome { stop: :halted(u32(@get(step.a))), place }
     }
     "iret" => {
-      (before, pending, saved) = @suspended.take() else never
-      (@place, @pending) = (before, pending)
+      (before, pending, probed, saved) = @suspended.take() else never
+      (@place, @pending, @probed) = (before, pending, probed)
       @registers.retain((name, _) => name.starts_with("p"))
       for name, value in saved {
         if not name.starts_with("p") { @registers[name] = value }
@@ -146,6 +153,7 @@ fn PlainCore.step(edit self) -> Outcome? {
 fn PlainCore.count(edit self, place: Place) {
   @counts.steps += 1
   if place.expansion is some(e) {
+    if e.is_probe { @probed = e.word }
     @counts.rules[Int(e.rule)].steps += 1
     if e.step == 0 { @counts.rules[Int(e.rule)].matches += 1 }
     if e.step == 0 and not e.is_probe { @counts.instructions += 1 }
@@ -155,13 +163,15 @@ fn PlainCore.count(edit self, place: Place) {
 }
 
 // Writes out every step of the word at an address: its probes', and then its rule's or its own.
-fn PlainCore.fetch(self, address: u32) -> List<Pending> fails Stop {
+fn PlainCore.fetch(edit self, address: u32) -> List<Pending> fails Stop {
   word = u32(@load(address, 4))
+  if @probed != word { @probed = none }
   matching = List
     .filled_by(@rules.size, id => id)
     .filter(id => @rules[id].is_installed and (word & @rules[id].mask) == @rules[id].bits)
   var ids =
     matching.filter(id => @rules[id].covers is some((first, last)) and first <= address <= last)
+  if @probed == word { ids.clear() }
   winner =
     matching.filter(id => @rules[id].covers is none).max_by(id => @rules[id].mask.count_ones())
   if winner is some(id) { ids.push(id) }
