@@ -2,6 +2,8 @@
 
 ## Open questions
 - **Should a waiver also pass over the word's later probes?** It was asked to go on "with the instruction itself", but rule 8 says that every probe runs. Here rule 8 wins: the later probes run first, and a check that fails in one needs a waiver of its own. Otherwise waiving one check would silently drop another, and leave a counter short.
+- **Should a probe that's installed at a fault run when the same word is tried again?** If the word's probes have run, it doesn't: it waits for the word's next run, or a `jump`. If the word had none, it does. So a counter decides whether the new probe sees that try, which matters to a caller who mends a rule's check with a probe that sets a p register. The ticket says that no probe runs again, and that was followed.
+- **Should a counter change how a later probe's fault is mended?** It does. If a probe's first step faults and no probe ran before it, a patch or removing that probe takes effect at the next try. After a counter, the word is kept, and it takes a `jump` too. The ticket keeps a fault in a probe as it was, so rule 13 leaves that out.
 
 ## Rules that must always hold
 1. Of the rules that match an instruction, the most specific one runs, whatever order they were installed in, and whatever probes there are.
@@ -16,6 +18,8 @@
 10. A waiver lets one instruction through, once. The probe checks that word again the next time round.
 11. The call to `waive` changes no register and no memory.
 12. A refused waiver changes nothing.
+13. Probes that only count never change whether a mend of the word's or its rule's fault works.
+14. Trying the same word again never repeats its probes, and a new word never escapes its own.
 
 ## Other rules
 - One pattern is more specific than another if the other matches every word that it does, and more. Two that overlap without either being inside the other are ambiguous, even if one fixes more bits. Only a rule for their exact overlap settles that, and not several smaller ones that cover it.
@@ -29,8 +33,9 @@
 - A fetch, a load or a store that isn't aligned to its size is a fault. That's reported before one for being outside memory.
 - A jump to a bad address succeeds, and the fetch there is what faults.
 - An unassigned op is illegal only if it runs, so a rule can give it a meaning. It's never a load or a store to the stock range probe.
-- A word's probes and its rule or bare self are one expansion. The word, the probes and the rule are fixed when its first step has run. If that step is a check that's waived, they're the ones that it had when it stopped.
-- Between a word's last probe and its rule, the place is step 0 of that rule. Before a bare word, it's just the address.
+- A word's probes and its rule or bare self are one expansion. The word, the probes and the rule are fixed when its first step has run. If that step is a check that's waived, they're the ones that it had when it stopped. Only a fault in the word's own first step, bare or under a rule, frees the word and the rule again.
+- After that fault, "the same word" means the same 32 bits as at the last try. So a word that's overwritten and put back between two tries is the same, and one that's put back after another was tried there is new.
+- Between a word's last probe and its rule, the place is step 0 of that rule. Before a bare word, or once that step has faulted, it's just the address.
 - A probe's or a rule's match is counted when its own first step has run, and the instruction when the bare word or the rule's first step has. A step that faults isn't counted, but a waived check is, once, however often it had failed. The steps that a waiver passes over aren't.
 - A rule or a probe needs at least one step, and can only skip forward, so every expansion ends.
 - A probe can't put a result in `$a`, `$b` or `$c`, even if its pattern makes that r0. It may use `illegal`, which only stops the run.

@@ -48,6 +48,8 @@ demo/main.stet is a longer example, with interrupts. Build and run it with `stet
 
 After `out_of_steps` or `trap`, the next run goes on. After a failed check or another fault, it tries the same step again, so mend the cause, `jump` elsewhere, or `waive` it if it's a probe's check. A halted core stays halted until a `jump`.
 
+If the step that faulted was the word's own first, bare or under a rule, the core's place is just the address, and the next try looks at memory and the table again. So you or a handler can patch the word, or you can change its rule. If its probes have run and it's still the same word, no probe runs again, and it runs under the rule that wins now. A different word is a new instruction, and gets the probes that match it. What was counted stays counted.
+
 A handler ends with `iret`, which puts back the place and the r and t registers. So an interrupted expansion resumes at its next step, even if its rule or probes were removed or its word overwritten meanwhile. Rules and probes apply to handlers too. An interrupt that arrives during a handler waits its turn.
 
 ## Instructions
@@ -106,7 +108,7 @@ Console.print("{core.register(:p2)} {core.counts().of_rule(total).matches}")  //
 
 `Probe.new(pattern, steps, first, last)` covers the program's addresses from `first` to `last`, both included, or all of them if you leave those out. Its steps are written as a rule's are, and share the same private registers. They may read any register, load, check, `trap`, and skip forward to their own labels. `original`, a store, `halt`, `iret`, any other branch or jump, and a result anywhere but a p register, a t register or r0 are refused with a `SyntaxError`. A `first` above `last` fails with `BadAddresses`.
 
-Every probe that matches a word and covers its address runs, oldest first, and then the word runs under its rule or bare. That's all one expansion, which is fixed once its first step has run. In a probe, a place's `expansion` has `is_probe` set, and its `rule` is the probe's id. All of a probe's steps are overhead, and the instruction isn't counted until the word's own first step has run.
+Every probe that matches a word and covers its address runs, oldest first, and then the word runs under its rule or bare. That's all one expansion, which is fixed once its first step has run, unless the word's own first step then faults. In a probe, a place's `expansion` has `is_probe` set, and its `rule` is the probe's id. All of a probe's steps are overhead, and the instruction isn't counted until the word's own first step has run.
 
 `stock.count_probe` and `stock.range_probe` take any pattern and addresses. The range probe checks the address that the word names, and leaves it in t0, but can't redirect the access. So mending t0 only gets a stray store past the check. Mend the base register instead, and `jump` to the word, which runs all its probes again.
 

@@ -404,7 +404,7 @@ spec fn can_fetch(machine: Machine) -> Bool {
 
 // The step that a machine tries next, whether or not it faults.
 spec fn next_cursor(machine: Machine, rules: Rules) -> Cursor {
-  Cursor { address, expansion } = machine.cursor
+  Cursor { address, expansion, .. } = machine.cursor
   if expansion is not none { return machine.cursor }
   rules.first_step(address, word_at(machine.memory, address))
 }

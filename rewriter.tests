@@ -662,6 +662,28 @@ test "a fault in a rule's later step keeps the word" {
   }
 }
 
+test "a word that's tried again gets no probe that's installed meanwhile, until a jump" {
+  var core = with_counter()
+  expect_division_to_fault(edit core)
+  core.install_probe(counter("", "p3"))
+  expect_division_to_fault(edit core)
+  expect core.register(:p3) == 0
+  core.jump(4)
+  expect core.run(99).stop == :divided_by_zero and values(core, [:p2, :p3]) == [3, 1]
+}
+
+test "a word that's put back after another was tried there is new again" {
+  var core = boot(divides)
+  core.install_probe(stock.count_probe(:p2, Pattern.for_op(:divu)))
+  expect core.run(99).stop == :divided_by_zero
+  patch(edit core, "illegal")
+  is_tried = each(false, true)
+  if is_tried { expect core.run(99).stop == :illegal_instruction }
+  patch(edit core, "divu r1, r1, r2")
+  expect core.run(99).stop == :divided_by_zero
+  expect core.register(:p2) == if is_tried { 2 } else { 1 }
+}
+
 test "a handler can patch the word that faulted" {
   var core = with_counter()
   expect_division_to_fault(edit core)

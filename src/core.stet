@@ -38,7 +38,7 @@ NothingToWaive is Shown {
 
 pub type Core {
   pub readonly memory: List<u8>,
-  // Where the next step is. It names a rule or a probe only if a step of that word has run.
+  // Where the next step is. It names a rule or a probe only while the word is tied to those.
   pub readonly place: Place = Place { address: 0 },
   cursor: Cursor = Cursor { address: 0 },
   registers: Registers = [0; slot_count],
@@ -316,10 +316,24 @@ fn Core.run_steps(edit self, max_steps: Size) -> Outcome {
     spec before = @machine()
     if @interrupts.enter(edit @cursor, @registers) { @interrupts_taken += 1 }
     prove @machine() == before.take_interrupt()
+    if @cursor.must_look_again { @look_again() }
     if @advance(edit steps_left) is some(outcome) { return outcome }
   }
 
   Outcome { stop: :out_of_steps, place: @cursor.place() }
+}
+
+// Readies another try of a word that faulted after its probes. The same word goes on after them,
+// under the rule that wins now, and any other word starts afresh.
+fn Core.look_again(edit self) {
+  address = @cursor.address
+  Position { lineup, turn, .. } = @cursor.expansion else never
+  @cursor = if @memory.load_le32(address) == lineup.word {
+    rule = @rule_for(lineup.word)
+    Cursor { address, expansion: Position { lineup: Lineup { ..lineup, rule }, turn } }
+  } else {
+    Cursor { address }
+  }
 }
 
 // Runs the inner loop once, and deals with what ended it. Returns an outcome if that ends the run.
@@ -363,7 +377,7 @@ fn Core.advance(edit self, edit steps_left: Int) -> Outcome? {
   match event {
     :paused => @cursor = cursor.settled()
     :faulted(stop) => {
-      @cursor = cursor.settled()
+      @cursor = cursor.after_fault()
       if stop is :check_failed(_) and cursor.is_in_probe() { @waivable = cursor }
       return Outcome { stop, place: cursor.place() }
     }
@@ -387,8 +401,8 @@ fn Core.advance(edit self, edit steps_left: Int) -> Outcome? {
   none
 }
 
-// Returns the index of the next step's micro-op. This is the only place where a pattern is tried,
-// and it's only tried on a word that was fetched from memory.
+// Returns the index of the next step's micro-op. A pattern is only tried here and in `look_again`,
+// and only on a word that was fetched from memory.
 fn Core.find_next_step(edit self) -> Size fails Stop {
   claim identical(self, Core { ..old self, cache: @cache })
   claim if succeeds {
@@ -417,10 +431,14 @@ fn Core.line_up(self, address: u32, word: u32) -> Lineup? {
   claim result == @rule_set().first_step(address, word).expansion?.lineup
   claim if result is some(lineup) { @catalog.has(lineup) }
 
-  rule = @patterns.winner(word).map(pattern => @patterns.rules[pattern])
+  rule = @rule_for(word)
   probes = @catalog.watchers(address, word)
   if not probes.is_empty() { return Lineup { word, probe_list: Frozen.of(probes), rule } }
   if rule is none { none } else { Lineup { word, probe_list: none, rule } }
+}
+
+fn Core.rule_for(self, word: u32) -> RuleId? {
+  @patterns.winner(word).map(pattern => @patterns.rules[pattern])
 }
 
 // The core as model.stet sees it.

@@ -4,7 +4,13 @@ import ./outcome { Expansion, Place }
 import ./pattern_table { RuleId }
 
 // The address is always the program's own. Every step of an expansion has the matched word's.
-pub data Cursor { address: u32, expansion: Position? = none }
+pub data Cursor {
+  address: u32,
+  // The word's own first step faulted after its probes. The lineup then only says which word they
+  // ran for, since the next try looks at memory and the table again.
+  must_look_again: Bool = false,
+  expansion: Position? = none,
+}
 
 // Each probe has a turn, and then the word has the last one. Turns and their steps count from 0.
 pub data Position { lineup: Lineup, turn: Size = 0, step: Size = 0 }
@@ -30,7 +36,17 @@ pub fn Cursor.settled(self) -> Cursor {
   if @expansion is none or @is_first_step() { Cursor { address: @address } } else { self }
 }
 
+pub fn Cursor.is_just_after_probes(self) -> Bool {
+  @expansion is some(Position { lineup, turn, step: 0 }) and 0 < turn == lineup.probes().size
+}
+
+// Where a core is left when the step at this cursor faults.
+pub fn Cursor.after_fault(self) -> Cursor {
+  if @is_just_after_probes() { Cursor { ..self, must_look_again: true } } else { @settled() }
+}
+
 pub fn Cursor.place(self) -> Place {
+  if @must_look_again { return Place { address: @address } }
   Position { lineup, turn, step } = @expansion else return Place { address: @address }
   word = lineup.word
 

@@ -19,7 +19,8 @@ Place is Shown {
 
 // After `out_of_steps` or `trap`, the next run goes on with the next step. The cases below `halted`
 // are faults: their step had no effect and wasn't counted, and the next run tries it again,
-// unless it's a probe's check that the caller waives.
+// unless it's a probe's check that the caller waives. If it was the word's own first step, that try
+// looks at memory and the table again.
 pub type Stop =
   | out_of_steps
   | trap(u32)

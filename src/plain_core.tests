@@ -110,7 +110,8 @@ fn PlainCore.step(edit self) -> Outcome? {
     }
 
     // The next try of a word's own first step starts from memory and the table.
-    if place.expansion is none or place.expansion is some(Expansion { step: 0, is_probe: false, .. }) {
+    if place.expansion is none
+        or place.expansion is some(Expansion { step: 0, is_probe: false, .. }) {
       (@place, @pending) = (Place { address: place.address }, [])
     }
 
