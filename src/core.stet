@@ -2,6 +2,7 @@
 
 must only panic explicitly
 
+import cost
 import ./cache {
   Cache, Source, is_at, only_code_matters, runs_are_counted, slot, slot_count, start_of, unknown,
 }
@@ -218,6 +219,9 @@ pub fn Core.counts(self) -> Counts {
   claim result.interrupts == @machine().interrupts_taken
     and result.rules.size >= @catalog.entries.size
   claim every id, entry in @catalog.entries { result.rules[id].is_probe == (entry is :probe(_)) }
+
+  // Its work depends on how many rules and probes there have been, and not on what has run.
+  claim cost.steps() <= 20 * (@catalog.entries.size + 1)
 
   var totals = Counts { ..@cache.counts(), interrupts: @interrupts_taken }
   totals.list_rules(@catalog.entries.size)
