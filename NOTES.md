@@ -12,7 +12,7 @@
 4. An interrupted expansion resumes at exactly its next step. No step is lost or repeated.
 5. The program's bytes and addresses never change because of a rule, unless that rule stores or jumps on purpose.
 6. A program can't read or write the private registers, except that `iret` puts back the t registers.
-7. The counts are exact, however a run is paused.
+7. The counts are exact, however a run is paused and however often they're read.
 8. Every probe that matches runs exactly once for each run of the word, oldest first and before the word, whatever other probes, rules, pauses and interrupts there are.
 9. No step of a probe changes the program's registers, memory or path. It can only stop the run.
 10. A waiver lets one instruction through, once. The probe checks that word again the next time round.

@@ -162,4 +162,4 @@ Whether the plain processor is what this page describes is also tested. The core
 These are checked at run time, and panic: a count that passes 2^63, an expansion of about 2^32 steps, and an argument that's outside its type, such as a negative size, a `Pattern` with bits outside its mask, or a stock rule's or probe's register that isn't a p register. So are the indexes in the assembler and in adding up a rule's counts, that a rule's or a probe's steps only skip forward, and that a probe has none that it should have refused, though only a bug could fail those. Nothing is proved about time or memory.
 
 ## Speed
-A word is matched and expanded once, and then cached. On one x86-64 server core, a cached step took 1.2 to 2.4 ns with or without rules and probes, and a word's first run took 50 to 100 ns, even with 10,000 rules that share a mask. Changing the table, or overwriting code that has run, empties the cache. Installing a rule compares it with every other. Each installed probe adds about 2 ns to a word's first run, and going on from a pause or a waiver inside a word takes a few ns for each of its probes. To time it yourself, run `stet build bench/main.stet -o tmp/bench && tmp/bench`.
+A word is matched and expanded once, and then cached. On one x86-64 server core, a cached step took 1.2 to 2.4 ns with or without rules and probes, and a word's first run took 50 to 100 ns, even with 10,000 rules that share a mask. Changing the table, or overwriting code that has run, empties the cache. `counts()` takes a few ns for each rule or probe that has ever been installed, however much code has run. Installing a rule compares it with every other. Each installed probe adds about 2 ns to a word's first run, and going on from a pause or a waiver inside a word takes a few ns for each of its probes. To time it yourself, run `stet build bench/main.stet -o tmp/bench && tmp/bench`.

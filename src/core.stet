@@ -3,10 +3,9 @@
 must only panic explicitly
 
 import cost
-import ./cache {
-  Cache, Source, is_at, only_code_matters, runs_are_counted, slot, slot_count, start_of, unknown,
-}
+import ./cache { Cache, Source, is_at, only_code_matters, slot, slot_count, start_of, unknown }
 import ./catalog { Catalog, Entry }
+import ./counters { add_up, are_exact, counter_for, counters_needed }
 import ./counts { Counts, Tally }
 import ./cursor { Cursor, Lineup, Position }
 import ./execute { Event, Registers, values_of }
@@ -52,6 +51,8 @@ pub type Core {
   patterns: PatternTable = PatternTable.new(),
   catalog: Catalog = Catalog.new(),
   cache: Cache,
+  // Each step that has run has added 1 to one of these.
+  counters: List<Int> = List.filled(counters_needed(0), 0),
   // Every step that has run. It's only for proofs, and isn't stored.
   history: ProofOnly<List<Cursor>> = proof_only([]),
 }
@@ -61,7 +62,7 @@ pub type Core {
   // The cache is never stale.
   claim @cache.is_right(@source())
   // No step is missing from the counts, or in them twice.
-  claim every tally: Tally { @cache.total(tally) == tally.count_in(@history) }
+  claim are_exact(@counters, @catalog.entries, @history)
   // An expansion that has begun can always go on.
   claim @source().can_resume(@cursor)
   claim if @interrupts.suspended is some(saved) { @source().can_resume(saved.cursor) }
@@ -123,7 +124,7 @@ pub fn Core.write(edit self, address: u32, bytes: [u8]) fails OutsideMemory {
   spec before = @source()
   @memory[address..end].copy_from(bytes)
   for at in Int(address.round_down(word_size))..end by word_size {
-    invariant @cache.is_right(before) and @cache.has_totals_of(old @cache) and at % 4 == 0
+    invariant @cache.is_right(before) and at % 4 == 0
     invariant every word in address / 4..min(at / 4, @cache.starts.size) {
       @cache.starts[word] == unknown
     }
@@ -158,6 +159,7 @@ pub fn Core.install(edit self, take rule: Rule) -> ignorable RuleId fails Refusa
   id = @catalog.next_id()
   @patterns.add(rule.pattern, id)
   @catalog.add(:rule(rule))
+  @counters.grow_to(counters_needed(@catalog.entries.size), 0)
   @cache.clear()
   id
 }
@@ -171,6 +173,7 @@ pub fn Core.install_probe(edit self, take probe: Probe) -> ignorable RuleId {
 
   id = @catalog.next_id()
   @catalog.add(:probe(probe))
+  @counters.grow_to(counters_needed(@catalog.entries.size), 0)
   @cache.clear()
   id
 }
@@ -212,8 +215,7 @@ pub fn Core.remove(edit self, id: RuleId) fails Refusal {
   @cache.clear()
 }
 
-// The totals for all runs so far. A removed rule or probe keeps its counts. This takes time in
-// proportion to the amount of code that has run.
+// The totals for all runs so far. A removed rule or probe keeps its counts.
 pub fn Core.counts(self) -> Counts {
   claim every tally: Tally { result.of(tally) == tally.count_in(@machine().history) }
   claim result.interrupts == @machine().interrupts_taken
@@ -223,10 +225,7 @@ pub fn Core.counts(self) -> Counts {
   // Its work depends on how many rules and probes there have been, and not on what has run.
   claim cost.steps() <= 20 * (@catalog.entries.size + 1)
 
-  var totals = Counts { ..@cache.counts(), interrupts: @interrupts_taken }
-  totals.list_rules(@catalog.entries.size)
-  for id, entry in @catalog.entries { totals.rules[id].is_probe = entry is :probe(_) }
-  totals
+  add_up(@counters, @catalog.entries, @interrupts_taken)
 }
 
 // Has the code at this address run before the next step, even in the middle of an expansion. Its
@@ -281,7 +280,7 @@ pub fn Core.waive(edit self) fails NothingToWaive {
 
   check = @waivable else fail NothingToWaive {}
   Position { lineup, turn, .. } = check.expansion else never
-  @cache.record(check)
+  @counters[counter_for(check.place())] += 1
   @history = proof_only(@history + [check])
   @cursor = Cursor { address: check.address, expansion: Position { lineup, turn: turn + 1 } }
   @place = @cursor.place()
@@ -359,6 +358,7 @@ fn Core.advance(edit self, edit steps_left: Int) -> Outcome? {
     @cache.starts,
     edit @registers,
     edit @memory,
+    edit @counters,
     first,
     steps_left,
     proof_only(@rule_set()),
@@ -371,10 +371,8 @@ fn Core.advance(edit self, edit steps_left: Int) -> Outcome? {
   is_stray = ending.event == :returned and not @interrupts.is_in_handler()
   event = if is_stray { Event.faulted(:iret_outside_handler) } else { ending.event }
   if event is not :paused | :faulted(_) {
-    spec earlier = @cache.micros
-    @cache.micros[index].runs += 1
+    @counters[@cache.micros[index].counter] += 1
     @history = proof_only(@history + [cursor])
-    proof runs_are_counted(earlier, @cache.micros, @cache.cursors, index)
     steps_left -= 1
   }
 

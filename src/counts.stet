@@ -25,31 +25,6 @@ pub fn Counts.of_rule(self, id: RuleId) -> RuleCounts {
   @rules.get(Int(id)) else RuleCounts { matches: 0, steps: 0 }
 }
 
-// Makes sure that the first `rule_count` rules are listed.
-internal fn Counts.list_rules(edit self, rule_count: Int) {
-  claim @rules.size == max(old @rules.size, rule_count)
-  claim every tally: Tally { @of(tally) == (old self).of(tally) }
-
-  while @rules.size < rule_count { @rules.push(RuleCounts { matches: 0, steps: 0 }) }
-}
-
-// Records that the step at a place has run this many times.
-internal fn Counts.record(edit self, place: Place, runs: Int) {
-  claim every tally: Tally {
-    @of(tally) == (old self).of(tally) + if tally.includes(place) { runs } else { 0 }
-  }
-
-  // A rule or a probe only skips forward, so its first step runs exactly once in each match.
-  words = if (place.expansion?.step else 0) == 0 { runs } else { 0 }
-  if place.expansion?.is_probe != true { @instructions += words }
-  @steps += runs
-
-  id = Int(place.expansion?.rule else return)
-  @list_rules(id + 1)
-  @rules[id].matches += words
-  @rules[id].steps += runs
-}
-
 // One of the numbers of steps that a Counts holds.
 internal spec type Tally = steps | instructions | steps_of(RuleId) | matches_of(RuleId)
 

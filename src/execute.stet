@@ -3,10 +3,9 @@
 must only panic explicitly
 
 import ./cache {
-  Micro, Source, are_listed, are_right, is_at, is_right_at, is_start, only_code_matters,
-  runs_are_counted, runs_before, slot_count, start_of, unknown,
+  Micro, Source, are_listed, are_right, is_at, is_right_at, is_start, only_code_matters, slot_count,
+  start_of, unknown,
 }
-import ./counts { Tally }
 import ./cursor { Cursor }
 import ./isa { Instruction, Op, word_size }
 import ./meaning { RegisterValues }
@@ -36,6 +35,7 @@ pub fn run(
   starts: [u32],
   edit registers: Registers,
   edit memory: [u8],
+  edit counters: [Int],
   first: Size,
   max_steps: Int,
   rules: ProofOnly<Rules>,
@@ -74,8 +74,6 @@ pub fn run(
     rules,
   )
 
-  claim counts_have_followed(old micros, micros, cursors, machine.history, result.history)
-
   var index = first, steps_left = max_steps
   spec var history = machine.history
   while steps_left > 0 {
@@ -87,13 +85,12 @@ pub fn run(
 
     // A link never leads to another.
     decreases (steps_left, if micros[index].op is none { 1 } else { 0 })
-    invariant counts_have_followed(old micros, micros, cursors, machine.history, history)
     invariant whole_run
       == Progress { machine: moved(machine, cursors[index], registers, memory, history) }.go_on(
         rules, steps_left,
       )
 
-    spec (at, cursor, source, earlier) = (index, cursors[index], Source { memory, rules }, micros)
+    spec (at, cursor, source) = (index, cursors[index], Source { memory, rules })
     spec now = moved(machine, cursor, registers, memory, history)
     prove is_right_at(micros[index], index, cursors, starts, source)
     edit micro = micros[index]
@@ -119,14 +116,12 @@ pub fn run(
       }
 
       // The step that ends the loop isn't counted here.
-      proof runs_are_counted(earlier, micros, cursors, at)
       return Ending { event, index, steps_left, history: proof_only(history) }
     }
 
-    micro.runs += 1
+    counters[micro.counter] += 1
     steps_left -= 1
     spec history = history + [cursor]
-    proof runs_are_counted(earlier, micros, cursors, at)
 
     // The cache is still right, since the step didn't store to code.
     prove is_right_at(micro, at, cursors, starts, source)
@@ -155,21 +150,6 @@ spec fn moved(
   history: [Cursor],
 ) -> Machine {
   Machine { ..machine, cursor: cursor.settled(), registers: values_of(registers), memory, history }
-}
-
-// Whether the micro-ops' counts have grown by just what the history has.
-spec fn counts_have_followed(
-  before: [Micro],
-  after: [Micro],
-  cursors: [Cursor],
-  history_before: [Cursor],
-  history_after: [Cursor],
-) -> Bool {
-  every tally: Tally {
-    runs_before(after, cursors, tally, cursors.size)
-        - runs_before(before, cursors, tally, cursors.size)
-      == tally.count_in(history_after) - tally.count_in(history_before)
-  }
 }
 
 // The rest of a run, from where the loop ended.

@@ -101,7 +101,7 @@ spec fn is_step(
   cursor.address == address
     and position.lineup == lineup
     and micro.performs(step.fill(lineup.word, address), address)
-    and micro.runs == 0
+    and micro.counter == counter_for(cursor.place())
     and micro.target
       == if step.skips_to is some(target) { index - position.step + target } else { 0 }
 }
@@ -161,39 +161,5 @@ proof fn expansion_is_right(
       prove position.step < label <= rules.steps_at(cursors[index]).size
       steps_follow(cursors, start, rules, index, label - position.step)
     }
-  }
-}
-
-// Micro-ops that haven't run add nothing to a total.
-proof fn totals_are_kept(before: Cache, after: Cache, start: Int, source: Source) {
-  require before.is_right(source)
-    and after.extends(before, start)
-    and after.earlier == before.earlier
-  require every index in start..after.micros.size { after.micros[index].runs == 0 }
-  claim after.has_totals_of(before)
-
-  prove every tally: Tally { after.total(tally) == before.total(tally) } by {
-    prove every end in 0..after.cursors.size + 1 {
-      runs_before(after.micros, after.cursors, tally, end)
-        == runs_before(before.micros, before.cursors, tally, min(end, before.cursors.size))
-    }
-  }
-}
-
-// Counting a run in a micro-op is the same as adding its cursor to the history.
-pub proof fn runs_are_counted(before: [Micro], after: [Micro], cursors: [Cursor], index: Int) {
-  require before.size == cursors.size and after.size == cursors.size and 0 <= index < cursors.size
-  require every other in 0..cursors.size {
-    other == index or after[other].runs == before[other].runs
-  }
-
-  claim every tally: Tally {
-    runs_before(after, cursors, tally, cursors.size)
-      == runs_before(before, cursors, tally, cursors.size)
-        + if tally.includes(cursors[index].place()) {
-          after[index].runs - before[index].runs
-        } else {
-          0
-        }
   }
 }
