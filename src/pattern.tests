@@ -38,3 +38,34 @@ test "text that only begins like hex is still bits" {
   expect Pattern.parse("0x") == Pattern { mask: 0x8000_0000, bits: 0 }
   expect Pattern.parse("0001 0000") == Pattern.for_op(:add)
 }
+
+test "no number in hex is taken for a pattern, however it's padded" (number: u32, width: u8) {
+  margin = each("", " ", "   ")
+
+  // With only 0s and 1s, each digit could also be a bit.
+  for value in [number, number & 0x1111_1111] {
+    digits = value.hex(1 + width % 40)
+    expect is_refused_as_hex("{margin}0x{digits}")
+    expect is_refused_as_hex("0x{digits.upper_ascii()}{margin}")
+  }
+}
+
+test "no op's code in hex is taken for a pattern" {
+  for op in Op.all { expect is_refused_as_hex("0x{op.code.hex(2)}") }
+}
+
+test "short text is read as its bits, unless it could be a number in hex" {
+  var texts: List<Text> = [""]
+  for _ in 0..6 {
+    texts = texts.flat_map(text => [" ", "0", "1", "x"].map(last => text + last))
+  }
+
+  for text in texts {
+    words = text.words().list()
+    if words is [word] and word.strip_prefix("0x")?.parse_digits(16) is not none {
+      expect is_refused_as_hex(text)
+    } else {
+      expect "{Pattern.parse(text)}".replace(" ", "") == text.replace(" ", "").pad_end(32, 'x')
+    }
+  }
+}
