@@ -69,7 +69,9 @@ Each is a little-endian word: `op` in bits 31–24, `a` in 23–20, `b` in 19–
 `assemble` also takes `label:`, `; comments`, `.word 1, 0x2, label`, and `li a, value`, which takes two words. In Stet code, the ops and, or, andi and ori are `:bitand`, `:bitor`, `:bitandi` and `:bitori`.
 
 ## Rules
-`Pattern.parse("0100 xxxx xxxx 1111")` matches stores whose base is r15. Bits that are left off the end match anything.
+`Pattern.parse("0100 xxxx xxxx 1111")` matches stores whose base is r15. Bits that are left off the end match anything, and spaces are ignored.
+
+**Patterns are bits, and not hex.** For an op's pattern, write `Pattern.for_op(:add)`. Text that's `0x` and then one or more hex digits, with nothing else but spaces at its ends, could be meant either way, so it's refused with a `BadPattern`. For the four bits 0, x, 1 and 0, write `0x10 xxxx`.
 
 **Only the most specific matching rule runs.** So a narrow rule turns off the check in a wider one, unless it repeats it. A check in a probe can't be lost that way. If two patterns overlap and neither is inside the other, the second is refused until you install a rule for their overlap. The refusal gives that pattern.
 

@@ -10,12 +10,18 @@ pub data Pattern { mask: u32, bits: u32 } where (bits & ~mask) == 0
 pub data BadPattern { text: Text }
 
 BadPattern is Shown {
-  fn text(self) -> Text { "`{@text}` isn't a pattern of up to 32 of 0, 1 and x" }
+  fn text(self) -> Text {
+    if not looks_like_hex(@text) { return "`{@text}` isn't a pattern of up to 32 of 0, 1 and x" }
+    "`{@text}` looks like hex, but patterns are bits and not hex. "
+      + "For an op's pattern, use `Pattern.for_op`"
+  }
 }
 
 // Reads bits from the highest down, as in "0100 xxxx xxxx 1111". An x matches either bit, and so
-// does each bit that's left off the end. Spaces are ignored.
+// does each bit that's left off the end. Spaces are ignored. Text such as "0x10" is refused, since
+// it may be meant as an op's code, and its bits would silently match other ops.
 pub fn Pattern.parse(text: Str) -> Pattern fails BadPattern {
+  if looks_like_hex(text) { fail BadPattern { text } }
   var mask = u32(0), bits = u32(0), bit = u32(1) << 31
   for symbol in text.bytes {
     if symbol == ' ' { continue }
@@ -26,6 +32,11 @@ pub fn Pattern.parse(text: Str) -> Pattern fails BadPattern {
   }
 
   Pattern { mask, bits }
+}
+
+fn looks_like_hex(text: Str) -> Bool {
+  digits = text.trim_chars(" ").strip_prefix("0x") else return false
+  not digits.is_empty() and digits.bytes.all(digit => digit.to_digit(16) is not none)
 }
 
 pub fn Pattern.for_op(op: Op) -> Pattern { Pattern { mask: 0xff00_0000, bits: u32(op.code) << 24 } }
