@@ -164,4 +164,8 @@ Whether the plain processor is what this page describes is also tested. The core
 These are checked at run time, and panic: a count that passes 2^63, an expansion of about 2^32 steps, and an argument that's outside its type, such as a negative size, a `Pattern` with bits outside its mask, or a stock rule's or probe's register that isn't a p register. So are the indexes in the assembler and in adding up a rule's counts, that a rule's or a probe's steps only skip forward, and that a probe has none that it should have refused, though only a bug could fail those. Nothing is proved about time or memory.
 
 ## Speed
-A word is matched and expanded once, and then cached. On one x86-64 server core, a cached step took 1.2 to 2.4 ns with or without rules and probes, and a word's first run took 50 to 100 ns, even with 10,000 rules that share a mask. Changing the table, or overwriting code that has run, empties the cache. `counts()` takes a few ns for each rule or probe that has ever been installed, however much code has run. Installing a rule compares it with every other. Each installed probe adds about 2 ns to a word's first run, and going on from a pause or a waiver inside a word takes a few ns for each of its probes. To time it yourself, run `stet build bench/main.stet -o tmp/bench && tmp/bench`.
+A word is matched and expanded once, and then cached. On one x86-64 server core, a cached step took 1.2 to 2.4 ns with or without rules and probes, and a word's first run took 50 to 100 ns, even with 10,000 rules that share a mask. Changing the table, or overwriting code that has run, empties the cache. `counts()` takes a few ns for each rule or probe that has ever been installed, however much code has run. Installing a rule compares it with every other. Each probe that covers a word's address adds about 2 ns to its first run. All the others together add at most about 100 ns, however many there are. Going on from a pause or a waiver inside a word takes a few ns for each of its probes.
+
+**The cache holds about 2 million steps (2^21), so a loop that's larger is decoded again on every lap.** A word takes one for each step of its probes and of its rule, even a step that's skipped, and one for itself if it has no rule. That's about 2 million bare words, 1 million with a counter on everything, or 233,000 with the range probe on everything.
+
+To time it yourself, run `stet build bench/main.stet -o tmp/bench && tmp/bench`.

@@ -3,14 +3,23 @@
 
 must only panic explicitly
 
+import ./coverage { Block }
 import ./cursor { Lineup }
 import ./pattern_table { RuleId }
 import ./probe { Probe }
 import ./rule { Rule, Step, bare }
 
+// Trying each of this many probes is no slower than looking up an address.
+const few_probes = 32
+
 pub type Entry = rule(Rule) | probe(Probe)
 
-pub type Catalog { pub readonly entries: List<Entry> = [], pub readonly probes: List<RuleId> = [] }
+pub type Catalog {
+  pub readonly entries: List<Entry> = [],
+  pub readonly probes: List<RuleId> = [],
+  // The installed probes again, by the addresses that they cover.
+  coverage: Block = Block.everything(),
+}
   claim every id in @probes { @probe(id) is not none }
   // The installed probes are oldest first, and none is there twice.
   claim every later in 0..@probes.size {
@@ -30,7 +39,12 @@ pub fn Catalog.add(edit self, take entry: Entry) {
   claim @probes
     == if old entry is :probe(_) { old @probes + [(old self).next_id()] } else { old @probes }
 
-  if entry is :probe(_) { @probes.push(@next_id()) }
+  if entry is :probe(probe) {
+    id = @next_id()
+    @probes.push(id)
+    @coverage.add(id, probe.first, probe.last)
+  }
+
   @entries.push(entry)
 }
 
@@ -44,13 +58,22 @@ pub fn Catalog.remove_probe(edit self, id: RuleId) -> Bool {
   claim result or identical(self, old self)
 
   index = @probes.find(id) else return false
+  :probe(probe) = @entries[Int(id)] else never
   _ = @probes.remove(index)
+  @coverage.remove(id, probe.first, probe.last)
   true
 }
 
 // The installed probes that match a word and cover its address, oldest first.
 pub fn Catalog.watchers(self, address: u32, word: u32) -> List<RuleId> {
-  @probes.filter(id => @entries[Int(id)] is :probe(probe) and probe.watches(address, word))
+  if @probes.size <= few_probes { return @probes.filter(id => @is_watching(id, address, word)) }
+  var ids = @coverage.covering(address, id => @is_watching(id, address, word))
+  ids.sort_by(id => Int(id))
+  ids
+}
+
+fn Catalog.is_watching(self, id: RuleId, address: u32, word: u32) -> Bool {
+  @entries[Int(id)] is :probe(probe) and probe.watches(address, word)
 }
 
 pub fn Catalog.steps_of_turn(self, lineup: Lineup, turn: Size) -> [Step] {
