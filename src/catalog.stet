@@ -26,6 +26,15 @@ pub type Catalog {
     every sooner in 0..later { Int(@probes[sooner]) < Int(@probes[later]) }
   }
 
+  claim @coverage.first == 0 and @coverage.last == 0xffff_ffff
+  claim every id: RuleId {
+    if @probes.has(id) and @probe(id) is some(probe) {
+      @coverage.lists(id, probe.first, probe.last)
+    } else {
+      @coverage.lists_nowhere(id)
+    }
+  }
+
 pub fn Catalog.new() -> Catalog {
   claim result.entries.is_empty() and result.probes.is_empty()
 
@@ -66,14 +75,19 @@ pub fn Catalog.remove_probe(edit self, id: RuleId) -> Bool {
 
 // The installed probes that match a word and cover its address, oldest first.
 pub fn Catalog.watchers(self, address: u32, word: u32) -> List<RuleId> {
+  spec all = @probes.filter(id => @is_watching(id, address, word))
+
+  claim result == all
+
   if @probes.size <= few_probes { return @probes.filter(id => @is_watching(id, address, word)) }
   var ids = @coverage.covering(address, id => @is_watching(id, address, word))
   ids.sort_by(id => Int(id))
+  proof only_one_order(ids, all)
   ids
 }
 
 fn Catalog.is_watching(self, id: RuleId, address: u32, word: u32) -> Bool {
-  @entries[Int(id)] is :probe(probe) and probe.watches(address, word)
+  @entries.get(Int(id)) is some(:probe(probe)) and probe.watches(address, word)
 }
 
 pub fn Catalog.steps_of_turn(self, lineup: Lineup, turn: Size) -> [Step] {
@@ -102,4 +116,36 @@ pub spec fn Catalog.steps_of(self, id: RuleId) -> [Step] {
 pub spec fn Catalog.has(self, lineup: Lineup) -> Bool {
   (every id in lineup.probes() { @probe(id) is not none })
     and if lineup.rule is some(id) { @rule(id) is not none }
+}
+
+// Sorting a list that has each of these ids once puts them back as they were.
+proof fn only_one_order(sorted: [RuleId], ids: [RuleId]) {
+  require ids.strictly_sorted((a, b) => Int(a) < Int(b)), sorted.sorted((a, b) => Int(a) < Int(b))
+  require every id: RuleId {
+    sorted.count(each => each == id) == if ids.has(id) { 1 } else { 0 }
+  }
+
+  claim sorted == ids
+
+  prove every at in 1..sorted.size { sorted[at - 1] != sorted[at] } by {
+    counted_twice(sorted, at, sorted[at])
+  }
+
+  prove sorted.strictly_sorted((a, b) => Int(a) < Int(b))
+  prove every id in sorted { ids.has(id) } by { count_range(sorted, each => each == id) }
+  prove every id in ids { sorted.has(id) } by { count_range(sorted, each => each == id) }
+
+  same_members_sorted(sorted, ids, (a, b) => Int(a) < Int(b))
+}
+
+proof fn counted_twice(ids: [RuleId], at: Int, id: RuleId) {
+  require 0 < at < ids.size and ids[at] == id
+  claim ids[at - 1] != id or ids.count(each => each == id) >= 2
+
+  prove ids == ids[..at] + ids[at..]
+
+  count_join(ids[..at], ids[at..], each => each == id)
+  count_range(ids[..at], each => each == id)
+  count_range(ids[at..], each => each == id)
+  prove ids[..at][at - 1] == ids[at - 1] and ids[at..][0] == id
 }

@@ -16,13 +16,24 @@ pub type Block {
   claim @halves.is_empty()
     or (@halves.size == 2
       and @halves[0].first == @first
-      and @halves[0].last + 1 == @halves[1].first
+      and @halves[0].last == (@first + @last) / 2
+      and @halves[1].first == @halves[0].last + 1
       and @halves[1].last == @last)
   claim @first <= @last
 
-pub fn Block.everything() -> Block { Block { first: 0, last: 0xffff_ffff } }
+pub fn Block.everything() -> Block {
+  claim result.first == 0 and result.last == 0xffff_ffff
+  claim every id: RuleId { result.lists_nowhere(id) }
+
+  Block { first: 0, last: 0xffff_ffff }
+}
 
 pub fn Block.add(edit self, id: RuleId, first: u32, last: u32) {
+  proved require @lists_nowhere(id)
+  claim @lists(id, first, last) and @keeps_others(old self, id)
+  claim terminates
+  decreases @last - @first
+
   if last < @first or @last < first { return }
   if first <= @first and @last <= last {
     @ids.add(id)
@@ -34,12 +45,15 @@ pub fn Block.add(edit self, id: RuleId, first: u32, last: u32) {
     @halves = [Block { first: @first, last: middle }, Block { first: middle + 1, last: @last }]
   }
 
+  // allow(deep-input): a block can only be halved 32 times.
   @halves[0].add(id, first, last)
   @halves[1].add(id, first, last)
 }
 
-// Takes the range that the probe was added with.
 pub fn Block.remove(edit self, id: RuleId, first: u32, last: u32) {
+  proved require @lists(id, first, last)
+  claim @lists_nowhere(id) and @keeps_others(old self, id)
+
   if last < @first or @last < first or @ids.swap_remove(id) or @halves.is_empty() { return }
   @halves[0].remove(id, first, last)
   @halves[1].remove(id, first, last)
@@ -47,10 +61,30 @@ pub fn Block.remove(edit self, id: RuleId, first: u32, last: u32) {
 
 // The wanted probes that cover an address, in no particular order.
 pub fn Block.covering(self, address: u32, is_wanted: pure fn(RuleId) -> Bool) -> List<RuleId> {
+  proved require @first <= address <= @last
+  claim every id: RuleId {
+    result.count(each => each == id) == if is_wanted(id) { @listings(id, address) } else { 0 }
+  }
+
   var found = List<RuleId>()
   var block: read Block = self
   loop {
+    invariant block.first <= address <= block.last
+    invariant every id: RuleId {
+      found.count(each => each == id)
+        == if is_wanted(id) { @listings(id, address) - block.listings(id, address) } else { 0 }
+    }
+
+    decreases block.last - block.first
+
+    spec above = found
     for id in block.ids {
+      invariant every done: RuleId {
+        found.count(each => each == done)
+          == above.count(each => each == done)
+            + if is_wanted(done) and block.ids.has(done) and not _rest.has(done) { 1 } else { 0 }
+      }
+
       if is_wanted(id) { found.push(id) }
     }
 
@@ -60,3 +94,31 @@ pub fn Block.covering(self, address: u32, is_wanted: pure fn(RuleId) -> Bool) ->
 }
 
 fn Block.middle(self) -> u32 { u32((Int(@first) + @last) / 2) }
+
+// How many of the blocks that hold an address list this probe.
+pub spec fn Block.listings(self, id: RuleId, address: u32) -> Int {
+  claim result >= 0
+
+  if address < @first or @last < address { return 0 }
+  here = if @ids.has(id) { 1 } else { 0 }
+  if @halves.size != 2 { return here }
+  here + @halves[0].listings(id, address) + @halves[1].listings(id, address)
+}
+
+// Whether a probe is listed once for each of this block's addresses in its range, and for no other.
+pub spec fn Block.lists(self, id: RuleId, first: u32, last: u32) -> Bool {
+  every address: u32 {
+    @listings(id, address) == if max(first, @first) <= address <= min(last, @last) { 1 } else { 0 }
+  }
+}
+
+pub spec fn Block.lists_nowhere(self, id: RuleId) -> Bool {
+  every address: u32 { @listings(id, address) == 0 }
+}
+
+pub spec fn Block.keeps_others(self, before: Block, id: RuleId) -> Bool {
+  @first == before.first and @last == before.last and every other: RuleId {
+    other == id
+      or every address: u32 { @listings(other, address) == before.listings(other, address) }
+  }
+}
