@@ -135,11 +135,12 @@ pub proof fn interrupt_resumes_exactly(machine: Machine, rules: Rules, steps: In
 // The same for one step, so it holds even if the rules or memory change while a handler runs. An
 // iret always ends the handler, and nothing else does. It keeps what the handler's rules counted.
 pub proof fn handler_keeps_the_place(machine: Machine, rules: Rules, saved: Saved) {
-  spec after = machine.take_interrupt().step(rules).machine
+  spec ready = machine.take_interrupt().look_again(rules)
+  spec after = ready.step(rules).machine
 
   require machine.suspended == saved
 
-  claim if can_fetch(machine) and next_instruction(machine, rules).op == :iret {
+  claim if can_fetch(ready) and next_instruction(ready, rules).op == :iret {
     has_returned(after, saved) and every i in 16..24 { after.registers[i] == machine.registers[i] }
   } else {
     after.suspended == saved
@@ -180,7 +181,7 @@ pub proof fn private_registers_are_hidden(machine: Machine, other: Machine, rule
   spec cursor = next_cursor(machine, rules)
   spec instruction = next_instruction(machine, rules)
 
-  require cursor.place().expansion is none
+  require cursor.place().expansion is none and not cursor.must_look_again
   require looks_the_same(machine, other)
 
   claim one.stopped == two.stopped and looks_the_same(one.machine, two.machine)
@@ -238,15 +239,70 @@ pub proof fn pausing_changes_nothing(machine: Machine, rules: Rules, first: Int,
   only_a_probes_failed_check_is_waivable(machine, rules, first)
 }
 
-// A step is counted once, or else it faults and has no effect at all.
+// A step is counted once, or else it faults and has no effect, except that it may free the word.
 pub proof fn faults_have_no_effect(machine: Machine, rules: Rules) {
   spec after = machine.step(rules)
+  spec freed = Machine { ..machine, cursor: Cursor { ..machine.cursor, must_look_again: true } }
 
   claim if after.stopped is some(outcome) and outcome.stop is not :trap(_) | :halted(_) {
-    after.machine == machine
+    after.machine == machine or (after.machine == freed and is_own_first_step(outcome.place))
   } else {
     has_run(machine, after) and after.machine.history == machine.history + [last_step(after)]
   }
+}
+
+// Rules 13 and 14. Say that a word's own first step has faulted, and that memory, the rules and the
+// probes have then changed in any way, as they may in a handler. The next try runs what's in memory
+// now, under the rule that a fresh fetch would get. It passes over the probes exactly when it's the
+// word that they ran for.
+pub proof fn a_mend_is_seen(machine: Machine, rules: Rules, mended: Machine, others: Rules) {
+  spec address = machine.cursor.address
+  spec tried = next_cursor(machine, rules)
+  spec after = machine.step(rules)
+  spec word = word_at(mended.memory, address)
+  spec fresh = others.first_step(address, word)
+  spec retry = mended.look_again(others)
+  spec next = next_cursor(retry, others)
+
+  require machine.cursor.expansion is none
+    or (rules.can_run_from(tried) and not tried.is_first_step())
+  require not has_run(machine, after) and is_own_first_step(tried.place())
+  require not machine.cursor.must_look_again and mended.cursor == after.machine.cursor
+
+  claim mended.cursor.place() == Place { address }
+  claim if probes_of(tried).is_empty() or tried.expansion?.lineup.word != word {
+    retry.cursor == Cursor { address } and next == fresh
+  } else {
+    next.address == address
+      and next.expansion is some(Position { lineup, turn, step })
+      and lineup.word == word
+      and lineup.rule == fresh.expansion?.lineup.rule
+      and turn == lineup.probes().size > 0
+      and step == 0
+  }
+}
+
+// No step that runs frees a word, though an iret may go back to one that was freed, and nor does an
+// interrupt or a waiver. Until a word is freed, nothing looks at it again.
+pub proof fn only_a_fault_frees_a_word(machine: Machine, rules: Rules) {
+  spec after = machine.step(rules)
+  spec interrupted = machine.take_interrupt()
+
+  require not machine.cursor.must_look_again
+
+  claim machine.look_again(rules) == machine
+  claim if has_run(machine, after) and after.machine.cursor.must_look_again {
+    next_instruction(machine, rules).op == :iret
+      and machine.suspended?.cursor == after.machine.cursor
+  }
+
+  claim interrupted == machine
+    or (interrupted.suspended?.cursor == machine.cursor and not interrupted.cursor.must_look_again)
+  claim not machine.waive(next_cursor(machine, rules), rules).cursor.must_look_again
+}
+
+spec fn is_own_first_step(place: Place) -> Bool {
+  place.expansion is none or place.expansion is some(Expansion { step: 0, is_probe: false, .. })
 }
 
 // Rule 8. A fetched word is lined up with just the installed probes that match it and cover its
@@ -287,7 +343,7 @@ pub proof fn each_turn_has_its_own_steps(cursor: Cursor, rules: Rules, memory: [
   spec address = cursor.address
   spec instruction = rules.instruction_at(cursor, memory)
 
-  require rules.can_run_from(cursor)
+  require rules.can_run_from(cursor) and not cursor.must_look_again
 
   claim cursor.expansion is some(Position { lineup, turn, step }) and {
     word = lineup.word
@@ -356,7 +412,7 @@ pub proof fn only_a_probes_failed_check_is_waivable(machine: Machine, rules: Rul
 
   if steps > 0 and machine.halt is none {
     only_a_probes_failed_check_is_waivable(
-      machine.take_interrupt().step(rules).machine,
+      machine.take_interrupt().look_again(rules).step(rules).machine,
       rules,
       steps - 1,
     )
@@ -385,7 +441,12 @@ proof fn steps_add_up(start: Progress, rules: Rules, first: Int, second: Int) {
     or start.go_on(rules, first).machine.halt is none
 
   if first > 0 and start.stopped is none {
-    steps_add_up(start.machine.take_interrupt().step(rules), rules, first - 1, second)
+    steps_add_up(
+      start.machine.take_interrupt().look_again(rules).step(rules),
+      rules,
+      first - 1,
+      second,
+    )
   }
 }
 

@@ -175,7 +175,7 @@ fn Cache.find_expansion(
   catalog: Catalog,
   source: ProofOnly<Source>,
 ) -> Size {
-  proved require @is_right(source) and address / 4 < @starts.size
+  proved require @is_right(source) and is_word(address, @starts.size)
   proved require identical(catalog, source.rules.catalog) and catalog.has(lineup)
   claim @is_right(source)
   claim 0 < result < @cursors.size
@@ -300,15 +300,19 @@ pub spec data Source { memory: List<u8>, rules: Rules }
 
 // A core is only left inside an expansion once a step of that has run.
 pub spec fn Source.can_resume(self, cursor: Cursor) -> Bool {
+  if cursor.must_look_again and not cursor.is_just_after_probes() { return false }
   if cursor.expansion is none { return true }
   not cursor.is_first_step()
     and @rules.can_run_from(cursor)
-    and cursor.address / 4 < @memory.size / 4
+    and is_word(cursor.address, @memory.size / 4)
 }
 
 // Whether this is a probe's step, in a word that can go on once it's waived.
 pub spec fn Source.can_waive(self, check: Cursor) -> Bool {
-  check.is_in_probe() and @rules.can_run_from(check) and check.address / 4 < @memory.size / 4
+  check.is_in_probe()
+    and @rules.can_run_from(check)
+    and is_word(check.address, @memory.size / 4)
+    and not check.must_look_again
 }
 
 // Whether each micro-op is what this memory and these rules would be decoded to now.
@@ -367,11 +371,12 @@ pub spec fn is_right_at(
       and not is_start(starts, cursor.address, index)
   }
 
-  (if cursor.expansion is none {
-    is_start(starts, cursor.address, index)
-  } else {
-    rules.can_run_from(cursor) and cursor.address / 4 < starts.size
-  })
+  not cursor.must_look_again
+    and (if cursor.expansion is none {
+      is_start(starts, cursor.address, index)
+    } else {
+      rules.can_run_from(cursor) and is_word(cursor.address, starts.size)
+    })
     and micro.performs(rules.instruction_at(cursor, source.memory), cursor.address)
     and micro.counter == counter_for(cursor.place())
     and is_at(cursors, starts, index + 1, rules.after(cursor))
@@ -395,6 +400,10 @@ pub spec fn is_start(starts: [u32], address: u32, index: Int) -> Bool {
     and address / 4 < starts.size
     and starts[address / 4] == index
     and index != unknown
+}
+
+pub spec fn is_word(address: u32, word_count: Int) -> Bool {
+  address % 4 == 0 and address / 4 < word_count
 }
 
 spec fn is_start_free(starts: [u32], address: u32) -> Bool {

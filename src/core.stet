@@ -5,7 +5,9 @@ must only panic explicitly
 import cost
 import ./cache { Cache, Source, is_at, only_code_matters, slot, slot_count, start_of, unknown }
 import ./catalog { Catalog, Entry }
-import ./counters { add_up, are_exact, counter_for, counters_needed }
+import ./counters {
+  add_up, are_exact, counter_for, counters_needed, new_entry_has_run_nothing, step_is_counted,
+}
 import ./counts { Counts, Tally }
 import ./cursor { Cursor, Lineup, Position }
 import ./execute { Event, Registers, values_of }
@@ -160,6 +162,7 @@ pub fn Core.install(edit self, take rule: Rule) -> ignorable RuleId fails Refusa
   @patterns.add(rule.pattern, id)
   @catalog.add(:rule(rule))
   @counters.grow_to(counters_needed(@catalog.entries.size), 0)
+  proof new_entry_has_run_nothing(old @counters, @counters, old @catalog.entries, @catalog.entries)
   @cache.clear()
   id
 }
@@ -174,6 +177,7 @@ pub fn Core.install_probe(edit self, take probe: Probe) -> ignorable RuleId {
   id = @catalog.next_id()
   @catalog.add(:probe(probe))
   @counters.grow_to(counters_needed(@catalog.entries.size), 0)
+  proof new_entry_has_run_nothing(old @counters, @counters, old @catalog.entries, @catalog.entries)
   @cache.clear()
   id
 }
@@ -280,6 +284,7 @@ pub fn Core.waive(edit self) fails NothingToWaive {
 
   check = @waivable else fail NothingToWaive {}
   Position { lineup, turn, .. } = check.expansion else never
+  proof step_is_counted(@counters, @catalog, @history, check)
   @counters[counter_for(check.place())] += 1
   @history = proof_only(@history + [check])
   @cursor = Cursor { address: check.address, expansion: Position { lineup, turn: turn + 1 } }
@@ -320,6 +325,7 @@ fn Core.run_steps(edit self, max_steps: Size) -> Outcome {
     if @interrupts.enter(edit @cursor, @registers) { @interrupts_taken += 1 }
     prove @machine() == before.take_interrupt()
     if @cursor.must_look_again { @look_again() }
+    prove @machine() == before.take_interrupt().look_again(@rule_set())
     if @advance(edit steps_left) is some(outcome) { return outcome }
   }
 
@@ -329,6 +335,10 @@ fn Core.run_steps(edit self, max_steps: Size) -> Outcome {
 // Readies another try of a word that faulted after its probes. The same word goes on after them,
 // under the rule that wins now, and any other word starts afresh.
 fn Core.look_again(edit self) {
+  proved require @cursor.must_look_again and @waivable is none
+  claim identical(self, Core { ..old self, cursor: @cursor }) and not @cursor.must_look_again
+  claim @machine() == (old self).machine().look_again(@rule_set())
+
   address = @cursor.address
   Position { lineup, turn, .. } = @cursor.expansion else never
   @cursor = if @memory.load_le32(address) == lineup.word {
@@ -342,7 +352,7 @@ fn Core.look_again(edit self) {
 // Runs the inner loop once, and deals with what ended it. Returns an outcome if that ends the run.
 fn Core.advance(edit self, edit steps_left: Int) -> Outcome? {
   proved require steps_left > 0 and @halt is none and not @machine().has_interrupt_to_take()
-  proved require @waivable is none
+  proved require @waivable is none and not @cursor.must_look_again
   claim identical(@rule_set(), (old self).rule_set()) and (result is not none or @halt is none)
   claim result is not none or (steps_left < old steps_left and @waivable is none)
   claim Progress { machine: (old self).machine() }.go_on(@rule_set(), old steps_left)
@@ -371,6 +381,7 @@ fn Core.advance(edit self, edit steps_left: Int) -> Outcome? {
   is_stray = ending.event == :returned and not @interrupts.is_in_handler()
   event = if is_stray { Event.faulted(:iret_outside_handler) } else { ending.event }
   if event is not :paused | :faulted(_) {
+    proof step_is_counted(@counters, @catalog, @history, cursor)
     @counters[@cache.micros[index].counter] += 1
     @history = proof_only(@history + [cursor])
     steps_left -= 1
@@ -406,6 +417,7 @@ fn Core.advance(edit self, edit steps_left: Int) -> Outcome? {
 // Returns the index of the next step's micro-op. A pattern is only tried here and in `look_again`,
 // and only on a word that was fetched from memory.
 fn Core.find_next_step(edit self) -> Size fails Stop {
+  proved require not @cursor.must_look_again
   claim identical(self, Core { ..old self, cache: @cache })
   claim if succeeds {
     is_at(@cache.cursors, @cache.starts, result, @cursor) and @cache.micros[result].op is not none
@@ -440,6 +452,9 @@ fn Core.line_up(self, address: u32, word: u32) -> Lineup? {
 }
 
 fn Core.rule_for(self, word: u32) -> RuleId? {
+  claim result == @rule_set().rule_for(word)
+  claim if result is some(id) { @catalog.rule(id) is not none }
+
   @patterns.winner(word).map(pattern => @patterns.rules[pattern])
 }
 

@@ -3,7 +3,7 @@
 // however much code has run.
 
 import cost
-import ./catalog { Entry }
+import ./catalog { Catalog, Entry }
 import ./counts { Counts, RuleCounts, Tally }
 import ./cursor { Cursor }
 import ./outcome { Expansion, Place }
@@ -57,6 +57,10 @@ fn sum_of(counters: [Int], group: Int) -> Int {
 
 // Whether the counters add up to every tally of the steps that have run.
 pub spec fn are_exact(counters: [Int], entries: [Entry], history: [Cursor]) -> Bool {
+  opaque
+
+  claim if result { counters.size == group_size * (1 + 2 * entries.size) }
+
   counters.size == group_size * (1 + 2 * entries.size) and every tally: Tally {
     total(counters, entries, tally, entries.size) == tally.count_in(history)
   }
@@ -83,4 +87,81 @@ spec fn in_group(counters: [Int], group: Int) -> Int {
   at = group_size * group
   if at < 0 or at + group_size > counters.size { return 0 }
   counters[at] + counters[at + 1] + counters[at + 2] + counters[at + 3]
+}
+
+// Adding 1 to a step's counter is the same as adding that step to the history.
+pub proof fn step_is_counted(counters: [Int], catalog: Catalog, history: [Cursor], step: Cursor) {
+  spec at = counter_for(step.place())
+
+  require are_exact(counters, catalog.entries, history)
+  require step.expansion is none
+    or (step.expansion is some(position) and catalog.has(position.lineup))
+
+  claim 0 <= at < counters.size
+    and are_exact(counters.with_item_at(at, counters[at] + 1), catalog.entries, history + [step])
+
+  prove every tally: Tally {
+    total(counters.with_item_at(at, counters[at] + 1), catalog.entries, tally, catalog.entries.size)
+      == total(counters, catalog.entries, tally, catalog.entries.size)
+        + Int(tally.includes(step.place()))
+  } by {
+    total_follows(
+      counters,
+      counters.with_item_at(at, counters[at] + 1),
+      catalog.entries,
+      step.place(),
+      tally,
+      catalog.entries.size,
+    )
+  }
+}
+
+proof fn total_follows(
+  before: [Int],
+  after: [Int],
+  entries: [Entry],
+  place: Place,
+  tally: Tally,
+  end: Int,
+) {
+  spec at = counter_for(place)
+  spec id = Int(place.expansion?.rule else RuleId(-1))
+
+  require before.size == group_size * (1 + 2 * entries.size) and 0 <= end <= entries.size
+  require if place.expansion is some(own) {
+    0 <= id < entries.size and own.is_probe == (entries[id] is :probe(_))
+  }
+
+  require 0 <= at < before.size and after == before.with_item_at(at, before[at] + 1)
+  decreases end
+
+  claim total(after, entries, tally, end)
+    == total(before, entries, tally, end) + Int(id < end and tally.includes(place))
+
+  prove every group: Int {
+    in_group(after, group) == in_group(before, group) + Int(group == at / group_size)
+  }
+
+  if end > 0 { total_follows(before, after, entries, place, tally, end - 1) }
+}
+
+// A new rule or probe, whose counters are 0, changes no tally.
+pub proof fn new_entry_has_run_nothing(
+  before: [Int],
+  after: [Int],
+  entries: [Entry],
+  more: [Entry],
+) {
+  require before.size == group_size * (1 + 2 * entries.size)
+  require more.size == entries.size + 1 <= Size.max_items()
+    and every id, entry in entries { more[id] == entry }
+  require after.size == before.size + 2 * group_size
+    and every at, count in after { count == (before.get(at) else 0) }
+  claim every tally: Tally {
+    total(after, more, tally, more.size) == total(before, entries, tally, entries.size)
+  } by {
+    prove every end in 0..entries.size + 1 {
+      total(after, more, tally, end) == total(before, entries, tally, end)
+    }
+  }
 }

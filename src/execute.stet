@@ -6,6 +6,7 @@ import ./cache {
   Micro, Source, are_listed, are_right, is_at, is_right_at, is_start, only_code_matters, slot_count,
   start_of, unknown,
 }
+import ./counters { are_exact, counter_for, step_is_counted }
 import ./cursor { Cursor }
 import ./isa { Instruction, Op, word_size }
 import ./meaning { RegisterValues }
@@ -45,6 +46,7 @@ pub fn run(
 
   proved require are_right(micros, cursors, starts, Source { memory, rules })
   proved require machine.memory == memory and machine.registers == values_of(registers)
+  proved require are_exact(counters, rules.catalog.entries, machine.history)
   proved require is_at(cursors, starts, first, machine.cursor)
     and not machine.has_interrupt_to_take()
 
@@ -54,6 +56,8 @@ pub fn run(
 
   claim 0 < result.index < cursors.size
     and Source { memory, rules }.can_resume(cursors[result.index].settled())
+    and not cursors[result.index].must_look_again
+    and (cursors[result.index].expansion is none or rules.can_run_from(cursors[result.index]))
 
   // It makes progress, unless it starts at a link.
   claim result.steps_left <= max_steps
@@ -64,6 +68,7 @@ pub fn run(
   claim if result.event != :paused {
     result.steps_left > 0
       and micros[result.index].op is not none
+      and micros[result.index].counter == counter_for(cursors[result.index].place())
       and is_at(cursors, starts, result.index + 1, rules.after(cursors[result.index]))
   }
 
@@ -73,6 +78,8 @@ pub fn run(
     cursors[result.index],
     rules,
   )
+
+  claim are_exact(counters, rules.catalog.entries, result.history)
 
   var index = first, steps_left = max_steps
   spec var history = machine.history
@@ -85,6 +92,7 @@ pub fn run(
 
     // A link never leads to another.
     decreases (steps_left, if micros[index].op is none { 1 } else { 0 })
+    invariant are_exact(counters, rules.catalog.entries, history)
     invariant whole_run
       == Progress { machine: moved(machine, cursors[index], registers, memory, history) }.go_on(
         rules, steps_left,
@@ -119,6 +127,7 @@ pub fn run(
       return Ending { event, index, steps_left, history: proof_only(history) }
     }
 
+    proof step_is_counted(counters, rules.catalog, history, cursor)
     counters[micro.counter] += 1
     steps_left -= 1
     spec history = history + [cursor]
@@ -163,12 +172,12 @@ pub spec fn Event.finish(self, machine: Machine, cursor: Cursor, rules: Rules) -
   done = Machine { ..machine, cursor: rules.after(cursor), history: machine.history + [cursor] }
   match self {
     :paused => Progress { machine }
-    :faulted(stop) => machine.stop(stop, cursor)
+    :faulted(stop) => machine.fault(stop, cursor)
     :jumped(address) => Progress { machine: Machine { ..done, cursor: Cursor { address } } }
     :returned => if machine.suspended is some(saved) {
       Progress { machine: done.return_to(saved) }
     } else {
-      machine.stop(:iret_outside_handler, cursor)
+      machine.fault(:iret_outside_handler, cursor)
     }
     :wrote_code => Progress { machine: done }
     :trapped(code) => done.stop(:trap(code), cursor)

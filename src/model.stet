@@ -48,7 +48,7 @@ pub spec fn Progress.go_on(self, rules: Rules, max_steps: Int) -> Progress {
   decreases max_steps
 
   if @stopped is not none or max_steps <= 0 { return self }
-  @machine.take_interrupt().step(rules).go_on(rules, max_steps - 1)
+  @machine.take_interrupt().look_again(rules).step(rules).go_on(rules, max_steps - 1)
 }
 
 pub spec fn Progress.outcome(self) -> Outcome {
@@ -65,6 +65,23 @@ pub spec fn Machine.take_interrupt(self) -> Machine {
     waiting: @waiting[1..],
     suspended: Saved { cursor: @cursor, registers: @registers },
     interrupts_taken: @interrupts_taken + 1,
+  }
+}
+
+// After a word's own first step has faulted behind its probes, this is where the next try starts.
+pub spec fn Machine.look_again(self, rules: Rules) -> Machine {
+  // So no step is ever tried from a cursor that's still marked.
+  claim result == Machine { ..self, cursor: result.cursor } and not result.cursor.must_look_again
+  claim result.cursor.address == @cursor.address
+
+  Cursor { address, must_look_again, expansion } = @cursor
+  if not must_look_again { return self }
+  word = word_at(@memory, address)
+  if expansion is some(Position { lineup, turn, .. }) and lineup.word == word {
+    position = Position { lineup: Lineup { ..lineup, rule: rules.rule_for(word) }, turn }
+    Machine { ..self, cursor: Cursor { address, expansion: position } }
+  } else {
+    Machine { ..self, cursor: Cursor { address } }
   }
 }
 
@@ -105,10 +122,16 @@ pub spec fn Machine.perform(self, cursor: Cursor, rules: Rules) -> Progress {
     :returns => if @suspended is some(saved) {
       Progress { machine: done.return_to(saved) }
     } else {
-      @stop(:iret_outside_handler, cursor)
+      @fault(:iret_outside_handler, cursor)
     }
-    :faults(stop) => @stop(stop, cursor)
+    :faults(stop) => @fault(stop, cursor)
   }
+}
+
+// A fault changes nothing, except that one just after a word's probes frees the word and its rule.
+pub spec fn Machine.fault(self, stop: Stop, cursor: Cursor) -> Progress {
+  if not cursor.is_just_after_probes() { return @stop(stop, cursor) }
+  Machine { ..self, cursor: Cursor { ..cursor, must_look_again: true } }.stop(stop, cursor)
 }
 
 pub spec fn Machine.stop(self, stop: Stop, cursor: Cursor) -> Progress {
@@ -138,15 +161,20 @@ pub spec fn Rules.is_watching(self, id: RuleId, address: u32, word: u32) -> Bool
     and address <= probe.last
 }
 
+pub spec fn Rules.rule_for(self, word: u32) -> RuleId? {
+  if @patterns.winner(word) is some(pattern) { some(@patterns.rules[pattern]) } else { none }
+}
+
 // The first step of the word at an address. It's lined up with every probe that watches it, and
 // the rule that the table picks.
 pub spec fn Rules.first_step(self, address: u32, word: u32) -> Cursor {
   opaque
 
   claim result.address == address and result.settled() == Cursor { address }
+  claim not result.must_look_again
 
   probes = @catalog.probes.filter(id => @is_watching(id, address, word))
-  rule = if @patterns.winner(word) is some(pattern) { some(@patterns.rules[pattern]) } else { none }
+  rule = @rule_for(word)
   if probes.is_empty() and rule is none { return Cursor { address } }
   probe_list = if probes.is_empty() { none } else { some(Frozen.of(probes)) }
   Cursor { address, expansion: Position { lineup: Lineup { word, probe_list, rule } } }

@@ -98,7 +98,7 @@ spec fn is_step(
 ) -> Bool {
   position = cursor.expansion else return false
   step = rules.step_at(cursor) else return false
-  cursor.address == address
+  cursor == Cursor { address, expansion: position }
     and position.lineup == lineup
     and micro.performs(step.fill(lineup.word, address), address)
     and micro.counter == counter_for(cursor.place())
@@ -143,7 +143,7 @@ proof fn expansion_is_right(
   spec rules = source.rules
 
   require start > 0 and cache.ends_with(start, address, lineup, rules) and rules.catalog.has(lineup)
-  require address / 4 < cache.starts.size
+  require is_word(address, cache.starts.size)
   require every word in 0..cache.starts.size { cache.starts[word] <= start }
 
   claim every index in start..cache.micros.size {
