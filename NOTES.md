@@ -1,7 +1,6 @@
 # Notes
 
 ## Open questions
-- **Should a waiver also pass over the word's later probes?** It was asked to go on "with the instruction itself", but rule 8 says that every probe runs. Here rule 8 wins: the later probes run first, and a check that fails in one needs a waiver of its own. Otherwise waiving one check would silently drop another, and leave a counter short.
 - **Should a probe that's installed at a fault run when the same word is tried again?** If the word's probes have run, it doesn't: it waits for the word's next run, or a `jump`. If the word had none, it does. So a counter decides whether the new probe sees that try, which matters to a caller who mends a rule's check with a probe that sets a p register. The ticket says that no probe runs again, and that was followed.
 - **Should a counter change how a later probe's fault is mended?** It does. If a probe's first step faults and no probe ran before it, a patch or removing that probe takes effect at the next try. After a counter, the word is kept, and it takes a `jump` too. The ticket keeps a fault in a probe as it was, so rule 13 leaves that out.
 
@@ -20,6 +19,7 @@
 12. A refused waiver changes nothing.
 13. Probes that only count never change whether a mend of the word's or its rule's fault works.
 14. Trying the same word again never repeats its probes, and a new word never escapes its own.
+15. A waiver passes over only its own probe. The word's later probes still run, and a failed check in one needs its own waiver.
 
 ## Other rules
 - One pattern is more specific than another if the other matches every word that it does, and more. Two that overlap without either being inside the other are ambiguous, even if one fixes more bits. Only a rule for their exact overlap settles that, and not several smaller ones that cover it.
@@ -44,5 +44,5 @@
 - Taking an interrupt costs no step. A halted core leaves interrupts waiting, and `iret` outside a handler is a fault.
 - `jump` abandons an expansion that has begun, so a jump to the same word runs all its probes again.
 - A waiver is allowed only when the last run stopped at a failed check in a probe, with no `jump` or waiver since. Even a run of 0 steps is a run, and ends the chance until the check fails again.
-- A waiver passes over the rest of that probe, and runs nothing. A waiting interrupt is still taken at the start of the next run.
+- A waiver runs nothing. A waiting interrupt is still taken at the start of the next run.
 - A removed rule or probe keeps its id and its counts. `of_rule` gives zeros for an id that hadn't been given out when the counts were taken.

@@ -419,9 +419,9 @@ pub proof fn only_a_probes_failed_check_is_waivable(machine: Machine, rules: Rul
   }
 }
 
-// Rules 8, 10 and 11. A waiver counts one step, and goes to the start of the same word's very next
-// turn. So it can't pass over another probe or the word, and it leaves nothing behind that could
-// let a later check through.
+// Rules 8, 10, 11 and 15. A waiver counts one step, and goes to the start of the same word's very
+// next turn. So it can't pass over another probe or the word, and it leaves nothing behind that
+// could let a later check through.
 pub proof fn waiver_passes_over_one_probe(machine: Machine, rules: Rules, check: Cursor) {
   spec after = machine.waive(check, rules)
 
