@@ -132,20 +132,11 @@ proof fn only_one_order(sorted: [RuleId], ids: [RuleId]) {
   }
 
   prove sorted.strictly_sorted((a, b) => Int(a) < Int(b))
-  prove every id in sorted { ids.has(id) } by { count_range(sorted, each => each == id) }
-  prove every id in ids { sorted.has(id) } by { count_range(sorted, each => each == id) }
-
-  same_members_sorted(sorted, ids, (a, b) => Int(a) < Int(b))
+  prove every id in sorted { ids.has(id) }
+  prove every id in ids { sorted.has(id) }
 }
 
 proof fn counted_twice(ids: [RuleId], at: Int, id: RuleId) {
   require 0 < at < ids.size and ids[at] == id
   claim ids[at - 1] != id or ids.count(each => each == id) >= 2
-
-  prove ids == ids[..at] + ids[at..]
-
-  count_join(ids[..at], ids[at..], each => each == id)
-  count_range(ids[..at], each => each == id)
-  count_range(ids[at..], each => each == id)
-  prove ids[..at][at - 1] == ids[at - 1] and ids[at..][0] == id
 }

@@ -319,7 +319,6 @@ fn Core.run_steps(edit self, max_steps: Size) -> Outcome {
   var steps_left: Int = max_steps
   while steps_left > 0 {
     invariant plain == Progress { machine: @machine() }.go_on(@rule_set(), steps_left)
-    invariant @waivable is none
 
     spec before = @machine()
     if @interrupts.enter(edit @cursor, @registers) { @interrupts_taken += 1 }

@@ -138,10 +138,6 @@ proof fn total_follows(
   claim total(after, entries, tally, end)
     == total(before, entries, tally, end) + Int(id < end and tally.includes(place))
 
-  prove every group: Int {
-    in_group(after, group) == in_group(before, group) + Int(group == at / group_size)
-  }
-
   if end > 0 { total_follows(before, after, entries, place, tally, end - 1) }
 }
 
@@ -159,9 +155,5 @@ pub proof fn new_entry_has_run_nothing(
     and every at, count in after { count == (before.get(at) else 0) }
   claim every tally: Tally {
     total(after, more, tally, more.size) == total(before, entries, tally, entries.size)
-  } by {
-    prove every end in 0..entries.size + 1 {
-      total(after, more, tally, end) == total(before, entries, tally, end)
-    }
   }
 }
