@@ -17,7 +17,7 @@
 10. A waiver lets one instruction through, once. The probe checks that word again the next time round.
 11. The call to `waive` changes no register and no memory.
 12. A refused waiver changes nothing.
-13. Probes that only count never change whether a mend of the word's or its rule's fault works.
+13. Probes that only count never change whether a fault in a word or its rule is mended by a change to memory, a register or the rules.
 14. Trying the same word again never repeats its probes, and a new word never escapes its own.
 15. A waiver passes over only its own probe. The word's later probes still run, and a failed check in one needs its own waiver.
 

@@ -134,18 +134,19 @@ A waiver is allowed only when the last run stopped at a failed check in a probe,
 **A run does just what a plain processor with no cache would.** That covers its outcome, memory, the registers, the place, the interrupts and which steps ran, for every program, set of rules and probes, and size of memory, whatever calls came before. So the cache never runs stale code. The plain processor is src/model.stet, and src/meaning.stet has what each instruction does. proved.stet proves these of the plain processor, so they hold for a `Core` too:
 - A word runs under the most specific rule that matches it, whatever order the rules came in and whatever probes there are, and runs bare only if none matches.
 - A word gets exactly the installed probes that match it and cover its address, and they run once each, oldest first and before the word. A stop in a probe names that probe and its own step.
+- After a fault in a word's own first step, the place is just the address, and the next try runs what's in memory then, under the rule that wins then. It passes over the probes exactly when it's the word that they ran for. No other step, interrupt or waiver frees a word that has begun.
 - A waiver counts the failed check as one step, and passes over the rest of that probe, including its other checks. It passes over nothing else, and doesn't carry over to the word's next run. The word, its probes and its rule stay as they were at the stop.
 - A probe's step never changes memory, the r registers, the program's address or the interrupts, and never halts. That rests on which steps a `Probe` may hold, which is checked whenever one is made. A probe can change the p and t registers, and so affect a rule or another probe that reads them.
-- Steps aren't expanded again: once a word has begun, what its steps do never depends on which rules and probes are installed.
+- Steps aren't expanded again: once a word has begun, and unless that fault frees it, what its steps do never depends on which rules and probes are installed.
 - Waivers and interrupts aside, an expansion goes on one step at a time, and the program one word at a time, unless a step takes a branch, jumps, halts or returns. A skip lands on its label, and an expansion never goes back.
 - However long a handler runs, its `iret` always puts back the exact place and the r and t registers, and leaves the p registers alone. No other step ends a handler.
 - In a run, only a store changes memory, whether it's the program's or a rule's. Only a branch, a jump, an `iret` or an interrupt takes the program anywhere but its next word. `jal` and `jalr` link the next word's address, even in an expansion.
 - A word that has no rule, even after probes, does the same whatever the private registers hold. It doesn't change them, except that `iret` puts back the t registers.
 - Pausing a run changes nothing.
-- A step that faults has no effect, though the earlier steps of its expansion aren't undone. It's counted only if it's waived, and every other step is counted once.
+- A step that faults has no other effect than freeing the word as above, though the earlier steps of its expansion aren't undone. It's counted only if it's waived, and every other step is counted once.
 
 These are proved too:
-- `counts()` gives exactly the steps and instructions that have run, each rule's and probe's steps and matches, and the interrupts taken. `of_rule` reads them for any id.
+- `counts()` gives exactly the steps and instructions that have run, each rule's and probe's steps and matches, and the interrupts taken. `of_rule` reads them for any id. A reading changes nothing, and its work is limited by the number of rules and probes that have been installed, in Stet's model of a call's steps.
 - `install` refuses a rule exactly when it's a duplicate or leaves an overlap ambiguous. `install_probe` never refuses. `remove` refuses exactly when the rule or probe isn't installed, or is a rule for the overlap of two others. A refusal names rules that really are in the way, and changes nothing. None of the three touches another rule or probe, memory, a register, the place, the interrupts or the counts.
 - `waive` succeeds exactly when the last run stopped at a failed check in a probe, with no `jump` or waiver since. It makes the waiver described above, and changes no register and no memory. A refused one changes nothing.
 - `Core.new`, `write`, `set_register`, `jump` and `interrupt` change just what they say. The first two fail exactly when the bytes don't fit.
@@ -157,14 +158,16 @@ The proofs start from a `Pattern` and from a rule's or a probe's list of steps. 
 - That `Pattern.parse`, `Pattern.for_op`, `Rule.new` and `Probe.new` make what you wrote, and accept all that they should.
 - The stock patterns, rules and probes. So it isn't proved that a range check stops every stray access.
 - The assembler, all printing, and the arithmetic in `overhead`.
+- That a whole run stops in the same way with counting probes as without, however its faults are mended.
+- That probes on other addresses add little time. Finding just the right ones is proved.
 - The table of op codes and `$size`s, which the plain processor shares with the real one.
 
 Whether the plain processor is what this page describes is also tested. The core is compared with a third one, written separately, on random programs that overwrite themselves, while rules, probes, waivers, patches, interrupts and pauses come at random steps.
 
-These are checked at run time, and panic: a count that passes 2^63, an expansion of about 2^32 steps, and an argument that's outside its type, such as a negative size, a `Pattern` with bits outside its mask, or a stock rule's or probe's register that isn't a p register. So are the indexes in the assembler and in adding up a rule's counts, that a rule's or a probe's steps only skip forward, and that a probe has none that it should have refused, though only a bug could fail those. Nothing is proved about time or memory.
+These are checked at run time, and panic: a count that passes 2^63, an expansion of about 2^32 steps, and an argument that's outside its type, such as a negative size, a `Pattern` with bits outside its mask, or a stock rule's or probe's register that isn't a p register. So are the indexes in the assembler and in adding up a rule's counts, that a rule's or a probe's steps only skip forward, and that a probe has none that it should have refused, though only a bug could fail those. Apart from the work of `counts()`, nothing is proved about time or memory.
 
 ## Speed
-A word is matched and expanded once, and then cached. On one x86-64 server core, a cached step took 1.2 to 2.4 ns with or without rules and probes, and a word's first run took 50 to 100 ns, even with 10,000 rules that share a mask. Changing the table, or overwriting code that has run, empties the cache. `counts()` takes a few ns for each rule or probe that has ever been installed, however much code has run. Installing a rule compares it with every other. Each probe that covers a word's address adds about 2 ns to its first run. All the others together add at most about 100 ns, however many there are. Going on from a pause or a waiver inside a word takes a few ns for each of its probes.
+A word is matched and expanded once, and then cached. On one x86-64 server core, a cached step took 1.2 to 2.4 ns with or without rules and probes, and a word's first run took 50 to 100 ns, even with 10,000 rules that share a mask. Changing the table, or overwriting code that has run, empties the cache. `counts()` takes about 10 ns for each rule or probe that has ever been installed, however much code has run. Installing a rule compares it with every other. Each probe that covers a word's address adds about 2 ns to its first run. All the others together add at most about 100 ns, however many there are. Going on from a pause or a waiver inside a word takes a few ns for each of its probes.
 
 **The cache holds about 2 million steps (2^21), so a loop that's larger is decoded again on every lap.** A word takes one for each step of its probes and of its rule, even a step that's skipped, and one for itself if it has no rule. That's about 2 million bare words, 1 million with a counter on everything, or 233,000 with the range probe on everything.
 
