@@ -146,7 +146,7 @@ A waiver is allowed only when the last run stopped at a failed check in a probe,
 - A step that faults has no other effect than freeing the word as above, though the earlier steps of its expansion aren't undone. It's counted only if it's waived, and every other step is counted once.
 
 These are proved too:
-- `counts()` gives exactly the steps and instructions that have run, each rule's and probe's steps and matches, and the interrupts taken. `of_rule` reads them for any id. A reading changes nothing, and its work is limited by the number of rules and probes that have been installed, in Stet's model of a call's steps.
+- `counts()` gives exactly the steps and instructions that have run, each rule's and probe's steps and matches, and the interrupts taken. `of_rule` reads them for any id. A reading changes nothing.
 - `install` refuses a rule exactly when it's a duplicate or leaves an overlap ambiguous. `install_probe` never refuses. `remove` refuses exactly when the rule or probe isn't installed, or is a rule for the overlap of two others. A refusal names rules that really are in the way, and changes nothing. None of the three touches another rule or probe, memory, a register, the place, the interrupts or the counts.
 - `waive` succeeds exactly when the last run stopped at a failed check in a probe, with no `jump` or waiver since. It makes the waiver described above, and changes no register and no memory. A refused one changes nothing.
 - `Core.new`, `write`, `set_register`, `jump` and `interrupt` change just what they say. The first two fail exactly when the bytes don't fit.
@@ -159,15 +159,15 @@ The proofs start from a `Pattern` and from a rule's or a probe's list of steps. 
 - The stock patterns, rules and probes. So it isn't proved that a range check stops every stray access.
 - The assembler, all printing, and the arithmetic in `overhead`.
 - That a whole run stops in the same way with counting probes as without, however its faults are mended.
-- That probes on other addresses add little time. Finding just the right ones is proved.
+- That code which ran earlier adds no time to `counts()`, and that probes on other addresses add little to a word. Finding just the right probes is proved.
 - The table of op codes and `$size`s, which the plain processor shares with the real one.
 
 Whether the plain processor is what this page describes is also tested. The core is compared with a third one, written separately, on random programs that overwrite themselves, while rules, probes, waivers, patches, interrupts and pauses come at random steps.
 
-These are checked at run time, and panic: a count that passes 2^63, an expansion of about 2^32 steps, and an argument that's outside its type, such as a negative size, a `Pattern` with bits outside its mask, or a stock rule's or probe's register that isn't a p register. So are the indexes in the assembler and in adding up a rule's counts, that a rule's or a probe's steps only skip forward, and that a probe has none that it should have refused, though only a bug could fail those. Apart from the work of `counts()`, nothing is proved about time or memory.
+These are checked at run time, and panic: a count that passes 2^63, an expansion of about 2^32 steps, and an argument that's outside its type, such as a negative size, a `Pattern` with bits outside its mask, or a stock rule's or probe's register that isn't a p register. So are the indexes in the assembler and in adding up a rule's counts, that a rule's or a probe's steps only skip forward, and that a probe has none that it should have refused, though only a bug could fail those. Nothing is proved about time or memory.
 
 ## Speed
-A word is matched and expanded once, and then cached. On one x86-64 server core, a cached step took 1.2 to 2.4 ns with or without rules and probes, and a word's first run took 50 to 100 ns, even with 10,000 rules that share a mask. Changing the table, or overwriting code that has run, empties the cache. `counts()` takes about 10 ns for each rule or probe that has ever been installed, however much code has run. Installing a rule compares it with every other. Each probe that covers a word's address adds about 2 ns to its first run. All the others together add at most about 100 ns, however many there are. Going on from a pause or a waiver inside a word takes a few ns for each of its probes.
+A word is matched and expanded once, and then cached. On one x86-64 server core, a cached step took 1.2 to 2.4 ns with or without rules and probes, and a word's first run took 50 to 100 ns, even with 10,000 rules that share a mask. Changing the table, or overwriting code that has run, empties the cache. `counts()` takes about 10 ns for each rule or probe that has ever been installed, however much code has run. Installing a rule compares it with every other. Each probe that covers a word's address adds about 2 ns to its first run. All the others together add at most about 100 ns, however many there are. For that, a probe takes up to a few KB of memory. Going on from a pause or a waiver inside a word takes a few ns for each of its probes.
 
 **The cache holds about 2 million steps (2^21), so a loop that's larger is decoded again on every lap.** A word takes one for each step of its probes and of its rule, even a step that's skipped, and one for itself if it has no rule. That's about 2 million bare words, 1 million with a counter on everything, or 233,000 with the range probe on everything.
 

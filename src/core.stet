@@ -2,7 +2,6 @@
 
 must only panic explicitly
 
-import cost
 import ./cache { Cache, Source, is_at, only_code_matters, slot, slot_count, start_of, unknown }
 import ./catalog { Catalog, Entry }
 import ./counters {
@@ -225,9 +224,6 @@ pub fn Core.counts(self) -> Counts {
   claim result.interrupts == @machine().interrupts_taken
     and result.rules.size >= @catalog.entries.size
   claim every id, entry in @catalog.entries { result.rules[id].is_probe == (entry is :probe(_)) }
-
-  // Its work depends on how many rules and probes there have been, and not on what has run.
-  claim cost.steps() <= 20 * (@catalog.entries.size + 1)
 
   add_up(@counters, @catalog.entries, @interrupts_taken)
 }

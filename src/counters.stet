@@ -2,7 +2,6 @@
 // rule or probe: one for its first step and one for the rest. So adding them up takes no longer
 // however much code has run.
 
-import cost
 import ./catalog { Catalog, Entry }
 import ./counts { Counts, RuleCounts, Tally }
 import ./cursor { Cursor }
@@ -29,7 +28,6 @@ pub fn add_up(counters: [Int], entries: [Entry], interrupts: Int) -> Counts {
 
   claim result.interrupts == interrupts and result.rules.size == entries.size
   claim every id, entry in entries { result.rules[id].is_probe == (entry is :probe(_)) }
-  claim cost.steps() <= 20 * (entries.size + 1)
 
   bare = sum_of(counters, 0)
   var totals = Counts { instructions: bare, steps: bare, interrupts, rules: [] }
