@@ -9,7 +9,7 @@ import ./src/outcome { Expansion, Place }
 import ./src/pattern { within_means_fewer_words }
 import ./src/pattern_table { RuleId }
 
-// Rule 1. A word runs under the most specific rule that matches it, and bare only if none does.
+// A word runs under the most specific rule that matches it, and bare only if none does.
 pub proof fn most_specific_rule_runs(machine: Machine, rules: Rules) {
   spec word = word_at(machine.memory, machine.cursor.address)
   spec installed = rules.patterns.rules
@@ -47,8 +47,8 @@ pub proof fn order_of_installing_is_ignored(one: Rules, other: Rules, address: u
   }
 }
 
-// Rule 3. Once a word has its lineup, no table and no set of installed probes could change what any
-// of its steps does.
+// Once a word has its lineup, no table and no set of installed probes could change what any of its
+// steps does.
 pub proof fn replacements_are_not_expanded(
   machine: Machine,
   rules: Rules,
@@ -61,9 +61,9 @@ pub proof fn replacements_are_not_expanded(
   claim if machine.cursor.expansion is not none { machine.step(rules) == machine.step(others) }
 }
 
-// Rule 4. An expansion that has begun runs the step that it's at, and then moves on by exactly
-// one, unless that step takes a branch, jumps, halts or returns. Even those can't repeat a step. A
-// word that has no probe or rule moves on in the same way.
+// An expansion that has begun runs the step that it's at, and then moves on by exactly one, unless
+// that step takes a branch, jumps, halts or returns. Even those can't repeat a step. A word that
+// has no probe or rule moves on in the same way.
 pub proof fn no_step_is_lost_or_repeated(machine: Machine, rules: Rules) {
   spec after = machine.step(rules)
   spec ran = last_step(after)
@@ -153,8 +153,8 @@ spec fn has_returned(machine: Machine, saved: Saved) -> Bool {
     and every i in 0..28 { 16 <= i < 24 or machine.registers[i] == saved.registers[i] }
 }
 
-// Rule 5. In an expansion or out of one, only a store changes memory, only a branch or a jump
-// takes the program anywhere but its next word, and a call returns to that word.
+// In an expansion or out of one, only a store changes memory, only a branch or a jump takes the
+// program anywhere but its next word, and a call returns to that word.
 pub proof fn bytes_and_addresses_stay(machine: Machine, rules: Rules) {
   spec after = machine.step(rules).machine
   spec instruction = next_instruction(machine, rules)
@@ -173,8 +173,8 @@ pub proof fn bytes_and_addresses_stay(machine: Machine, rules: Rules) {
   }
 }
 
-// Rule 6. A bare word, with probes before it or not, does the same whatever the private registers
-// hold, and leaves them alone, except that an iret puts back the t registers.
+// A bare word, with probes before it or not, does the same whatever the private registers hold, and
+// leaves them alone, except that an iret puts back the t registers.
 pub proof fn private_registers_are_hidden(machine: Machine, other: Machine, rules: Rules) {
   spec one = machine.step(rules)
   spec two = other.step(rules)
@@ -227,7 +227,7 @@ spec fn looks_the_same(one: Machine, two: Machine) -> Bool {
     }
 }
 
-// Rule 7. A pause changes nothing, not even the history that the counts are of.
+// A pause changes nothing, not even the history that the counts are of.
 pub proof fn pausing_changes_nothing(machine: Machine, rules: Rules, first: Int, second: Int) {
   spec paused = machine.run(rules, first)
 
@@ -251,10 +251,10 @@ pub proof fn faults_have_no_effect(machine: Machine, rules: Rules) {
   }
 }
 
-// Rules 13 and 14. Say that a word's own first step has faulted, and that memory, the rules and the
-// probes have then changed in any way, as they may in a handler. The next try runs what's in memory
-// now, under the rule that a fresh fetch would get. It passes over the probes exactly when it's the
-// word that they ran for.
+// Say that a word's own first step has faulted, and that memory, the rules and the probes have then
+// changed in any way, as they may in a handler. The next try runs what's in memory now, under the
+// rule that a fresh fetch would get. It passes over the probes exactly when it's the word that they
+// ran for.
 pub proof fn a_mend_is_seen(machine: Machine, rules: Rules, mended: Machine, others: Rules) {
   spec address = machine.cursor.address
   spec tried = next_cursor(machine, rules)
@@ -305,8 +305,8 @@ spec fn is_own_first_step(place: Place) -> Bool {
   place.expansion is none or place.expansion is some(Expansion { step: 0, is_probe: false, .. })
 }
 
-// Rule 8. A fetched word is lined up with just the installed probes that match it and cover its
-// address, each once and oldest first, and it begins with the first step of the first.
+// A fetched word is lined up with just the installed probes that match it and cover its address,
+// each once and oldest first, and it begins with the first step of the first.
 pub proof fn every_probe_is_lined_up(machine: Machine, rules: Rules) {
   spec address = machine.cursor.address
   spec word = word_at(machine.memory, address)
@@ -362,9 +362,9 @@ pub proof fn each_turn_has_its_own_steps(cursor: Cursor, rules: Rules, memory: [
   }
 }
 
-// Rules 8 and 9. Whatever a probe's step is, it leaves the program's registers, memory and
-// interrupts alone, and can't halt. Unless it faults, it goes on to a later step of that probe or
-// to the start of the very next turn, so it can't pass over another probe or the word.
+// Whatever a probe's step is, it leaves the program's registers, memory and interrupts alone, and
+// can't halt. Unless it faults, it goes on to a later step of that probe or to the start of the
+// very next turn, so it can't pass over another probe or the word.
 pub proof fn probes_only_watch(machine: Machine, rules: Rules) {
   spec cursor = next_cursor(machine, rules)
   spec after = machine.step(rules).machine
@@ -419,9 +419,9 @@ pub proof fn only_a_probes_failed_check_is_waivable(machine: Machine, rules: Rul
   }
 }
 
-// Rules 8, 10, 11 and 15. A waiver counts one step, and goes to the start of the same word's very
-// next turn. So it can't pass over another probe or the word, and it leaves nothing behind that
-// could let a later check through.
+// A waiver counts one step, and goes to the start of the same word's very next turn. So it can't
+// pass over another probe or the word, and it leaves nothing behind that could let a later check
+// through.
 pub proof fn waiver_passes_over_one_probe(machine: Machine, rules: Rules, check: Cursor) {
   spec after = machine.waive(check, rules)
 
