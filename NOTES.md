@@ -3,6 +3,8 @@
 There are no open questions.
 
 ## Rules that must always hold
+proved.stet has its laws under these same names, in this order.
+
 - **The most specific rule wins.** Of the rules that match an instruction, the most specific one runs, whatever order they were installed in, and whatever probes there are.
 - **Ambiguity is refused.** A rule that would leave an overlap ambiguous is refused, and a refusal changes nothing. Probes play no part in that.
 - **Steps aren't expanded again.** A step of a rule or a probe is never expanded or probed.

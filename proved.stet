@@ -1,5 +1,6 @@
-// What the rules in NOTES.md are there to prevent, each proved of the plain processor in
-// src/model.stet. `Core.run` is proved to do just what that does, so they hold for a Core too.
+// The laws behind the rules in NOTES.md, under those rules' names and in their order. Each is
+// proved of the plain processor in src/model.stet. `Core.run` is proved to do just what that does,
+// so they hold for a Core too. The terms that they use come after them, and the lemmas come last.
 
 import ./src/cursor { Cursor, Position }
 import ./src/isa { Instruction }
@@ -8,6 +9,8 @@ import ./src/model { Machine, Progress, Rules, Saved }
 import ./src/outcome { Expansion, Place }
 import ./src/pattern { within_means_fewer_words }
 import ./src/pattern_table { RuleId }
+
+// ## The most specific rule wins
 
 // A word runs under the most specific rule that matches it, and bare only if none does.
 pub proof fn most_specific_rule_runs(machine: Machine, rules: Rules) {
@@ -47,6 +50,12 @@ pub proof fn order_of_installing_is_ignored(one: Rules, other: Rules, address: u
   }
 }
 
+// ## Ambiguity is refused
+
+// That isn't about a run, so its claims are on `Core.install` and `Core.remove`, in src/core.stet.
+
+// ## Steps aren't expanded again
+
 // Once a word has its lineup, no table and no set of installed probes could change what any of its
 // steps does.
 pub proof fn replacements_are_not_expanded(
@@ -60,6 +69,8 @@ pub proof fn replacements_are_not_expanded(
   claim machine.perform(cursor, rules) == machine.perform(cursor, others)
   claim if machine.cursor.expansion is not none { machine.step(rules) == machine.step(others) }
 }
+
+// ## Interrupts lose nothing
 
 // An expansion that has begun runs the step that it's at, and then moves on by exactly one, unless
 // that step takes a branch, jumps, halts or returns. Even those can't repeat a step. A word that
@@ -102,18 +113,6 @@ pub proof fn no_step_is_lost_or_repeated(machine: Machine, rules: Rules) {
   prove after == machine.perform(ran, rules)
 }
 
-// Whether a machine is at this step of the turn that ran. If there's no such step, it has to be at
-// the next turn after a probe, and otherwise at the next word.
-spec fn has_reached(machine: Machine, step: Int, ran: Cursor, rules: Rules) -> Bool {
-  if step < rules.steps_at(ran).size {
-    machine.cursor.expansion?.turn == ran.expansion?.turn and machine.cursor.expansion?.step == step
-  } else if ran.expansion is some(position) and position.is_in_probe() {
-    machine.cursor.expansion?.turn == position.turn + 1 and machine.cursor.expansion?.step == 0
-  } else {
-    machine.cursor == Cursor { address: wrapped(ran.address + 4) }
-  }
-}
-
 // However long a handler runs, and whatever it and its rules do, it ends where the interrupt came.
 pub proof fn interrupt_resumes_exactly(machine: Machine, rules: Rules, steps: Int) {
   spec after = machine.run(rules, steps).machine
@@ -147,11 +146,7 @@ pub proof fn handler_keeps_the_place(machine: Machine, rules: Rules, saved: Save
   }
 }
 
-spec fn has_returned(machine: Machine, saved: Saved) -> Bool {
-  machine.suspended is none
-    and machine.cursor == saved.cursor
-    and every i in 0..28 { 16 <= i < 24 or machine.registers[i] == saved.registers[i] }
-}
+// ## Bytes and addresses stay
 
 // In an expansion or out of one, only a store changes memory, only a branch or a jump takes the
 // program anywhere but its next word, and a call returns to that word.
@@ -172,6 +167,8 @@ pub proof fn bytes_and_addresses_stay(machine: Machine, rules: Rules) {
     after.registers[Int(instruction.a)] == next_word
   }
 }
+
+// ## Private registers are hidden
 
 // A bare word, with probes before it or not, does the same whatever the private registers hold, and
 // leaves them alone, except that an iret puts back the t registers.
@@ -194,38 +191,7 @@ pub proof fn private_registers_are_hidden(machine: Machine, other: Machine, rule
   if can_fetch(machine) { only_named_registers_matter(machine, other, rules, cursor) }
 }
 
-proof fn only_named_registers_matter(
-  machine: Machine,
-  other: Machine,
-  rules: Rules,
-  cursor: Cursor,
-) {
-  spec one = machine.perform(cursor, rules)
-  spec two = other.perform(cursor, rules)
-  spec instruction = rules.instruction_at(cursor, machine.memory)
-
-  require Int(instruction.a) < 16 and Int(instruction.b) < 16 and Int(instruction.c) < 16
-  require looks_the_same(machine, other)
-
-  claim one.stopped == two.stopped and looks_the_same(one.machine, two.machine)
-  claim every i in 16..28 {
-    one.machine.registers[i] == machine.registers[i] or (i >= 24 and instruction.op == :iret)
-  }
-
-  prove meaning.effect(instruction, cursor.address, machine.registers, machine.memory)
-    == meaning.effect(instruction, cursor.address, other.registers, other.memory)
-}
-
-spec fn looks_the_same(one: Machine, two: Machine) -> Bool {
-  one == Machine { ..two, registers: one.registers, suspended: one.suspended }
-    and (every i in 0..16 { one.registers[i] == two.registers[i] })
-    and one.suspended?.cursor == two.suspended?.cursor
-    and if one.suspended is some(a) and two.suspended is some(b) {
-      every i in 0..16 { a.registers[i] == b.registers[i] }
-    } else {
-      true
-    }
-}
+// ## The counts are exact
 
 // A pause changes nothing, not even the history that the counts are of.
 pub proof fn pausing_changes_nothing(machine: Machine, rules: Rules, first: Int, second: Int) {
@@ -250,6 +216,138 @@ pub proof fn faults_have_no_effect(machine: Machine, rules: Rules) {
     has_run(machine, after) and after.machine.history == machine.history + [last_step(after)]
   }
 }
+
+// ## Every probe runs once
+
+// A fetched word is lined up with just the installed probes that match it and cover its address,
+// each once and oldest first, and it begins with the first step of the first.
+pub proof fn every_probe_is_lined_up(machine: Machine, rules: Rules) {
+  spec address = machine.cursor.address
+  spec word = word_at(machine.memory, address)
+  spec after = machine.step(rules)
+  spec ran = last_step(after)
+  spec probes = probes_of(ran)
+
+  require machine.cursor.expansion is none and has_run(machine, after)
+
+  claim ran.expansion is none or ran.is_first_step()
+  claim every id: RuleId {
+    probes.has(id)
+      == (rules.catalog.probes.has(id)
+        and rules.catalog.probe(id) is some(probe)
+        and (word & probe.pattern.mask) == probe.pattern.bits
+        and probe.first <= address <= probe.last)
+  }
+
+  claim every later in 0..probes.size {
+    every sooner in 0..later { Int(probes[sooner]) < Int(probes[later]) }
+  }
+
+  prove ran == rules.first_step(address, word)
+  prove probes == rules.catalog.probes.filter(id => rules.is_watching(id, address, word))
+}
+
+// Each turn runs the steps of its own probe, and the last runs the rule's or the bare word. That's
+// also the place that a stop there reports, and that the counts go by.
+pub proof fn each_turn_has_its_own_steps(cursor: Cursor, rules: Rules, memory: [u8]) {
+  spec address = cursor.address
+  spec instruction = rules.instruction_at(cursor, memory)
+
+  require rules.can_run_from(cursor) and not cursor.must_look_again
+
+  claim cursor.expansion is some(Position { lineup, turn, step }) and {
+    word = lineup.word
+    if lineup.probes().get(turn) is some(id) {
+      rules.catalog.steps_of(id).get(step) is some(own)
+        and instruction == own.fill(word, address)
+        and cursor.place()
+          == Place { address, expansion: Expansion { rule: id, word, step, is_probe: true } }
+    } else if lineup.rule is some(id) {
+      rules.catalog.steps_of(id).get(step) is some(own)
+        and instruction == own.fill(word, address)
+        and cursor.place() == Place { address, expansion: Expansion { rule: id, word, step } }
+    } else {
+      step == 0 and instruction == isa.decode(word) and cursor.place() == Place { address }
+    }
+  }
+}
+
+// ## Probes only watch
+
+// Whatever a probe's step is, it leaves the program's registers, memory and interrupts alone, and
+// can't halt. Unless it faults, it goes on to a later step of that probe or to the start of the
+// very next turn, so it can't pass over another probe or the word.
+pub proof fn probes_only_watch(machine: Machine, rules: Rules) {
+  spec cursor = next_cursor(machine, rules)
+  spec after = machine.step(rules).machine
+
+  require cursor.expansion is some(position) and position.is_in_probe()
+  require machine.cursor.expansion is none or rules.can_run_from(cursor)
+
+  claim after == Machine {
+    ..machine,
+    registers: after.registers,
+    cursor: after.cursor,
+    history: after.history,
+  }
+
+  claim every i in 0..16 { after.registers[i] == machine.registers[i] }
+  claim after.cursor.address == machine.cursor.address
+  claim not has_run(machine, machine.step(rules))
+    or (cursor.expansion is some(ran)
+      and after.cursor.expansion is some(next)
+      and next.lineup == ran.lineup
+      and if next.turn == ran.turn {
+        next.step > ran.step
+      } else {
+        next.turn == ran.turn + 1 and next.step == 0
+      })
+
+  prove rules.step_at(cursor) is not none
+  if can_fetch(machine) { prove machine.step(rules) == machine.perform(cursor, rules) }
+}
+
+// ## A waiver works once
+
+// A run leaves something to waive exactly when it stops at a failed check in a probe. That's the
+// very step that it tried, with the word, the probes and the rule that it had then.
+pub proof fn only_a_probes_failed_check_is_waivable(machine: Machine, rules: Rules, steps: Int) {
+  spec after = machine.run(rules, steps)
+  spec outcome = after.outcome()
+
+  require machine.halt is none or machine.halt?.stop is some(:halted(_))
+  decreases steps
+
+  claim (after.waivable is not none)
+    == (outcome.stop is :check_failed(_) and outcome.place.expansion?.is_probe == true)
+  claim if after.waivable is some(check) {
+    check == next_cursor(after.machine, rules) and check.place() == outcome.place
+  }
+
+  if steps > 0 and machine.halt is none {
+    only_a_probes_failed_check_is_waivable(
+      machine.take_interrupt().look_again(rules).step(rules).machine,
+      rules,
+      steps - 1,
+    )
+  }
+}
+
+// A waiver counts one step, and goes to the start of the same word's very next turn. So it can't
+// pass over another probe or the word, and it leaves nothing behind that could let a later check
+// through.
+pub proof fn waiver_passes_over_one_probe(machine: Machine, rules: Rules, check: Cursor) {
+  spec after = machine.waive(check, rules)
+
+  require check.is_in_probe()
+
+  claim after == Machine { ..machine, cursor: after.cursor, history: machine.history + [check] }
+  claim after.cursor.address == check.address
+  claim check.expansion is some(waived)
+    and after.cursor.expansion == Position { lineup: waived.lineup, turn: waived.turn + 1, step: 0 }
+}
+
+// ## Counters don't spoil a mend
 
 // Say that a word's own first step has faulted, and that memory, the rules and the probes have then
 // changed in any way, as they may in a handler. The next try runs what's in memory now, under the
@@ -301,154 +399,7 @@ pub proof fn only_a_fault_frees_a_word(machine: Machine, rules: Rules) {
   claim not machine.waive(next_cursor(machine, rules), rules).cursor.must_look_again
 }
 
-spec fn is_own_first_step(place: Place) -> Bool {
-  place.expansion is none or place.expansion is some(Expansion { step: 0, is_probe: false, .. })
-}
-
-// A fetched word is lined up with just the installed probes that match it and cover its address,
-// each once and oldest first, and it begins with the first step of the first.
-pub proof fn every_probe_is_lined_up(machine: Machine, rules: Rules) {
-  spec address = machine.cursor.address
-  spec word = word_at(machine.memory, address)
-  spec after = machine.step(rules)
-  spec ran = last_step(after)
-  spec probes = probes_of(ran)
-
-  require machine.cursor.expansion is none and has_run(machine, after)
-
-  claim ran.expansion is none or ran.is_first_step()
-  claim every id: RuleId {
-    probes.has(id)
-      == (rules.catalog.probes.has(id)
-        and rules.catalog.probe(id) is some(probe)
-        and (word & probe.pattern.mask) == probe.pattern.bits
-        and probe.first <= address <= probe.last)
-  }
-
-  claim every later in 0..probes.size {
-    every sooner in 0..later { Int(probes[sooner]) < Int(probes[later]) }
-  }
-
-  prove ran == rules.first_step(address, word)
-  prove probes == rules.catalog.probes.filter(id => rules.is_watching(id, address, word))
-}
-
-spec fn probes_of(cursor: Cursor) -> [RuleId] {
-  if cursor.expansion is some(position) { position.lineup.probes() } else { [] }
-}
-
-// Each turn runs the steps of its own probe, and the last runs the rule's or the bare word. That's
-// also the place that a stop there reports, and that the counts go by.
-pub proof fn each_turn_has_its_own_steps(cursor: Cursor, rules: Rules, memory: [u8]) {
-  spec address = cursor.address
-  spec instruction = rules.instruction_at(cursor, memory)
-
-  require rules.can_run_from(cursor) and not cursor.must_look_again
-
-  claim cursor.expansion is some(Position { lineup, turn, step }) and {
-    word = lineup.word
-    if lineup.probes().get(turn) is some(id) {
-      rules.catalog.steps_of(id).get(step) is some(own)
-        and instruction == own.fill(word, address)
-        and cursor.place()
-          == Place { address, expansion: Expansion { rule: id, word, step, is_probe: true } }
-    } else if lineup.rule is some(id) {
-      rules.catalog.steps_of(id).get(step) is some(own)
-        and instruction == own.fill(word, address)
-        and cursor.place() == Place { address, expansion: Expansion { rule: id, word, step } }
-    } else {
-      step == 0 and instruction == isa.decode(word) and cursor.place() == Place { address }
-    }
-  }
-}
-
-// Whatever a probe's step is, it leaves the program's registers, memory and interrupts alone, and
-// can't halt. Unless it faults, it goes on to a later step of that probe or to the start of the
-// very next turn, so it can't pass over another probe or the word.
-pub proof fn probes_only_watch(machine: Machine, rules: Rules) {
-  spec cursor = next_cursor(machine, rules)
-  spec after = machine.step(rules).machine
-
-  require cursor.expansion is some(position) and position.is_in_probe()
-  require machine.cursor.expansion is none or rules.can_run_from(cursor)
-
-  claim after == Machine {
-    ..machine,
-    registers: after.registers,
-    cursor: after.cursor,
-    history: after.history,
-  }
-
-  claim every i in 0..16 { after.registers[i] == machine.registers[i] }
-  claim after.cursor.address == machine.cursor.address
-  claim not has_run(machine, machine.step(rules))
-    or (cursor.expansion is some(ran)
-      and after.cursor.expansion is some(next)
-      and next.lineup == ran.lineup
-      and if next.turn == ran.turn {
-        next.step > ran.step
-      } else {
-        next.turn == ran.turn + 1 and next.step == 0
-      })
-
-  prove rules.step_at(cursor) is not none
-  if can_fetch(machine) { prove machine.step(rules) == machine.perform(cursor, rules) }
-}
-
-// A run leaves something to waive exactly when it stops at a failed check in a probe. That's the
-// very step that it tried, with the word, the probes and the rule that it had then.
-pub proof fn only_a_probes_failed_check_is_waivable(machine: Machine, rules: Rules, steps: Int) {
-  spec after = machine.run(rules, steps)
-  spec outcome = after.outcome()
-
-  require machine.halt is none or machine.halt?.stop is some(:halted(_))
-  decreases steps
-
-  claim (after.waivable is not none)
-    == (outcome.stop is :check_failed(_) and outcome.place.expansion?.is_probe == true)
-  claim if after.waivable is some(check) {
-    check == next_cursor(after.machine, rules) and check.place() == outcome.place
-  }
-
-  if steps > 0 and machine.halt is none {
-    only_a_probes_failed_check_is_waivable(
-      machine.take_interrupt().look_again(rules).step(rules).machine,
-      rules,
-      steps - 1,
-    )
-  }
-}
-
-// A waiver counts one step, and goes to the start of the same word's very next turn. So it can't
-// pass over another probe or the word, and it leaves nothing behind that could let a later check
-// through.
-pub proof fn waiver_passes_over_one_probe(machine: Machine, rules: Rules, check: Cursor) {
-  spec after = machine.waive(check, rules)
-
-  require check.is_in_probe()
-
-  claim after == Machine { ..machine, cursor: after.cursor, history: machine.history + [check] }
-  claim after.cursor.address == check.address
-  claim check.expansion is some(waived)
-    and after.cursor.expansion == Position { lineup: waived.lineup, turn: waived.turn + 1, step: 0 }
-}
-
-proof fn steps_add_up(start: Progress, rules: Rules, first: Int, second: Int) {
-  require first >= 0 and second >= 0 and (start.stopped is not none or start.machine.halt is none)
-  decreases first
-  claim start.go_on(rules, first).go_on(rules, second) == start.go_on(rules, first + second)
-  claim start.go_on(rules, first).stopped is not none
-    or start.go_on(rules, first).machine.halt is none
-
-  if first > 0 and start.stopped is none {
-    steps_add_up(
-      start.machine.take_interrupt().look_again(rules).step(rules),
-      rules,
-      first - 1,
-      second,
-    )
-  }
-}
+// ## Terms
 
 spec fn has_run(before: Machine, after: Progress) -> Bool {
   after.machine.history.size > before.history.size
@@ -472,4 +423,82 @@ spec fn next_cursor(machine: Machine, rules: Rules) -> Cursor {
 
 spec fn next_instruction(machine: Machine, rules: Rules) -> Instruction {
   rules.instruction_at(next_cursor(machine, rules), machine.memory)
+}
+
+spec fn probes_of(cursor: Cursor) -> [RuleId] {
+  if cursor.expansion is some(position) { position.lineup.probes() } else { [] }
+}
+
+spec fn is_own_first_step(place: Place) -> Bool {
+  place.expansion is none or place.expansion is some(Expansion { step: 0, is_probe: false, .. })
+}
+
+// Whether a machine is at this step of the turn that ran. If there's no such step, it has to be at
+// the next turn after a probe, and otherwise at the next word.
+spec fn has_reached(machine: Machine, step: Int, ran: Cursor, rules: Rules) -> Bool {
+  if step < rules.steps_at(ran).size {
+    machine.cursor.expansion?.turn == ran.expansion?.turn and machine.cursor.expansion?.step == step
+  } else if ran.expansion is some(position) and position.is_in_probe() {
+    machine.cursor.expansion?.turn == position.turn + 1 and machine.cursor.expansion?.step == 0
+  } else {
+    machine.cursor == Cursor { address: wrapped(ran.address + 4) }
+  }
+}
+
+spec fn has_returned(machine: Machine, saved: Saved) -> Bool {
+  machine.suspended is none
+    and machine.cursor == saved.cursor
+    and every i in 0..28 { 16 <= i < 24 or machine.registers[i] == saved.registers[i] }
+}
+
+spec fn looks_the_same(one: Machine, two: Machine) -> Bool {
+  one == Machine { ..two, registers: one.registers, suspended: one.suspended }
+    and (every i in 0..16 { one.registers[i] == two.registers[i] })
+    and one.suspended?.cursor == two.suspended?.cursor
+    and if one.suspended is some(a) and two.suspended is some(b) {
+      every i in 0..16 { a.registers[i] == b.registers[i] }
+    } else {
+      true
+    }
+}
+
+// ## Lemmas
+
+proof fn only_named_registers_matter(
+  machine: Machine,
+  other: Machine,
+  rules: Rules,
+  cursor: Cursor,
+) {
+  spec one = machine.perform(cursor, rules)
+  spec two = other.perform(cursor, rules)
+  spec instruction = rules.instruction_at(cursor, machine.memory)
+
+  require Int(instruction.a) < 16 and Int(instruction.b) < 16 and Int(instruction.c) < 16
+  require looks_the_same(machine, other)
+
+  claim one.stopped == two.stopped and looks_the_same(one.machine, two.machine)
+  claim every i in 16..28 {
+    one.machine.registers[i] == machine.registers[i] or (i >= 24 and instruction.op == :iret)
+  }
+
+  prove meaning.effect(instruction, cursor.address, machine.registers, machine.memory)
+    == meaning.effect(instruction, cursor.address, other.registers, other.memory)
+}
+
+proof fn steps_add_up(start: Progress, rules: Rules, first: Int, second: Int) {
+  require first >= 0 and second >= 0 and (start.stopped is not none or start.machine.halt is none)
+  decreases first
+  claim start.go_on(rules, first).go_on(rules, second) == start.go_on(rules, first + second)
+  claim start.go_on(rules, first).stopped is not none
+    or start.go_on(rules, first).machine.halt is none
+
+  if first > 0 and start.stopped is none {
+    steps_add_up(
+      start.machine.take_interrupt().look_again(rules).step(rules),
+      rules,
+      first - 1,
+      second,
+    )
+  }
 }

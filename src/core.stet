@@ -136,7 +136,8 @@ pub fn Core.write(edit self, address: u32, bytes: [u8]) fails OutsideMemory {
   proof only_code_matters(@cache.micros, @cache.cursors, @cache.starts, before, @source())
 }
 
-// The rule applies from the next instruction that begins.
+// The rule applies to each word that hasn't begun, and to the next try of one whose own first step
+// has faulted. Any other expansion that has begun finishes as it was.
 pub fn Core.install(edit self, take rule: Rule) -> ignorable RuleId fails Refusal {
   spec pattern = (old rule).pattern
   spec before = old @patterns.rules

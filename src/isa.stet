@@ -12,8 +12,9 @@ must not panic
 
 pub const word_size = 4
 
-// r0 is always 0. A word's fields can only name r0 to r15, so the others are private to rules. The
-// p registers last for the whole run, and the t registers are an expansion's scratch space.
+// r0 is always 0. A word's fields can only name r0 to r15, so only rules, probes and the caller
+// can reach the others. The p registers last for the whole run, and the t registers are an
+// expansion's scratch space.
 pub type Register =
   | r0
   | r1
