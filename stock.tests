@@ -1,4 +1,5 @@
 import ./rewriter { Core, Op, Stop, assemble }
+import ./tests/helpers { with_range }
 
 fn guarded(text: Str, low: u32, high: u32) -> Core {
   var core = Core.new(assemble(text).bytes, 128)
@@ -180,18 +181,7 @@ test "a program that passes its checks can't tell that they're there" {
 }
 
 test "a range probe checks just one routine, and a narrower rule doesn't turn it off" {
-  text = """
-          addi r1, r0, 256
-          addi r2, r0, 268
-    fill: sw   r1, r1, 0
-          addi r1, r1, 4
-          bltu r1, r2, fill
-          sw   r2, r0, 512
-          halt r1
-    """
-  var core = Core.new(assemble(text).bytes, 1024)
-  core.set_register(:p0, 256)
-  core.set_register(:p1, 264)
+  var core = with_range()
   check = core.install_probe(range_probe(:p0, :p1, 7, stores, first: 8, last: 8))
   core.install(count_in(:p5, Pattern.for_op(:sw)))
   expect "{core.run(99)}" == "check_failed(7) at 0x0008, step 4 of probe 0"
