@@ -1,4 +1,5 @@
-const stores = Pattern { mask: 0xf000_0000, bits: 0x4000_0000 }
+import /stock { stores }
+
 const from_r15 = Pattern { mask: 0x000f_0000, bits: 0x000f_0000 }
 const stores_from_r15 = Pattern { mask: 0xf00f_0000, bits: 0x400f_0000 }
 

@@ -1,9 +1,8 @@
 import ./isa { Op, Register }
-
-const any_word = Pattern { mask: 0, bits: 0 }
+import /stock { everything }
 
 fn complaint(text: Str) -> Text {
-  _ = Probe.new(any_word, "{text}\nend:") catch e { return "{e}" }
+  _ = Probe.new(everything, "{text}\nend:") catch e { return "{e}" }
   "none"
 }
 
@@ -58,9 +57,9 @@ test "a probe takes every op that can't disturb the program, with every register
 }
 
 test "a probe's first address can't be above its last" {
-  expect Probe.new(any_word, "nop", first: 12, last: 8) fails BadAddresses { first: 12, last: 8 }
+  expect Probe.new(everything, "nop", first: 12, last: 8) fails BadAddresses { first: 12, last: 8 }
   expect "{BadAddresses { first: 12, last: 8 }}"
     == "a probe's first address, 0x000c, is above its last, 0x0008"
-  expect Probe.new(any_word, "nop", first: 8, last: 8).last == 8
-  expect Probe.new(any_word, "nop", first: 0, last: 0xffff_ffff) == Probe.new(any_word, "nop")
+  expect Probe.new(everything, "nop", first: 8, last: 8).last == 8
+  expect Probe.new(everything, "nop", first: 0, last: 0xffff_ffff) == Probe.new(everything, "nop")
 }

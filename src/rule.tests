@@ -1,7 +1,7 @@
-const any_word = Pattern { mask: 0, bits: 0 }
+import /stock { everything }
 
 // This fills in a step for `sh r1, r2, -13` at address 64.
-fn filled(text: Str) -> Instruction { Rule.new(any_word, text).steps[0].fill(0x4112_fff3, 64) }
+fn filled(text: Str) -> Instruction { Rule.new(everything, text).steps[0].fill(0x4112_fff3, 64) }
 
 test "a step's blanks are filled from the matched word" {
   expect filled("original") == isa.decode(0x4112_fff3)
@@ -17,12 +17,12 @@ test "a step's blanks are filled from the matched word" {
 }
 
 test "a label is a step of the rule, and a number is a distance in the program" {
-  rule = Rule.new(any_word, "beq $a, r0, last\njal r0, end\nlast: bne $a, $b, 2\nend:")
+  rule = Rule.new(everything, "beq $a, r0, last\njal r0, end\nlast: bne $a, $b, 2\nend:")
   expect rule.steps.map(step => step.skips_to) == [some(2), some(3), none]
 }
 
 fn complaint(text: Str) -> Text {
-  _ = Rule.new(any_word, text) catch e { return "{e}" }
+  _ = Rule.new(everything, text) catch e { return "{e}" }
   "none"
 }
 

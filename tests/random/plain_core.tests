@@ -1,9 +1,8 @@
-// A slow and obvious processor for core.tests to compare with. It has no cache, fetches and matches
-// every word afresh, and works on names and whole numbers. It shares only result types with the
-// real one.
-import ./counts { Counts, RuleCounts }
-import ./outcome { Expansion, Outcome, Place, Stop }
-import ./pattern_table { RuleId }
+// A slow and obvious processor for comparison.tests to compare the core with. It has no cache,
+// fetches and matches every word afresh, and works on names and whole numbers. It shares only
+// result types with the real one.
+
+import rewriter { Counts, Expansion, Outcome, Place, RuleCounts, RuleId, Stop }
 
 // The names of the ops, by the high and low four bits of their codes.
 pub const names: List<List<Text>> = [
