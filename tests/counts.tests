@@ -1,6 +1,7 @@
 // What `counts` says of a run.
 
 import rewriter { RuleCounts }
+import rewriter/stock
 import ./helpers { boot, rule_for }
 
 const three_stores = """
@@ -41,4 +42,12 @@ test "a step that faults isn't counted" {
   core.install(rule_for("", "nop\nckne r0, r0, 1"))
   for _ in 0..3 { _ = core.run(9) }
   expect core.counts().steps == 1 and core.counts().instructions == 1
+}
+
+test "a counter's register wraps, and its probe's matches don't" {
+  var core = boot("nop\nnop\nhalt r0")
+  core.set_register(:p2, 0xffff_ffff)
+  id = core.install_probe(stock.count_probe(:p2, stock.everything))
+  expect core.run(9).stop == :halted(0)
+  expect core.register(:p2) == 2 and core.counts().of_rule(id).matches == 3
 }

@@ -46,3 +46,13 @@ test "an interrupt at any step loses no probe and repeats none" {
   expect core.run(99).stop == :halted(268) and values(core, [:p2, :p3, :p4, :p5]) == [14, 8, 5, 4]
   expect core.counts().instructions == 14 and core.counts().steps == 45
 }
+
+test "a handler that faults hasn't ended, even after a jump" {
+  var core = boot("addi r1, r1, 1\nhalt r1\nillegal\ntrap 5")
+  core.interrupt(8)
+  expect "{core.run(9)}" == "illegal_instruction at 0x0008"
+  core.jump(0)
+  core.interrupt(12)
+  expect core.run(9).stop == :halted(1)
+  expect core.is_in_handler() and core.pending_interrupts() == 1
+}

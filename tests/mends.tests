@@ -1,6 +1,6 @@
 // Trying a step again after it faults, and what the caller can change in between.
 
-import rewriter { Core, Outcome, Pattern, Place, Rule, assemble }
+import rewriter { Core, Outcome, Pattern, Place, Probe, Rule, assemble }
 import rewriter/stock
 import ./helpers {
   boot, instructions_and_steps, matches_and_steps, probe_for, rule_for, store_check, values,
@@ -156,4 +156,35 @@ test "a word that's patched at a pause after its probes has to fault before the 
   patch(edit core, "nop")
   expect_division_to_fault(edit core)
   expect core.run(99).stop == :halted(6)
+}
+
+test "a probe that's installed at a fault runs on the next try, if the word had no probes" {
+  var core = boot(divides)
+  expect "{core.run(99)}" == "divided_by_zero at 0x0004"
+  core.install_probe(stock.count_probe(:p3, stock.everything))
+  expect "{core.run(99)}" == "divided_by_zero at 0x0004" and core.register(:p3) == 1
+  core.set_register(:r2, 2)
+  expect core.run(99).stop == :halted(3) and instructions_and_steps(core) == (3, 5)
+  expect core.register(:p3) == 2
+}
+
+test "a fault in a later probe keeps the word, until a jump" {
+  var core = with_counter()
+  check = core.install_probe(Probe.new(Pattern.for_op(:divu), "ckne $c, r0, 9"))
+  expect "{core.run(99)}" == "check_failed(9) at 0x0004, step 0 of probe 1"
+  patch(edit core, "nop")
+  core.remove(check)
+  expect "{core.run(99)}" == "check_failed(9) at 0x0004, step 0 of probe 1"
+  expect core.register(:p2) == 2
+  core.jump(4)
+  expect core.run(99).stop == :halted(6) and instructions_and_steps(core) == (3, 7)
+  expect core.register(:p2) == 4
+}
+
+test "a fault in the first probe's first step doesn't keep the word" {
+  var core = boot(divides)
+  core.install_probe(Probe.new(Pattern.for_op(:divu), "ckne $c, r0, 9"))
+  expect "{core.run(99)}" == "check_failed(9) at 0x0004, step 0 of probe 0"
+  patch(edit core, "nop")
+  expect core.run(99).stop == :halted(6) and instructions_and_steps(core) == (3, 3)
 }

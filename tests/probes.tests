@@ -1,8 +1,8 @@
 // Which probes a word gets, and the order that they run in.
 
-import rewriter { Expansion, Pattern, Place, Probe, RuleCounts, RuleId }
+import rewriter { Expansion, Pattern, Place, Probe, Rule, RuleCounts, RuleId }
 import rewriter/stock
-import ./helpers { boot, fill, probe_for, rule_for, stacked, values }
+import ./helpers { boot, fill, instructions_and_steps, probe_for, rule_for, stacked, values }
 
 test "probes stack with each other and with a rule, however the run is cut up" {
   var core = stacked()
@@ -92,4 +92,29 @@ test "a probe covers the words whose addresses are from its first to its last" {
   expect core.run(9).stop == :halted(0)
   expect core.counts().of_rule(id).matches
     == [0, 4, 8, 12].count(address => first <= address <= first + length)
+}
+
+test "forty probes on different addresses keep their order, as the oldest are removed" {
+  var core = boot("halt r0")
+  ids = List.filled_by(40, i => {
+    core.install_probe(Probe.new(stock.everything, "trap {i}", first: 0, last: u32(4 * i)))
+  })
+
+  for code in u32(0)..40 { expect core.run(99).stop == :trap(code) }
+  expect core.run(99).stop == :halted(0)
+
+  for id in ids[..8] { core.remove(id) }
+  core.jump(0)
+  for code in u32(8)..40 { expect core.run(99).stop == :trap(code) }
+  expect core.run(99).stop == :halted(0) and instructions_and_steps(core) == (2, 74)
+}
+
+test "the t registers aren't cleared after a probe, or after an expansion" {
+  var core = boot("nop\nhalt r1")
+  probe = core.install_probe(Probe.new(Pattern.for_op(:nop), "li t0, 5"))
+  core.install(Rule.new(Pattern.for_op(:nop), "add r1, r1, t0"))
+  expect core.run(9).stop == :halted(5)
+  core.remove(probe)
+  core.jump(0)
+  expect core.run(9).stop == :halted(10)
 }

@@ -57,6 +57,13 @@ test "a rule can give a meaning to an illegal word" {
     == "halted(49) at 0x0004"
 }
 
+test "the pattern of illegal matches op 0x00, and no unassigned op" {
+  var core = boot(".word 0, 0x05000000")
+  id = core.install(Rule.new(Pattern.for_op(:illegal), "nop"))
+  expect "{core.run(9)}" == "illegal_instruction at 0x0004"
+  expect core.counts().of_rule(id).matches == 1
+}
+
 test "a rule applies to code that has already run, until it's removed" {
   var core = boot("top: addi r1, r1, 1\njal r0, top")
   _ = core.run(4)

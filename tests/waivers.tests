@@ -45,6 +45,18 @@ test "a waived probe checks the word again the next time round" {
     == [256, 260, 264, 268]
 }
 
+test "a waiver isn't tied to the address that was checked" {
+  var core = boot("addi r1, r0, 512\nsw r1, r1, 0\nhalt r1")
+  core.set_register(:p0, 256)
+  core.set_register(:p1, 264)
+  core.install_probe(store_check())
+  expect "{core.run(99)}" == "check_failed(7) at 0x0004, step 4 of probe 0"
+  core.waive()
+  core.set_register(:r1, 768)
+  expect core.run(99).stop == :halted(768) and instructions_and_steps(core) == (3, 8)
+  expect core.memory.le32(768) == 768 and core.memory.le32(512) == 0
+}
+
 test "a waived word runs under its rule, and its earlier probes don't run again" {
   var core = with_range()
   core.install_probe(stock.count_probe(:p2, stock.stores))
