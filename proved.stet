@@ -8,7 +8,7 @@ import ./src/meaning { bad_access, word_at, wrapped }
 import ./src/model { Machine, Progress, Rules, Saved }
 import ./src/outcome { Expansion, Place }
 import ./src/pattern { within_means_fewer_words }
-import ./src/pattern_table { RuleId }
+import ./src/rule_id { RuleId }
 
 // ## The most specific rule wins
 

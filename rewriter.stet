@@ -12,6 +12,7 @@ import ./src/pattern
 import ./src/pattern_table
 import ./src/probe
 import ./src/rule
+import ./src/rule_id
 import ./src/syntax
 
 pub type Expansion = outcome.Expansion
@@ -30,7 +31,7 @@ pub type BadPattern = pattern.BadPattern
 pub type Rule = rule.Rule
 pub type Probe = probe.Probe
 pub type BadAddresses = probe.BadAddresses
-pub type RuleId = pattern_table.RuleId
+pub type RuleId = rule_id.RuleId
 pub type Refusal = pattern_table.Refusal
 pub type Register = isa.Register
 pub type Op = isa.Op

@@ -4,6 +4,7 @@
 pub module
 
 import ./rewriter { BadAddresses, Pattern, Probe, Register, Rule, SyntaxError }
+import ./src/isa { last_address }
 
 pub const everything: Pattern = Pattern { mask: 0, bits: 0 }
 pub const loads: Pattern = Pattern { mask: 0xf000_0000, bits: 0x3000_0000 }
@@ -36,7 +37,7 @@ pub fn count_probe(
   counter: PRegister,
   pattern: Pattern,
   first: u32 = 0,
-  last: u32 = 0xffff_ffff,
+  last: u32 = last_address,
 ) -> Probe fails BadAddresses {
   assembled_probe(pattern, "addi {counter.name}, {counter.name}, 1", first, last)
 }
@@ -51,7 +52,7 @@ pub fn range_probe(
   code: u32,
   pattern: Pattern,
   first: u32 = 0,
-  last: u32 = 0xffff_ffff,
+  last: u32 = last_address,
 ) -> Probe fails BadAddresses {
   steps = "li t1, $size\nbeq t1, r0, end\n{range_checks(low, high, code)}\nend:"
   assembled_probe(pattern, steps, first, last)

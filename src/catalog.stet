@@ -5,9 +5,10 @@ must only panic explicitly
 
 import ./coverage { Block }
 import ./cursor { Lineup }
-import ./pattern_table { RuleId }
+import ./isa { last_address }
 import ./probe { Probe }
 import ./rule { Rule, Step, bare }
+import ./rule_id { RuleId }
 
 // Trying each of this many probes is no slower than looking up an address.
 const few_probes = 32
@@ -26,7 +27,7 @@ pub type Catalog {
     every sooner in 0..later { Int(@probes[sooner]) < Int(@probes[later]) }
   }
 
-  claim @coverage.first == 0 and @coverage.last == 0xffff_ffff
+  claim @coverage.first == 0 and @coverage.last == last_address
   claim every id: RuleId {
     if @probes.has(id) and @probe(id) is some(probe) {
       @coverage.lists(id, probe.first, probe.last)

@@ -17,10 +17,11 @@ import ./model { Machine, Progress, Rules, Saved }
 import ./outcome { Outcome, Place, Stop }
 import ./pattern { Pattern }
 import ./pattern_table {
-  PatternTable, Refusal, RuleId, can_add, is_needed, is_reason_not_to_add, is_reason_to_keep,
+  PatternTable, Refusal, can_add, is_needed, is_reason_not_to_add, is_reason_to_keep,
 }
 import ./probe { Probe }
 import ./rule { Rule }
+import ./rule_id { RuleId }
 
 // Addresses have 32 bits.
 pub type MemorySize = Int where 0 <= it <= 1 << 32

@@ -6,7 +6,7 @@ import ./catalog { Catalog, Entry }
 import ./counts { Counts, RuleCounts, Tally }
 import ./cursor { Cursor }
 import ./outcome { Expansion, Place }
-import ./pattern_table { RuleId }
+import ./rule_id { RuleId }
 
 // Steps that run one after another use different counters of a group, or each would wait for the
 // last one's sum.

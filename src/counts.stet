@@ -2,7 +2,7 @@
 
 import ./cursor { Cursor }
 import ./outcome { Place }
-import ./pattern_table { RuleId }
+import ./rule_id { RuleId }
 
 // What a rule or a probe has run. A match is counted when its own first step has.
 pub data RuleCounts { matches: Int, steps: Int, is_probe: Bool = false }

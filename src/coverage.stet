@@ -4,7 +4,8 @@
 
 must only panic explicitly
 
-import ./pattern_table { RuleId }
+import ./isa { last_address }
+import ./rule_id { RuleId }
 
 pub type Block {
   pub readonly first: u32,
@@ -22,10 +23,10 @@ pub type Block {
   claim @first <= @last
 
 pub fn Block.everything() -> Block {
-  claim result.first == 0 and result.last == 0xffff_ffff
+  claim result.first == 0 and result.last == last_address
   claim every id: RuleId { result.lists_nowhere(id) }
 
-  Block { first: 0, last: 0xffff_ffff }
+  Block { first: 0, last: last_address }
 }
 
 pub fn Block.add(edit self, id: RuleId, first: u32, last: u32) {

@@ -1,7 +1,7 @@
 // All that a core needs to know to take its next step. Callers only see the `Place` that it gives.
 
 import ./outcome { Expansion, Place }
-import ./pattern_table { RuleId }
+import ./rule_id { RuleId }
 
 // The address is always the program's own. Every step of an expansion has the matched word's.
 pub data Cursor {

@@ -11,6 +11,7 @@
 must not panic
 
 pub const word_size = 4
+pub const last_address: u32 = 0xffff_ffff
 
 // r0 is always 0. A word's fields can only name r0 to r15, so only rules, probes and the caller
 // can reach the others. The p registers last for the whole run, and the t registers are an

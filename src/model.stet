@@ -5,8 +5,9 @@ import ./cursor { Cursor, Lineup, Position }
 import ./isa { Instruction }
 import ./meaning { RegisterValues, bad_access, word_at, wrapped }
 import ./outcome { Outcome, Stop }
-import ./pattern_table { PatternTable, RuleId }
+import ./pattern_table { PatternTable }
 import ./rule { Step, bare }
+import ./rule_id { RuleId }
 
 // All of a core that a run can change.
 pub spec data Machine {

@@ -1,6 +1,6 @@
 // Where a core is, and why it stopped there.
 
-import ./pattern_table { RuleId }
+import ./rule_id { RuleId }
 
 // The address is always the program's own. Every step of an expansion has the matched word's.
 pub data Place { address: u32, expansion: Expansion? = none }

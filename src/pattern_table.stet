@@ -5,9 +5,7 @@
 must not panic
 
 import ./pattern { Pattern, laws_of_overlap, overlap_means_shared_words }
-
-// A core numbers its rules and probes from 0 as they're installed, and never reuses a number.
-pub type RuleId = distinct Int
+import ./rule_id { RuleId }
 
 pub type PatternTable {
   pub readonly rules: Map<Pattern, RuleId> = Map(),

@@ -1,6 +1,7 @@
 // A probe watches a word without replacing it. Its steps run before the word does, and can stop
 // the run, but can't change anything that the program sees.
 
+import ./isa { last_address }
 import ./pattern { Pattern }
 import ./rule { Step, read_step }
 import ./syntax { SyntaxError }
@@ -28,7 +29,7 @@ BadAddresses is Shown {
 }
 
 // Assembles a probe's steps, which are written as a rule's are.
-pub fn Probe.new(pattern: Pattern, text: Str, first: u32 = 0, last: u32 = 0xffff_ffff) -> Probe
+pub fn Probe.new(pattern: Pattern, text: Str, first: u32 = 0, last: u32 = last_address) -> Probe
     fails SyntaxError | BadAddresses {
   claim if succeeds {
     result.pattern == pattern and result.first == first and result.last == last
