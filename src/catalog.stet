@@ -7,8 +7,9 @@ import ./coverage { Block }
 import ./cursor { Lineup }
 import ./isa { last_address }
 import ./probe { Probe }
-import ./rule { Rule, Step, bare }
+import ./rule { Rule }
 import ./rule_id { RuleId }
+import ./step { Step, bare }
 
 // Trying each of this many probes is no slower than looking up an address.
 const few_probes = 32

@@ -6,8 +6,8 @@ import ./isa { Instruction }
 import ./meaning { RegisterValues, bad_access, word_at, wrapped }
 import ./outcome { Outcome, Stop }
 import ./pattern_table { PatternTable }
-import ./rule { Step, bare }
 import ./rule_id { RuleId }
+import ./step { Step, bare }
 
 // All of a core that a run can change.
 pub spec data Machine {

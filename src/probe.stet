@@ -3,7 +3,7 @@
 
 import ./isa { last_address }
 import ./pattern { Pattern }
-import ./rule { Step, read_step }
+import ./step { Step, Steps, read_steps }
 import ./syntax { SyntaxError }
 
 // It covers the program's addresses from `first` to `last`, both included.
@@ -11,14 +11,8 @@ pub type Probe {
   pub readonly pattern: Pattern,
   pub readonly first: u32,
   pub readonly last: u32,
-  internal readonly steps: List<Step>,
-}
-  where first <= last,
-    not steps.is_empty(),
-    every index, step in steps {
-      if step.skips_to is some(target) { index < target <= steps.size }
-    },
-    every step in steps { objection_to(step) is none }
+  internal readonly steps: Steps,
+} where first <= last, every step in steps { objection_to(step) is none }
 
 pub data BadAddresses { first: u32, last: u32 }
 
@@ -36,23 +30,7 @@ pub fn Probe.new(pattern: Pattern, text: Str, first: u32 = 0, last: u32 = last_a
   }
 
   if first > last { fail BadAddresses { first, last } }
-  source = syntax.parse(text)
-  if source.statements.is_empty() {
-    fail SyntaxError { line: 1, message: "a probe needs a step" }
-  }
-
-  var steps = List<Step>()
-  for index, statement in source.statements {
-    step = read_step(statement, source)
-    if objection_to(step) is some(reason) { fail statement.error(reason) }
-    if step.skips_to is some(target) and target <= index {
-      fail statement.error("a probe can only skip forward")
-    }
-
-    steps.push(step)
-  }
-
-  Probe { pattern, first, last, steps }
+  Probe { pattern, first, last, steps: read_steps(text, :probe, objection_to) }
 }
 
 pub fn Probe.watches(self, address: u32, word: u32) -> Bool {
