@@ -7,9 +7,9 @@ must only panic explicitly
 part proofs/cache
 
 import ./catalog { Catalog }
-import ./counters { counter_for }
 import ./cursor { Cursor, Lineup, Position }
 import ./isa { Instruction, Op, Register, word_size }
+import ./ledger { cell_for }
 import ./meaning { word_at }
 import ./model { Rules }
 
@@ -31,8 +31,8 @@ pub data Micro {
   // has its target from the start.
   imm: u32 = 0,
   target: u32 = unknown,
-  // Which of the core's counters this step adds to.
-  counter: Int = 0,
+  // Which of the ledger's cells this step adds to.
+  cell: Int = 0,
 }
 
 pub type Cache {
@@ -267,7 +267,7 @@ fn Cache.push_expansion(
 }
 
 fn Cache.push_step(edit self, micro: Micro, take cursor: Cursor) {
-  @push(Micro { ..micro, counter: counter_for(cursor.place()) }, cursor)
+  @push(Micro { ..micro, cell: cell_for(cursor.place()) }, cursor)
 }
 
 fn Cache.push_link(edit self, address: u32) { @push(Micro { imm: address }, Cursor { address }) }
@@ -378,7 +378,7 @@ pub spec fn is_right_at(
       rules.can_run_from(cursor) and is_word(cursor.address, starts.size)
     })
     and micro.performs(rules.instruction_at(cursor, source.memory), cursor.address)
-    and micro.counter == counter_for(cursor.place())
+    and micro.cell == cell_for(cursor.place())
     and is_at(cursors, starts, index + 1, rules.after(cursor))
     and if rules.skip_from(cursor) is some(next) {
       is_at(cursors, starts, micro.target, next)
@@ -411,5 +411,5 @@ spec fn is_start_free(starts: [u32], address: u32) -> Bool {
 }
 
 pub spec fn Micro.performs(self, instruction: Instruction, address: u32) -> Bool {
-  Micro { ..self, target: unknown, counter: 0 } == lower(instruction, address)
+  Micro { ..self, target: unknown, cell: 0 } == lower(instruction, address)
 }

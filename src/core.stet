@@ -4,14 +4,12 @@ must only panic explicitly
 
 import ./cache { Cache, Source, is_at, only_code_matters, slot, slot_count, start_of, unknown }
 import ./catalog { Catalog, Entry }
-import ./counters {
-  add_up, are_exact, counter_for, counters_needed, new_entry_has_run_nothing, step_is_counted,
-}
 import ./counts { Counts, Tally }
 import ./cursor { Cursor, Lineup, Position }
 import ./execute { Event, Registers, values_of }
 import ./interrupts { Interrupts }
 import ./isa { Register, word_size }
+import ./ledger { Ledger, are_exact, cell_for, new_entry_has_run_nothing }
 import ./meaning
 import ./model { Machine, Progress, Rules, Saved }
 import ./outcome { Outcome, Place, Stop }
@@ -53,10 +51,7 @@ pub type Core {
   patterns: PatternTable = PatternTable.new(),
   catalog: Catalog = Catalog.new(),
   cache: Cache,
-  // Each step that has run has added 1 to one of these.
-  counters: List<Int> = List.filled(counters_needed(0), 0),
-  // Every step that has run. It's only for proofs, and isn't stored.
-  history: ProofOnly<List<Cursor>> = proof_only([]),
+  ledger: Ledger = Ledger {},
 }
   // The table leads from each pattern to a rule that has that pattern.
   claim every pattern, id in @patterns.rules { @catalog.rule(id)?.pattern == pattern }
@@ -64,7 +59,7 @@ pub type Core {
   // The cache is never stale.
   claim @cache.is_right(@source())
   // No step is missing from the counts, or in them twice.
-  claim are_exact(@counters, @catalog.entries, @history)
+  claim are_exact(@ledger.cells, @catalog.entries, @ledger.history)
   // An expansion that has begun can always go on.
   claim @source().can_resume(@cursor)
   claim if @interrupts.suspended is some(saved) { @source().can_resume(saved.cursor) }
@@ -159,13 +154,8 @@ pub fn Core.install(edit self, take rule: Rule) -> ignorable RuleId fails Refusa
     other == pattern or @patterns.rules.get(other) == before.get(other)
   }
 
-  id = @catalog.next_id()
-  @patterns.add(rule.pattern, id)
-  @catalog.add(:rule(rule))
-  @counters.grow_to(counters_needed(@catalog.entries.size), 0)
-  proof new_entry_has_run_nothing(old @counters, @counters, old @catalog.entries, @catalog.entries)
-  @cache.clear()
-  id
+  @patterns.add(rule.pattern, @catalog.next_id())
+  add_entry(:rule(rule), edit @catalog, edit @ledger, edit @cache)
 }
 
 // The probe applies from the next instruction that begins, after all that are installed already.
@@ -175,11 +165,30 @@ pub fn Core.install_probe(edit self, take probe: Probe) -> ignorable RuleId {
     and @catalog.entries == old @catalog.entries + [Entry.probe(old probe)]
   claim @catalog.probes == old @catalog.probes + [result]
 
-  id = @catalog.next_id()
-  @catalog.add(:probe(probe))
-  @counters.grow_to(counters_needed(@catalog.entries.size), 0)
-  proof new_entry_has_run_nothing(old @counters, @counters, old @catalog.entries, @catalog.entries)
-  @cache.clear()
+  add_entry(:probe(probe), edit @catalog, edit @ledger, edit @cache)
+}
+
+// Gives a rule or a probe its id and its rows in the ledger, and drops what was decoded without it.
+// This isn't a method, since a core's claims don't hold while its table is ahead of its catalog.
+fn add_entry(
+  take entry: Entry,
+  edit catalog: Catalog,
+  edit ledger: Ledger,
+  edit cache: Cache,
+) -> RuleId {
+  proved require are_exact(ledger.cells, catalog.entries, ledger.history) and cache.can_be_cleared()
+  claim are_exact(ledger.cells, catalog.entries, ledger.history)
+
+  id = catalog.next_id()
+  catalog.add(entry)
+  ledger.add_rows(catalog.entries.size)
+  proof new_entry_has_run_nothing(
+    old ledger.cells,
+    ledger.cells,
+    old catalog.entries,
+    catalog.entries,
+  )
+  cache.clear()
   id
 }
 
@@ -227,7 +236,7 @@ pub fn Core.counts(self) -> Counts {
     and result.rules.size >= @catalog.entries.size
   claim every id, entry in @catalog.entries { result.rules[id].is_probe == (entry is :probe(_)) }
 
-  add_up(@counters, @catalog.entries, @interrupts_taken)
+  @ledger.add_up(@catalog.entries, @interrupts_taken)
 }
 
 // Has the code at this address run before the next step, even in the middle of an expansion. Its
@@ -282,9 +291,7 @@ pub fn Core.waive(edit self) fails NothingToWaive {
 
   check = @waivable else fail NothingToWaive {}
   Position { lineup, turn, .. } = check.expansion else never
-  proof step_is_counted(@counters, @catalog, @history, check)
-  @counters[counter_for(check.place())] += 1
-  @history = proof_only(@history + [check])
+  @ledger.record(cell_for(check.place()), check, proof_only(@catalog))
   @cursor = Cursor { address: check.address, expansion: Position { lineup, turn: turn + 1 } }
   @place = @cursor.place()
   @waivable = none
@@ -365,7 +372,7 @@ fn Core.advance(edit self, edit steps_left: Int) -> Outcome? {
     @cache.starts,
     edit @registers,
     edit @memory,
-    edit @counters,
+    edit @ledger.cells,
     first,
     steps_left,
     proof_only(@rule_set()),
@@ -374,13 +381,11 @@ fn Core.advance(edit self, edit steps_left: Int) -> Outcome? {
 
   (index, cursor) = (ending.index, @cache.cursors[ending.index])
   steps_left = ending.steps_left
-  @history = ending.history
+  @ledger.history = ending.history
   is_stray = ending.event == :returned and not @interrupts.is_in_handler()
   event = if is_stray { Event.faulted(:iret_outside_handler) } else { ending.event }
   if event is not :paused | :faulted(_) {
-    proof step_is_counted(@counters, @catalog, @history, cursor)
-    @counters[@cache.micros[index].counter] += 1
-    @history = proof_only(@history + [cursor])
+    @ledger.record(@cache.micros[index].cell, cursor, proof_only(@catalog))
     steps_left -= 1
   }
 
@@ -468,7 +473,7 @@ spec fn Core.machine(self) -> Machine {
       none
     },
     halt: @halt,
-    history: @history,
+    history: @ledger.history,
     interrupts_taken: @interrupts_taken,
   }
 }

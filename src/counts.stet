@@ -1,4 +1,4 @@
-// What a core has done.
+// What a core has done, as its caller sees it. These are the totals of the ledger in ledger.stet.
 
 import ./cursor { Cursor }
 import ./outcome { Place }

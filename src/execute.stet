@@ -6,9 +6,9 @@ import ./cache {
   Micro, Source, are_listed, are_right, is_at, is_right_at, is_start, only_code_matters, slot_count,
   start_of, unknown,
 }
-import ./counters { are_exact, counter_for, step_is_counted }
 import ./cursor { Cursor }
 import ./isa { Instruction, Op, word_size }
+import ./ledger { are_exact, cell_for, step_is_counted }
 import ./meaning { RegisterValues }
 import ./model { Machine, Progress, Rules }
 import ./outcome { Outcome, Stop }
@@ -36,7 +36,7 @@ pub fn run(
   starts: [u32],
   edit registers: Registers,
   edit memory: [u8],
-  edit counters: [Int],
+  edit cells: [Int],
   first: Size,
   max_steps: Int,
   rules: ProofOnly<Rules>,
@@ -46,7 +46,7 @@ pub fn run(
 
   proved require are_right(micros, cursors, starts, Source { memory, rules })
   proved require machine.memory == memory and machine.registers == values_of(registers)
-  proved require are_exact(counters, rules.catalog.entries, machine.history)
+  proved require are_exact(cells, rules.catalog.entries, machine.history)
   proved require is_at(cursors, starts, first, machine.cursor)
     and not machine.has_interrupt_to_take()
 
@@ -68,7 +68,7 @@ pub fn run(
   claim if result.event != :paused {
     result.steps_left > 0
       and micros[result.index].op is not none
-      and micros[result.index].counter == counter_for(cursors[result.index].place())
+      and micros[result.index].cell == cell_for(cursors[result.index].place())
       and is_at(cursors, starts, result.index + 1, rules.after(cursors[result.index]))
   }
 
@@ -79,7 +79,7 @@ pub fn run(
     rules,
   )
 
-  claim are_exact(counters, rules.catalog.entries, result.history)
+  claim are_exact(cells, rules.catalog.entries, result.history)
 
   var index = first, steps_left = max_steps
   spec var history = machine.history
@@ -92,7 +92,7 @@ pub fn run(
 
     // A link never leads to another.
     decreases (steps_left, if micros[index].op is none { 1 } else { 0 })
-    invariant are_exact(counters, rules.catalog.entries, history)
+    invariant are_exact(cells, rules.catalog.entries, history)
     invariant whole_run
       == Progress { machine: moved(machine, cursors[index], registers, memory, history) }.go_on(
         rules, steps_left,
@@ -127,8 +127,8 @@ pub fn run(
       return Ending { event, index, steps_left, history: proof_only(history) }
     }
 
-    proof step_is_counted(counters, rules.catalog, history, cursor)
-    counters[micro.counter] += 1
+    proof step_is_counted(cells, rules.catalog, history, cursor)
+    cells[micro.cell] += 1
     steps_left -= 1
     spec history = history + [cursor]
 

@@ -101,7 +101,7 @@ spec fn is_step(
   cursor == Cursor { address, expansion: position }
     and position.lineup == lineup
     and micro.performs(step.fill(lineup.word, address), address)
-    and micro.counter == counter_for(cursor.place())
+    and micro.cell == cell_for(cursor.place())
     and micro.target
       == if step.skips_to is some(target) { index - position.step + target } else { 0 }
 }
