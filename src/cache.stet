@@ -8,15 +8,11 @@ part proofs/cache
 
 import ./catalog { Catalog }
 import ./cursor { Cursor, Lineup, Position }
-import ./isa { Instruction, Op, Register, word_size }
+import ./isa { Instruction, Op, word_size }
 import ./ledger { cell_for }
 import ./meaning { word_at }
 import ./model { Rules }
-
-// A position in the register file. Writes to r0 go to `discarded`, which nothing reads.
-pub type Slot = u8 where it < slot_count
-pub const slot_count = 32
-const discarded: Slot = slot_count - 1
+import ./registers { Slot, discarded, slot }
 
 // No instruction starts at index 0, so 0 can stand for one that hasn't been looked up.
 pub const unknown: u32 = 0
@@ -291,125 +287,4 @@ fn lower(instruction: Instruction, address: u32) -> Micro {
     c: slot(instruction.c),
     imm: if op.has_target() { address +% instruction.imm *% word_size } else { instruction.imm },
   }
-}
-
-pub fn slot(register: Register) -> Slot { u8(Int(register)) }
-
-// What a cache's micro-ops are decoded from.
-pub spec data Source { memory: List<u8>, rules: Rules }
-
-// A core is only left inside an expansion once a step of that has run.
-pub spec fn Source.can_resume(self, cursor: Cursor) -> Bool {
-  if cursor.must_look_again and not cursor.is_just_after_probes() { return false }
-  if cursor.expansion is none { return true }
-  not cursor.is_first_step()
-    and @rules.can_run_from(cursor)
-    and is_word(cursor.address, @memory.size / 4)
-}
-
-// Whether this is a probe's step, in a word that can go on once it's waived.
-pub spec fn Source.can_waive(self, check: Cursor) -> Bool {
-  check.is_in_probe()
-    and @rules.can_run_from(check)
-    and is_word(check.address, @memory.size / 4)
-    and not check.must_look_again
-}
-
-// Whether each micro-op is what this memory and these rules would be decoded to now.
-pub spec fn Cache.is_right(self, source: Source) -> Bool {
-  are_right(@micros, @cursors, @starts, source) and @resumed < @cursors.size
-}
-
-pub spec fn are_right(micros: [Micro], cursors: [Cursor], starts: [u32], source: Source) -> Bool {
-  are_listed(micros, cursors, starts)
-    and starts.size == source.memory.size / 4
-    and (every word in 0..starts.size {
-      starts[word] == unknown
-        or cursors[starts[word]] == source.rules.first_step(
-          cursors[starts[word]].address,
-          word_at(source.memory, 4 * word),
-        )
-    })
-    and every index in 1..micros.size { is_right_at(micros[index], index, cursors, starts, source) }
-}
-
-// What `clear` relies on, which is still true just after memory or the rules have changed.
-pub spec fn Cache.can_be_cleared(self) -> Bool { are_listed(@micros, @cursors, @starts) }
-
-pub spec fn are_listed(micros: [Micro], cursors: [Cursor], starts: [u32]) -> Bool {
-  micros.size == cursors.size
-    and micros.size > 0
-    and micros[0] == Micro {}
-    and cursors[0] == Cursor { address: 0 }
-    and every word in 0..starts.size {
-      starts[word] == unknown
-        or (starts[word] < cursors.size and cursors[starts[word]].address == 4 * word)
-    }
-}
-
-pub spec fn Cache.is_empty(self) -> Bool {
-  @can_be_cleared()
-    and @micros.size == 1
-    and @resumed == unknown
-    and every start in @starts { start == unknown }
-}
-
-pub spec fn is_right_at(
-  micro: Micro,
-  index: Int,
-  cursors: [Cursor],
-  starts: [u32],
-  source: Source,
-) -> Bool {
-  opaque
-  cursor = cursors.get(index) else return false
-  rules = source.rules
-  has_own_target = micro.target == unknown or is_start(starts, micro.imm, micro.target)
-  if micro.op is none {
-    return cursor == Cursor { address: micro.imm }
-      and has_own_target
-      and not is_start(starts, cursor.address, index)
-  }
-
-  not cursor.must_look_again
-    and (if cursor.expansion is none {
-      is_start(starts, cursor.address, index)
-    } else {
-      rules.can_run_from(cursor) and is_word(cursor.address, starts.size)
-    })
-    and micro.performs(rules.instruction_at(cursor, source.memory), cursor.address)
-    and micro.cell == cell_for(cursor.place())
-    and is_at(cursors, starts, index + 1, rules.after(cursor))
-    and if rules.skip_from(cursor) is some(next) {
-      is_at(cursors, starts, micro.target, next)
-    } else {
-      has_own_target
-    }
-}
-
-// Whether going on from this index is going on from this cursor. The first step of a copy that
-// `resume` made isn't, since its word may have another lineup by now.
-pub spec fn is_at(cursors: [Cursor], starts: [u32], index: Int, cursor: Cursor) -> Bool {
-  0 < index < cursors.size
-    and cursors[index].settled() == cursor
-    and (not cursors[index].is_first_step() or is_start(starts, cursor.address, index))
-}
-
-pub spec fn is_start(starts: [u32], address: u32, index: Int) -> Bool {
-  address % 4 == 0
-    and address / 4 < starts.size
-    and starts[address / 4] == index
-    and index != unknown
-}
-
-pub spec fn is_word(address: u32, word_count: Int) -> Bool {
-  address % 4 == 0 and address / 4 < word_count
-}
-
-spec fn is_start_free(starts: [u32], address: u32) -> Bool {
-  address % 4 == 0 and address / 4 < starts.size and starts[address / 4] == unknown
-}
-
-pub spec fn Micro.performs(self, instruction: Instruction, address: u32) -> Bool {
-  Micro { ..self, target: unknown, cell: 0 } == lower(instruction, address)
 }

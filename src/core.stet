@@ -2,11 +2,11 @@
 
 must only panic explicitly
 
-import ./cache { Cache, Source, is_at, only_code_matters, slot, slot_count, start_of, unknown }
+import ./cache { Cache, Source, is_at, only_code_matters, start_of, unknown }
 import ./catalog { Catalog, Entry }
 import ./counts { Counts, Tally }
 import ./cursor { Cursor, Lineup, Position }
-import ./execute { Event, Registers, values_of }
+import ./execute { Event }
 import ./interrupts { Interrupts }
 import ./isa { Register, word_size }
 import ./ledger { Ledger, are_exact, cell_for, new_entry_has_run_nothing }
@@ -18,6 +18,7 @@ import ./pattern_table {
   PatternTable, Refusal, can_add, is_needed, is_reason_not_to_add, is_reason_to_keep,
 }
 import ./probe { Probe }
+import ./registers { Registers, slot, slot_count, values_of }
 import ./rule { Rule }
 import ./rule_id { RuleId }
 

@@ -3,17 +3,16 @@
 must only panic explicitly
 
 import ./cache {
-  Micro, Source, are_listed, are_right, is_at, is_right_at, is_start, only_code_matters, slot_count,
-  start_of, unknown,
+  Micro, Source, are_listed, are_right, is_at, is_right_at, is_start, only_code_matters, start_of,
+  unknown,
 }
 import ./cursor { Cursor }
 import ./isa { Instruction, Op, word_size }
 import ./ledger { are_exact, cell_for, step_is_counted }
-import ./meaning { RegisterValues }
+import ./meaning
 import ./model { Machine, Progress, Rules }
 import ./outcome { Outcome, Stop }
-
-pub type Registers = [u32; slot_count]
+import ./registers { Registers, values_of }
 
 // Why the loop ended at a micro-op.
 pub type Event =
@@ -187,8 +186,6 @@ pub spec fn Event.finish(self, machine: Machine, cursor: Cursor, rules: Rules) -
     }
   }
 }
-
-pub spec fn values_of(registers: Registers) -> RegisterValues { registers[..28] }
 
 // Runs one micro-op, and returns the index of the next.
 inline fn step(

@@ -2,9 +2,8 @@
 
 must only panic explicitly
 
-import ./cache { slot, slot_count }
 import ./cursor { Cursor }
-import ./execute { Registers }
+import ./registers { Registers, slot, slot_count }
 
 // All that the interrupted code needs to go on, including its place inside an expansion.
 pub data Suspended { cursor: Cursor, registers: Registers }
@@ -51,7 +50,8 @@ pub fn Interrupts.leave(edit self, edit cursor: Cursor, edit registers: Register
 
   claim @suspended is none and identical(@handlers, old @handlers)
   claim old @suspended is some(saved) and cursor == saved.cursor and every i in 0..slot_count {
-    registers[i] == if 16 <= i < 24 { (old registers)[i] } else { saved.registers[i] }
+    registers[i]
+      == if slot(:p0) <= i <= slot(:p7) { (old registers)[i] } else { saved.registers[i] }
   }
 
   var saved = @suspended.take() else never
