@@ -88,20 +88,20 @@ pub inline fn Cache.add_plain(
   edit self,
   address: u32,
   word: u32,
-  source: ProofOnly<Source>,
+  input: ProofOnly<DecoderInput>,
 ) -> Size {
-  proved require @is_right(source) and is_start_free(@starts, address)
-  proved require word == word_at(source.memory, address)
-  proved require source.rules.first_step(address, word) == Cursor { address }
-  claim @is_right(source) and is_start(@starts, address, result)
+  proved require @is_right(input) and is_start_free(@starts, address)
+  proved require word == word_at(input.memory, address)
+  proved require input.rules.first_step(address, word) == Cursor { address }
+  claim @is_right(input) and is_start(@starts, address, result)
 
-  @make_room(source)
+  @make_room(input)
   spec before = self
   start = @begin_word(address)
   @push_step(lower(isa.decode(word), address), Cursor { address })
   @push_link(address +% word_size)
-  proof earlier_stay_right(before, self, start, source)
-  prove is_right_at(@micros[start], start, @cursors, @starts, source)
+  proof earlier_stay_right(before, self, start, input)
+  prove is_right_at(@micros[start], start, @cursors, @starts, input)
   start
 }
 
@@ -111,21 +111,21 @@ pub fn Cache.add_expanded(
   address: u32,
   lineup: Lineup,
   catalog: Catalog,
-  source: ProofOnly<Source>,
+  input: ProofOnly<DecoderInput>,
 ) -> Size {
   spec first = Cursor { address, expansion: Position { lineup } }
 
-  proved require @is_right(source) and is_start_free(@starts, address)
-  proved require source.rules.first_step(address, word_at(source.memory, address)) == first
-  proved require identical(catalog, source.rules.catalog) and catalog.has(lineup)
-  claim @is_right(source) and is_start(@starts, address, result)
+  proved require @is_right(input) and is_start_free(@starts, address)
+  proved require input.rules.first_step(address, word_at(input.memory, address)) == first
+  proved require identical(catalog, input.rules.catalog) and catalog.has(lineup)
+  claim @is_right(input) and is_start(@starts, address, result)
 
-  @make_room(source)
+  @make_room(input)
   spec before = self
   start = @begin_word(address)
-  @push_expansion(address, lineup, catalog, source)
-  proof earlier_stay_right(before, self, start, source)
-  proof expansion_is_right(self, start, address, lineup, source)
+  @push_expansion(address, lineup, catalog, input)
+  proof earlier_stay_right(before, self, start, input)
+  proof expansion_is_right(self, start, address, lineup, input)
   start
 }
 
@@ -136,29 +136,27 @@ pub fn Cache.resume(
   address: u32,
   position: Position,
   catalog: Catalog,
-  source: ProofOnly<Source>,
+  input: ProofOnly<DecoderInput>,
 ) -> Size {
   spec cursor = Cursor { address, expansion: position }
 
-  proved require @is_right(source) and source.can_resume(cursor)
-  proved require identical(catalog, source.rules.catalog)
-  claim @is_right(source) and 0 < result < @cursors.size and @cursors[result] == cursor
+  proved require @is_right(input) and input.can_resume(cursor)
+  proved require identical(catalog, input.rules.catalog)
+  claim @is_right(input) and 0 < result < @cursors.size and @cursors[result] == cursor
 
   lineup = position.lineup
-  var index = @find_expansion(address, lineup, catalog, source)
-  prove are_in_order(@cursors, 1, source.rules) by { right_means_in_order(self, source) }
+  var index = @find_expansion(address, lineup, catalog, input)
+  prove are_in_order(@cursors, 1, input.rules) by { right_means_in_order(self, input) }
   for turn in 0..position.turn {
     invariant 0 < index < @cursors.size
       and @cursors[index] == Cursor { address, expansion: Position { lineup, turn } }
 
     size = catalog.steps_of_turn(lineup, turn).size
-    proof steps_follow(@cursors, 1, source.rules, index, size)
+    proof steps_follow(@cursors, 1, input.rules, index, size)
     index += size
   }
 
-  proof if position.step > 0 {
-    steps_follow(@cursors, 1, source.rules, index, position.step)
-  }
+  proof if position.step > 0 { steps_follow(@cursors, 1, input.rules, index, position.step) }
 
   index + position.step
 }
@@ -169,11 +167,11 @@ fn Cache.find_expansion(
   address: u32,
   lineup: Lineup,
   catalog: Catalog,
-  source: ProofOnly<Source>,
+  input: ProofOnly<DecoderInput>,
 ) -> Size {
-  proved require @is_right(source) and is_word(address, @starts.size)
-  proved require identical(catalog, source.rules.catalog) and catalog.has(lineup)
-  claim @is_right(source)
+  proved require @is_right(input) and is_word(address, @starts.size)
+  proved require identical(catalog, input.rules.catalog) and catalog.has(lineup)
+  claim @is_right(input)
   claim 0 < result < @cursors.size
     and @cursors[result] == Cursor { address, expansion: Position { lineup } }
 
@@ -187,18 +185,18 @@ fn Cache.find_expansion(
   }
 
   // This copy isn't listed in `starts`, so the next visit to the address won't use it.
-  @make_room(source)
+  @make_room(input)
   spec before = self
   @resumed = narrow(@micros.size)
-  @push_expansion(address, lineup, catalog, source)
-  proof earlier_stay_right(before, self, @resumed, source)
-  proof expansion_is_right(self, @resumed, address, lineup, source)
+  @push_expansion(address, lineup, catalog, input)
+  proof earlier_stay_right(before, self, @resumed, input)
+  proof expansion_is_right(self, @resumed, address, lineup, input)
   @resumed
 }
 
-fn Cache.make_room(edit self, source: ProofOnly<Source>) {
-  proved require @is_right(source)
-  claim @is_right(source) and @starts.size == old @starts.size
+fn Cache.make_room(edit self, input: ProofOnly<DecoderInput>) {
+  proved require @is_right(input)
+  claim @is_right(input) and @starts.size == old @starts.size
   claim identical(self, old self) or @is_empty()
 
   if @micros.size >= @capacity { @clear() }
@@ -224,10 +222,10 @@ fn Cache.push_expansion(
   address: u32,
   lineup: Lineup,
   catalog: Catalog,
-  source: ProofOnly<Source>,
+  input: ProofOnly<DecoderInput>,
 ) {
   spec first = old @micros.size
-  spec rules = source.rules
+  spec rules = input.rules
 
   proved require @micros.size == @cursors.size
   proved require identical(catalog, rules.catalog) and catalog.has(lineup)

@@ -2,7 +2,7 @@
 
 must only panic explicitly
 
-import ./cache { Cache, Source, is_at, only_code_matters, start_of, unknown }
+import ./cache { Cache, DecoderInput, is_at, only_code_matters, start_of, unknown }
 import ./catalog { Catalog, Entry }
 import ./counts { Counts, Tally }
 import ./cursor { Cursor, Lineup, Position }
@@ -58,15 +58,15 @@ pub type Core {
   claim every pattern, id in @patterns.rules { @catalog.rule(id)?.pattern == pattern }
   claim @memory.size <= 1 << 32
   // The cache is never stale.
-  claim @cache.is_right(@source())
+  claim @cache.is_right(@decoder_input())
   // No step is missing from the counts, or in them twice.
   claim are_exact(@ledger.cells, @catalog.entries, @ledger.history)
   // An expansion that has begun can always go on.
-  claim @source().can_resume(@cursor)
-  claim if @interrupts.suspended is some(saved) { @source().can_resume(saved.cursor) }
+  claim @decoder_input().can_resume(@cursor)
+  claim if @interrupts.suspended is some(saved) { @decoder_input().can_resume(saved.cursor) }
   // Only the step that the core is stopped at can be waived.
   claim if @waivable is some(check) {
-    check.settled() == @cursor and @halt is none and @source().can_waive(check)
+    check.settled() == @cursor and @halt is none and @decoder_input().can_waive(check)
   }
   claim every pub method except [run, jump, waive] { @waivable == old @waivable }
   claim every pub method {
@@ -119,7 +119,7 @@ pub fn Core.write(edit self, address: u32, bytes: [u8]) fails OutsideMemory {
 
   end = Int(address) + bytes.size
   if end > @memory.size { fail OutsideMemory { address, size: bytes.size } }
-  spec before = @source()
+  spec before = @decoder_input()
   @memory[address..end].copy_from(bytes)
   for at in Int(address.round_down(word_size))..end by word_size {
     invariant @cache.is_right(before) and at % 4 == 0
@@ -130,7 +130,7 @@ pub fn Core.write(edit self, address: u32, bytes: [u8]) fails OutsideMemory {
     @cache.forget(u32(at))
   }
 
-  proof only_code_matters(@cache.micros, @cache.cursors, @cache.starts, before, @source())
+  proof only_code_matters(@cache.micros, @cache.cursors, @cache.starts, before, @decoder_input())
 }
 
 // The rule applies to each word that hasn't begun, and to the next try of one whose own first step
@@ -432,15 +432,15 @@ fn Core.find_next_step(edit self) -> Size fails Stop {
 
   address = @cursor.address
   if @cursor.expansion is some(expansion) {
-    return @cache.resume(address, expansion, @catalog, proof_only(@source()))
+    return @cache.resume(address, expansion, @catalog, proof_only(@decoder_input()))
   }
 
   if execute.access_fault(address, word_size, @memory.size) is some(stop) { fail stop }
   if start_of(@cache.starts, address) is some(start) { return start }
   word = @memory.load_le32(address)
-  lineup =
-    @line_up(address, word) else return @cache.add_plain(address, word, proof_only(@source()))
-  @cache.add_expanded(address, lineup, @catalog, proof_only(@source()))
+  lineup = @line_up(address, word)
+    else return @cache.add_plain(address, word, proof_only(@decoder_input()))
+  @cache.add_expanded(address, lineup, @catalog, proof_only(@decoder_input()))
 }
 
 // Returns the probes and the rule for a fetched word, unless it has none of either.
@@ -483,4 +483,6 @@ spec fn Core.shows_its_place(self) -> Bool { @place == @cursor.place() }
 
 spec fn Core.rule_set(self) -> Rules { Rules { patterns: @patterns, catalog: @catalog } }
 
-spec fn Core.source(self) -> Source { Source { memory: @memory, rules: @rule_set() } }
+spec fn Core.decoder_input(self) -> DecoderInput {
+  DecoderInput { memory: @memory, rules: @rule_set() }
+}

@@ -3,8 +3,8 @@
 must only panic explicitly
 
 import ./cache {
-  Micro, Source, are_listed, are_right, is_at, is_right_at, is_start, only_code_matters, start_of,
-  unknown,
+  DecoderInput, Micro, are_listed, are_right, is_at, is_right_at, is_start, only_code_matters,
+  start_of, unknown,
 }
 import ./cursor { Cursor }
 import ./isa { Instruction, Op, word_size }
@@ -43,7 +43,7 @@ pub fn run(
 ) -> Ending {
   spec whole_run = Progress { machine }.go_on(rules, max_steps)
 
-  proved require are_right(micros, cursors, starts, Source { memory, rules })
+  proved require are_right(micros, cursors, starts, DecoderInput { memory, rules })
   proved require machine.memory == memory and machine.registers == values_of(registers)
   proved require are_exact(cells, rules.catalog.entries, machine.history)
   proved require is_at(cursors, starts, first, machine.cursor)
@@ -51,10 +51,11 @@ pub fn run(
 
   // Only a store to code leaves the cache stale.
   claim are_listed(micros, cursors, starts) and starts.size == memory.size / 4
-  claim result.event == :wrote_code or are_right(micros, cursors, starts, Source { memory, rules })
+  claim result.event == :wrote_code
+    or are_right(micros, cursors, starts, DecoderInput { memory, rules })
 
   claim 0 < result.index < cursors.size
-    and Source { memory, rules }.can_resume(cursors[result.index].settled())
+    and DecoderInput { memory, rules }.can_resume(cursors[result.index].settled())
     and not cursors[result.index].must_look_again
     and (cursors[result.index].expansion is none or rules.can_run_from(cursors[result.index]))
 
@@ -83,7 +84,7 @@ pub fn run(
   var index = first, steps_left = max_steps
   spec var history = machine.history
   while steps_left > 0 {
-    invariant are_right(micros, cursors, starts, Source { memory, rules })
+    invariant are_right(micros, cursors, starts, DecoderInput { memory, rules })
     invariant 0 < index < cursors.size and is_at(cursors, starts, index, cursors[index].settled())
     invariant steps_left < max_steps
       or (steps_left == max_steps
@@ -97,9 +98,9 @@ pub fn run(
         rules, steps_left,
       )
 
-    spec (at, cursor, source) = (index, cursors[index], Source { memory, rules })
+    spec (at, cursor, input) = (index, cursors[index], DecoderInput { memory, rules })
     spec now = moved(machine, cursor, registers, memory, history)
-    prove is_right_at(micros[index], index, cursors, starts, source)
+    prove is_right_at(micros[index], index, cursors, starts, input)
     edit micro = micros[index]
     op = micro.op else {
       index = follow(edit micro, starts) catch _ { break }
@@ -117,9 +118,9 @@ pub fn run(
         == event.finish(moved(machine, cursor, registers, memory, history), cursor, rules)
 
       // The cache is still right, unless the step stored to code.
-      prove are_right(micros, cursors, starts, source)
+      prove are_right(micros, cursors, starts, input)
       proof if event != :wrote_code {
-        only_code_matters(micros, cursors, starts, source, Source { memory, rules })
+        only_code_matters(micros, cursors, starts, input, DecoderInput { memory, rules })
       }
 
       // The step that ends the loop isn't counted here.
@@ -132,9 +133,9 @@ pub fn run(
     spec history = history + [cursor]
 
     // The cache is still right, since the step didn't store to code.
-    prove is_right_at(micro, at, cursors, starts, source)
-    prove are_right(micros, cursors, starts, source)
-    proof only_code_matters(micros, cursors, starts, source, Source { memory, rules })
+    prove is_right_at(micro, at, cursors, starts, input)
+    prove are_right(micros, cursors, starts, input)
+    proof only_code_matters(micros, cursors, starts, input, DecoderInput { memory, rules })
 
     // The step had its instruction's effect on the registers, on memory and on the cursor.
     prove values_of(registers) == effect.on_registers(instruction, cursor.address, now.registers)

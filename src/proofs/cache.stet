@@ -3,10 +3,10 @@
 part of cache
 
 // What a cache's micro-ops are decoded from.
-pub spec data Source { memory: List<u8>, rules: Rules }
+pub spec data DecoderInput { memory: List<u8>, rules: Rules }
 
 // A core is only left inside an expansion once a step of that has run.
-pub spec fn Source.can_resume(self, cursor: Cursor) -> Bool {
+pub spec fn DecoderInput.can_resume(self, cursor: Cursor) -> Bool {
   if cursor.must_look_again and not cursor.is_just_after_probes() { return false }
   if cursor.expansion is none { return true }
   not cursor.is_first_step()
@@ -15,7 +15,7 @@ pub spec fn Source.can_resume(self, cursor: Cursor) -> Bool {
 }
 
 // Whether this is a probe's step, in a word that can go on once it's waived.
-pub spec fn Source.can_waive(self, check: Cursor) -> Bool {
+pub spec fn DecoderInput.can_waive(self, check: Cursor) -> Bool {
   check.is_in_probe()
     and @rules.can_run_from(check)
     and is_word(check.address, @memory.size / 4)
@@ -23,21 +23,24 @@ pub spec fn Source.can_waive(self, check: Cursor) -> Bool {
 }
 
 // Whether each micro-op is what this memory and these rules would be decoded to now.
-pub spec fn Cache.is_right(self, source: Source) -> Bool {
-  are_right(@micros, @cursors, @starts, source) and @resumed < @cursors.size
+pub spec fn Cache.is_right(self, input: DecoderInput) -> Bool {
+  are_right(@micros, @cursors, @starts, input) and @resumed < @cursors.size
 }
 
-pub spec fn are_right(micros: [Micro], cursors: [Cursor], starts: [u32], source: Source) -> Bool {
+pub spec fn are_right(
+  micros: [Micro],
+  cursors: [Cursor],
+  starts: [u32],
+  input: DecoderInput,
+) -> Bool {
   are_listed(micros, cursors, starts)
-    and starts.size == source.memory.size / 4
+    and starts.size == input.memory.size / 4
     and (every word in 0..starts.size {
       starts[word] == unknown
-        or cursors[starts[word]] == source.rules.first_step(
-          cursors[starts[word]].address,
-          word_at(source.memory, 4 * word),
-        )
+        or cursors[starts[word]]
+          == input.rules.first_step(cursors[starts[word]].address, word_at(input.memory, 4 * word))
     })
-    and every index in 1..micros.size { is_right_at(micros[index], index, cursors, starts, source) }
+    and every index in 1..micros.size { is_right_at(micros[index], index, cursors, starts, input) }
 }
 
 // What `clear` relies on, which is still true just after memory or the rules have changed.
@@ -66,11 +69,11 @@ pub spec fn is_right_at(
   index: Int,
   cursors: [Cursor],
   starts: [u32],
-  source: Source,
+  input: DecoderInput,
 ) -> Bool {
   opaque
   cursor = cursors.get(index) else return false
-  rules = source.rules
+  rules = input.rules
   has_own_target = micro.target == unknown or is_start(starts, micro.imm, micro.target)
   if micro.op is none {
     return cursor == Cursor { address: micro.imm }
@@ -84,7 +87,7 @@ pub spec fn is_right_at(
     } else {
       rules.can_run_from(cursor) and is_word(cursor.address, starts.size)
     })
-    and micro.performs(rules.instruction_at(cursor, source.memory), cursor.address)
+    and micro.performs(rules.instruction_at(cursor, input.memory), cursor.address)
     and micro.cell == cell_for(cursor.place())
     and is_at(cursors, starts, index + 1, rules.after(cursor))
     and if rules.skip_from(cursor) is some(next) {
@@ -126,8 +129,8 @@ pub proof fn only_code_matters(
   micros: [Micro],
   cursors: [Cursor],
   starts: [u32],
-  before: Source,
-  after: Source,
+  before: DecoderInput,
+  after: DecoderInput,
 ) {
   require are_right(micros, cursors, starts, before)
     and after.memory.size == before.memory.size
@@ -162,10 +165,10 @@ spec fn Cache.extends(self, before: Cache, start: Int) -> Bool {
     }
 }
 
-proof fn earlier_stay_right(before: Cache, after: Cache, start: Int, source: Source) {
-  require before.is_right(source) and after.extends(before, start)
+proof fn earlier_stay_right(before: Cache, after: Cache, start: Int, input: DecoderInput) {
+  require before.is_right(input) and after.extends(before, start)
   claim every index in 1..start {
-    is_right_at(after.micros[index], index, after.cursors, after.starts, source)
+    is_right_at(after.micros[index], index, after.cursors, after.starts, input)
   }
 }
 
@@ -233,9 +236,9 @@ spec fn are_in_order(cursors: [Cursor], start: Int, rules: Rules) -> Bool {
   }
 }
 
-proof fn right_means_in_order(cache: Cache, source: Source) {
-  require cache.is_right(source)
-  claim are_in_order(cache.cursors, 1, source.rules)
+proof fn right_means_in_order(cache: Cache, input: DecoderInput) {
+  require cache.is_right(input)
+  claim are_in_order(cache.cursors, 1, input.rules)
 }
 
 // So counting on from a step reaches each later step of its turn, and then what follows that turn.
@@ -256,23 +259,23 @@ proof fn expansion_is_right(
   start: Int,
   address: u32,
   lineup: Lineup,
-  source: Source,
+  input: DecoderInput,
 ) {
   spec cursors = cache.cursors
-  spec rules = source.rules
+  spec rules = input.rules
 
   require start > 0 and cache.ends_with(start, address, lineup, rules) and rules.catalog.has(lineup)
   require is_word(address, cache.starts.size)
   require every word in 0..cache.starts.size { cache.starts[word] <= start }
 
   claim every index in start..cache.micros.size {
-    is_right_at(cache.micros[index], index, cursors, cache.starts, source)
+    is_right_at(cache.micros[index], index, cursors, cache.starts, input)
   }
 
   prove are_in_order(cursors, start, rules)
   prove every index in start + 1..cursors.size { not cursors[index].is_first_step() }
   prove every index in start..cursors.size - 1 {
-    is_right_at(cache.micros[index], index, cursors, cache.starts, source)
+    is_right_at(cache.micros[index], index, cursors, cache.starts, input)
   } by {
     prove is_step(cache.micros[index], cursors[index], index, address, lineup, rules)
     if cursors[index].expansion is some(position)
