@@ -9,16 +9,17 @@ import ./src/model { Machine, Progress, Rules, Saved }
 import ./src/outcome { Expansion, Place }
 import ./src/pattern { within_means_fewer_words }
 import ./src/rule_id { RuleId }
+import ./src/state { State }
 
 // ## The most specific rule wins
 
 // A word runs under the most specific rule that matches it, and bare only if none does.
 pub proof fn most_specific_rule_runs(machine: Machine, rules: Rules) {
-  spec word = word_at(machine.memory, machine.cursor.address)
+  spec word = word_at(machine.memory, machine.state.address)
   spec installed = rules.patterns.rules
   spec after = machine.step(rules)
 
-  require machine.cursor.expansion is none and has_run(machine, after)
+  require machine.state.stage == :not_begun and has_run(machine, after)
 
   claim if last_step(after).expansion is some(ran) {
     ran.turn == 0 and ran.step == 0 and ran.lineup.word == word
@@ -67,7 +68,7 @@ pub proof fn replacements_are_not_expanded(
   require identical(rules.catalog.entries, others.catalog.entries)
 
   claim machine.perform(cursor, rules) == machine.perform(cursor, others)
-  claim if machine.cursor.expansion is not none { machine.step(rules) == machine.step(others) }
+  claim if machine.state.stage is :under_way(_) { machine.step(rules) == machine.step(others) }
 }
 
 // ## Interrupts lose nothing
@@ -84,8 +85,8 @@ pub proof fn no_step_is_lost_or_repeated(machine: Machine, rules: Rules) {
 
   require has_run(machine, after)
 
-  claim ran.address == machine.cursor.address
-    and (machine.cursor.expansion is none or ran == machine.cursor)
+  claim ran.address == machine.state.address
+    and if machine.state.stage is :under_way(position) { ran.expansion == position }
   claim if effect is not :branches(_) | :calls(_) | :halts(_) | :returns {
     has_reached(after.machine, (ran.expansion?.step else 0) + 1, ran, rules)
   }
@@ -95,11 +96,11 @@ pub proof fn no_step_is_lost_or_repeated(machine: Machine, rules: Rules) {
     if op != :jalr and rules.step_at(ran)?.skips_to is some(label) {
       has_reached(after.machine, label, ran, rules)
     } else {
-      after.machine.cursor == Cursor { address }
+      after.machine.state == State { address }
     }
   }
 
-  claim if after.machine.cursor.expansion is some(next) and op != :iret {
+  claim if after.machine.state.stage is :under_way(next) and op != :iret {
     ran.expansion is some(step)
       and next.lineup == step.lineup
       and if next.turn == step.turn {
@@ -107,7 +108,7 @@ pub proof fn no_step_is_lost_or_repeated(machine: Machine, rules: Rules) {
       } else {
         next.turn == step.turn + 1 and next.step == 0
       }
-      and after.machine.cursor.address == ran.address
+      and after.machine.state.address == ran.address
   }
 
   prove after == machine.perform(ran, rules)
@@ -116,7 +117,7 @@ pub proof fn no_step_is_lost_or_repeated(machine: Machine, rules: Rules) {
 // However long a handler runs, and whatever it and its rules do, it ends where the interrupt came.
 pub proof fn interrupt_resumes_exactly(machine: Machine, rules: Rules, steps: Int) {
   spec after = machine.run(rules, steps).machine
-  spec saved = Saved { cursor: machine.cursor, registers: machine.registers }
+  spec saved = Saved { state: machine.state, registers: machine.registers }
 
   require machine.has_interrupt_to_take() and machine.halt is none and steps > 0
   require every sooner in 1..steps { machine.run(rules, sooner).machine.suspended is not none }
@@ -153,14 +154,14 @@ pub proof fn handler_keeps_the_place(machine: Machine, rules: Rules, saved: Save
 pub proof fn bytes_and_addresses_stay(machine: Machine, rules: Rules) {
   spec after = machine.step(rules).machine
   spec instruction = next_instruction(machine, rules)
-  spec next_word = wrapped(machine.cursor.address + 4)
+  spec next_word = wrapped(machine.state.address + 4)
 
   require has_run(machine, machine.step(rules))
 
   claim after.memory.size == machine.memory.size
   claim instruction.op is :sb | :sh | :sw or after.memory == machine.memory
   claim if not instruction.op.has_target() and instruction.op is not :jalr | :iret {
-    after.cursor.address == machine.cursor.address or after.cursor.address == next_word
+    after.state.address == machine.state.address or after.state.address == next_word
   }
 
   claim if instruction.op is :jal | :jalr and instruction.a != :r0 {
@@ -178,7 +179,7 @@ pub proof fn private_registers_are_hidden(machine: Machine, other: Machine, rule
   spec cursor = next_cursor(machine, rules)
   spec instruction = next_instruction(machine, rules)
 
-  require cursor.place().expansion is none and not cursor.must_look_again
+  require cursor.place().expansion is none
   require looks_the_same(machine, other)
 
   claim one.stopped == two.stopped and looks_the_same(one.machine, two.machine)
@@ -208,10 +209,10 @@ pub proof fn pausing_changes_nothing(machine: Machine, rules: Rules, first: Int,
 // A step is counted once, or else it faults and has no effect, except that it may free the word.
 pub proof fn faults_have_no_effect(machine: Machine, rules: Rules) {
   spec after = machine.step(rules)
-  spec freed = Machine { ..machine, cursor: Cursor { ..machine.cursor, must_look_again: true } }
 
   claim if after.stopped is some(outcome) and outcome.stop is not :trap(_) | :halted(_) {
-    after.machine == machine or (after.machine == freed and is_own_first_step(outcome.place))
+    after.machine == machine
+      or (is_freed(after.machine, machine) and is_own_first_step(outcome.place))
   } else {
     has_run(machine, after) and after.machine.history == machine.history + [last_step(after)]
   }
@@ -222,13 +223,13 @@ pub proof fn faults_have_no_effect(machine: Machine, rules: Rules) {
 // A fetched word is lined up with just the installed probes that match it and cover its address,
 // each once and oldest first, and it begins with the first step of the first.
 pub proof fn every_probe_is_lined_up(machine: Machine, rules: Rules) {
-  spec address = machine.cursor.address
+  spec address = machine.state.address
   spec word = word_at(machine.memory, address)
   spec after = machine.step(rules)
   spec ran = last_step(after)
   spec probes = probes_of(ran)
 
-  require machine.cursor.expansion is none and has_run(machine, after)
+  require machine.state.stage == :not_begun and has_run(machine, after)
 
   claim ran.expansion is none or ran.is_first_step()
   claim every id: RuleId {
@@ -253,7 +254,7 @@ pub proof fn each_turn_has_its_own_steps(cursor: Cursor, rules: Rules, memory: [
   spec address = cursor.address
   spec instruction = rules.instruction_at(cursor, memory)
 
-  require rules.can_run_from(cursor) and not cursor.must_look_again
+  require rules.can_run_from(cursor)
 
   claim cursor.expansion is some(Position { lineup, turn, step }) and {
     word = lineup.word
@@ -282,20 +283,16 @@ pub proof fn probes_only_watch(machine: Machine, rules: Rules) {
   spec after = machine.step(rules).machine
 
   require cursor.expansion is some(position) and position.is_in_probe()
-  require machine.cursor.expansion is none or rules.can_run_from(cursor)
+  require machine.state.stage is not :under_way(_) or rules.can_run_from(cursor)
 
-  claim after == Machine {
-    ..machine,
-    registers: after.registers,
-    cursor: after.cursor,
-    history: after.history,
-  }
+  claim after
+    == Machine { ..machine, registers: after.registers, state: after.state, history: after.history }
 
   claim every i in 0..16 { after.registers[i] == machine.registers[i] }
-  claim after.cursor.address == machine.cursor.address
+  claim after.state.address == machine.state.address
   claim not has_run(machine, machine.step(rules))
     or (cursor.expansion is some(ran)
-      and after.cursor.expansion is some(next)
+      and after.state.stage is :under_way(next)
       and next.lineup == ran.lineup
       and if next.turn == ran.turn {
         next.step > ran.step
@@ -341,10 +338,11 @@ pub proof fn waiver_passes_over_one_probe(machine: Machine, rules: Rules, check:
 
   require check.is_in_probe()
 
-  claim after == Machine { ..machine, cursor: after.cursor, history: machine.history + [check] }
-  claim after.cursor.address == check.address
+  claim after == Machine { ..machine, state: after.state, history: machine.history + [check] }
+  claim after.state.address == check.address
   claim check.expansion is some(waived)
-    and after.cursor.expansion == Position { lineup: waived.lineup, turn: waived.turn + 1, step: 0 }
+    and after.state.stage
+      == :under_way(Position { lineup: waived.lineup, turn: waived.turn + 1, step: 0 })
 }
 
 // ## Counters don't spoil a mend
@@ -354,7 +352,7 @@ pub proof fn waiver_passes_over_one_probe(machine: Machine, rules: Rules, check:
 // rule that a fresh fetch would get. It passes over the probes exactly when it's the word that they
 // ran for.
 pub proof fn a_mend_is_seen(machine: Machine, rules: Rules, mended: Machine, others: Rules) {
-  spec address = machine.cursor.address
+  spec address = machine.state.address
   spec tried = next_cursor(machine, rules)
   spec after = machine.step(rules)
   spec word = word_at(mended.memory, address)
@@ -362,14 +360,16 @@ pub proof fn a_mend_is_seen(machine: Machine, rules: Rules, mended: Machine, oth
   spec retry = mended.look_again(others)
   spec next = next_cursor(retry, others)
 
-  require machine.cursor.expansion is none
-    or (rules.can_run_from(tried) and not tried.is_first_step())
+  require machine.state.stage == :not_begun
+    or (machine.state.stage is :under_way(_)
+      and rules.can_run_from(tried)
+      and not tried.is_first_step())
   require not has_run(machine, after) and is_own_first_step(tried.place())
-  require not machine.cursor.must_look_again and mended.cursor == after.machine.cursor
+  require mended.state == after.machine.state
 
-  claim mended.cursor.place() == Place { address }
+  claim mended.state.place() == Place { address }
   claim if probes_of(tried).is_empty() or tried.expansion?.lineup.word != word {
-    retry.cursor == Cursor { address } and next == fresh
+    retry.state == State { address } and next == fresh
   } else {
     next.address == address
       and next.expansion is some(Position { lineup, turn, step })
@@ -386,17 +386,16 @@ pub proof fn only_a_fault_frees_a_word(machine: Machine, rules: Rules) {
   spec after = machine.step(rules)
   spec interrupted = machine.take_interrupt()
 
-  require not machine.cursor.must_look_again
+  require machine.state.stage is not :freed(_)
 
   claim machine.look_again(rules) == machine
-  claim if has_run(machine, after) and after.machine.cursor.must_look_again {
-    next_instruction(machine, rules).op == :iret
-      and machine.suspended?.cursor == after.machine.cursor
+  claim if has_run(machine, after) and after.machine.state.stage is :freed(_) {
+    next_instruction(machine, rules).op == :iret and machine.suspended?.state == after.machine.state
   }
 
   claim interrupted == machine
-    or (interrupted.suspended?.cursor == machine.cursor and not interrupted.cursor.must_look_again)
-  claim not machine.waive(next_cursor(machine, rules), rules).cursor.must_look_again
+    or (interrupted.suspended?.state == machine.state and interrupted.state.stage == :not_begun)
+  claim machine.waive(next_cursor(machine, rules), rules).state.stage is not :freed(_)
 }
 
 // ## Terms
@@ -406,18 +405,18 @@ spec fn has_run(before: Machine, after: Progress) -> Bool {
 }
 
 spec fn last_step(after: Progress) -> Cursor {
-  after.machine.history.last() else after.machine.cursor
+  after.machine.history.last() else Cursor { address: after.machine.state.address }
 }
 
 spec fn can_fetch(machine: Machine) -> Bool {
-  machine.cursor.expansion is not none
-    or bad_access(machine.cursor.address, 4, machine.memory) is none
+  machine.state.stage is :under_way(_)
+    or bad_access(machine.state.address, 4, machine.memory) is none
 }
 
 // The step that a machine tries next, whether or not it faults.
 spec fn next_cursor(machine: Machine, rules: Rules) -> Cursor {
-  Cursor { address, expansion, .. } = machine.cursor
-  if expansion is not none { return machine.cursor }
+  State { address, stage } = machine.state
+  if stage is :under_way(position) { return Cursor { address, expansion: position } }
   rules.first_step(address, word_at(machine.memory, address))
 }
 
@@ -437,24 +436,35 @@ spec fn is_own_first_step(place: Place) -> Bool {
 // the next turn after a probe, and otherwise at the next word.
 spec fn has_reached(machine: Machine, step: Int, ran: Cursor, rules: Rules) -> Bool {
   if step < rules.steps_at(ran).size {
-    machine.cursor.expansion?.turn == ran.expansion?.turn and machine.cursor.expansion?.step == step
+    machine.state.stage is :under_way(next)
+      and next.turn == ran.expansion?.turn
+      and next.step == step
   } else if ran.expansion is some(position) and position.is_in_probe() {
-    machine.cursor.expansion?.turn == position.turn + 1 and machine.cursor.expansion?.step == 0
+    machine.state.stage is :under_way(next) and next.turn == position.turn + 1 and next.step == 0
   } else {
-    machine.cursor == Cursor { address: wrapped(ran.address + 4) }
+    machine.state == State { address: wrapped(ran.address + 4) }
   }
+}
+
+// Whether all that has changed is that the word was freed. It keeps its bits and its probes.
+spec fn is_freed(after: Machine, before: Machine) -> Bool {
+  after == Machine { ..before, state: State { ..before.state, stage: after.state.stage } }
+    and before.state.stage is :under_way(position)
+    and after.state.stage is :freed(probed)
+    and probed.word == position.lineup.word
+    and probed.probes.value == position.lineup.probes()
 }
 
 spec fn has_returned(machine: Machine, saved: Saved) -> Bool {
   machine.suspended is none
-    and machine.cursor == saved.cursor
+    and machine.state == saved.state
     and every i in 0..28 { 16 <= i < 24 or machine.registers[i] == saved.registers[i] }
 }
 
 spec fn looks_the_same(one: Machine, two: Machine) -> Bool {
   one == Machine { ..two, registers: one.registers, suspended: one.suspended }
     and (every i in 0..16 { one.registers[i] == two.registers[i] })
-    and one.suspended?.cursor == two.suspended?.cursor
+    and one.suspended?.state == two.suspended?.state
     and if one.suspended is some(a) and two.suspended is some(b) {
       every i in 0..16 { a.registers[i] == b.registers[i] }
     } else {

@@ -13,6 +13,7 @@ import ./ledger { cell_for }
 import ./meaning { word_at }
 import ./model { Rules }
 import ./registers { Slot, discarded, slot }
+import ./state { State }
 
 // No instruction starts at index 0, so 0 can stand for one that hasn't been looked up.
 pub const unknown: u32 = 0
@@ -140,7 +141,8 @@ pub fn Cache.resume(
 ) -> Size {
   spec cursor = Cursor { address, expansion: position }
 
-  proved require @is_right(input) and input.can_resume(cursor)
+  proved require @is_right(input)
+    and input.can_resume(State { address, stage: :under_way(position) })
   proved require identical(catalog, input.rules.catalog)
   claim @is_right(input) and 0 < result < @cursors.size and @cursors[result] == cursor
 

@@ -5,7 +5,7 @@ must only panic explicitly
 import ./cache { Cache, DecoderInput, is_at, only_code_matters, start_of, unknown }
 import ./catalog { Catalog, Entry }
 import ./counts { Counts, Tally }
-import ./cursor { Cursor, Lineup, Position }
+import ./cursor { Cursor, Lineup }
 import ./execute { Event }
 import ./interrupts { Interrupts }
 import ./isa { Register, word_size }
@@ -21,6 +21,7 @@ import ./probe { Probe }
 import ./registers { Registers, slot, slot_count, values_of }
 import ./rule { Rule }
 import ./rule_id { RuleId }
+import ./state { State }
 
 // Addresses have 32 bits.
 pub type MemorySize = Int where 0 <= it <= 1 << 32
@@ -41,12 +42,10 @@ pub type Core {
   pub readonly memory: List<u8>,
   // Where the next step is. It names a rule or a probe only while the word is tied to those.
   pub readonly place: Place = Place { address: 0 },
-  cursor: Cursor = Cursor { address: 0 },
+  // Only `move_to` changes this and `place`.
+  state: State = State { address: 0 },
   registers: Registers = [0; slot_count],
   halt: Outcome? = none,
-  // The probe's check that stopped the last run, until a jump or a waiver. Unlike `cursor`, it has
-  // the word's lineup even if it's the word's first step.
-  waivable: Cursor? = none,
   interrupts: Interrupts = Interrupts.new(),
   interrupts_taken: Int = 0,
   patterns: PatternTable = PatternTable.new(),
@@ -61,17 +60,16 @@ pub type Core {
   claim @cache.is_right(@decoder_input())
   // No step is missing from the counts, or in them twice.
   claim are_exact(@ledger.cells, @catalog.entries, @ledger.history)
+  claim @place == @state.place()
   // An expansion that has begun can always go on.
-  claim @decoder_input().can_resume(@cursor)
-  claim if @interrupts.suspended is some(saved) { @decoder_input().can_resume(saved.cursor) }
+  claim @decoder_input().can_resume(@state)
+  claim if @interrupts.suspended is some(saved) {
+    @decoder_input().can_resume(saved.state) and saved.state.failed_check() is none
+  }
+
   // Only the step that the core is stopped at can be waived.
-  claim if @waivable is some(check) {
-    check.settled() == @cursor and @halt is none and @decoder_input().can_waive(check)
-  }
-  claim every pub method except [run, jump, waive] { @waivable == old @waivable }
-  claim every pub method {
-    if (old self).shows_its_place() { @shows_its_place() }
-  }
+  claim @waivable() is none or @halt is none
+  claim every pub method except [run, jump, waive] { @waivable() == (old self).waivable() }
   claim every pub method except [install, install_probe, remove] {
     identical(@rule_set(), (old self).rule_set())
   }
@@ -84,8 +82,7 @@ pub fn Core.new(image: [u8], memory_size: MemorySize) -> Core fails OutsideMemor
       and result.patterns.rules.is_empty()
       and result.catalog.probes.is_empty()
       and result.catalog.entries.is_empty()
-      and result.shows_its_place()
-      and result.waivable is none
+      and result.waivable() is none
   }
 
   var core = Core { memory: List.filled(memory_size, u8(0)), cache: Cache.new(memory_size) }
@@ -265,37 +262,32 @@ pub fn Core.is_in_handler(self) -> Bool {
 // Makes the next run start at this address, even if the core has halted. It abandons an expansion
 // that has begun, but doesn't end a handler.
 pub fn Core.jump(edit self, address: u32) {
-  claim @machine() == Machine { ..(old self).machine(), cursor: Cursor { address }, halt: none }
-  claim @waivable is none
+  claim @machine() == Machine { ..(old self).machine(), state: State { address }, halt: none }
+  claim @waivable() is none
 
-  @cursor = Cursor { address }
-  @place = @cursor.place()
+  @move_to(State { address })
   @halt = none
-  @waivable = none
 }
 
 // Counts the probe's failed check that stopped the last run as a step, and passes over the rest of
 // that probe, this once. The next run goes on with the word's later probes and then the word, all
 // as they were when it stopped.
 pub fn Core.waive(edit self) fails NothingToWaive {
-  claim if old @waivable is some(waived) {
+  claim if (old self).waivable() is some(waived) {
     succeeds and @machine() == (old self).machine().waive(waived, @rule_set())
   } else {
     fails and identical(self, old self)
   }
 
   // There's no second waiver, and the first leaves the core at the same word with the same data.
-  claim @waivable is none
-  claim @cursor.address == old @cursor.address
+  claim @waivable() is none
+  claim @state.address == old @state.address
     and @memory == old @memory
     and @registers == old @registers
 
-  check = @waivable else fail NothingToWaive {}
-  Position { lineup, turn, .. } = check.expansion else never
+  check = @state.failed_check() else fail NothingToWaive {}
   @ledger.record(cell_for(check.place()), check, proof_only(@catalog))
-  @cursor = Cursor { address: check.address, expansion: Position { lineup, turn: turn + 1 } }
-  @place = @cursor.place()
-  @waivable = none
+  @move_to(State.after_waiver(check))
 }
 
 // Runs until the program stops, or for `max_steps` steps. A halted core stays halted.
@@ -304,69 +296,61 @@ pub fn Core.run(edit self, max_steps: Size) -> Outcome {
 
   // It does just what the plain processor in model.stet would.
   claim @machine() == plain.machine and result == plain.outcome()
-  claim @waivable == plain.waivable
+  claim @waivable() == plain.waivable
   claim terminates
 
-  // Testing first is cheaper than always dropping the old value, and a run may be just one step.
-  if @waivable is not none { @waivable = none }
-  outcome = @run_steps(max_steps)
-  @place = @cursor.place()
-  outcome
-}
-
-fn Core.run_steps(edit self, max_steps: Size) -> Outcome {
-  spec plain = (old self).machine().run((old self).rule_set(), max_steps)
-
-  proved require @waivable is none
-  claim @machine() == plain.machine and result == plain.outcome() and @waivable == plain.waivable
-  claim identical(@rule_set(), (old self).rule_set())
-
   if @halt is some(outcome) { return outcome }
+  if @state.stage is :at_failed_check(_) { @move_to(@state.without_waiver()) }
   var steps_left: Int = max_steps
   while steps_left > 0 {
     invariant plain == Progress { machine: @machine() }.go_on(@rule_set(), steps_left)
+    invariant @waivable() is none
 
     spec before = @machine()
-    if @interrupts.enter(edit @cursor, @registers) { @interrupts_taken += 1 }
+    if @interrupts.enter(@state, @registers) is some(handler) {
+      @interrupts_taken += 1
+      @move_to(State { address: handler })
+    }
+
     prove @machine() == before.take_interrupt()
-    if @cursor.must_look_again { @look_again() }
+    if @state.stage is :freed(_) { @look_again() }
     prove @machine() == before.take_interrupt().look_again(@rule_set())
     if @advance(edit steps_left) is some(outcome) { return outcome }
   }
 
-  Outcome { stop: :out_of_steps, place: @cursor.place() }
+  Outcome { stop: :out_of_steps, place: @place }
 }
 
-// Readies another try of a word that faulted after its probes. The same word goes on after them,
-// under the rule that wins now, and any other word starts afresh.
+inline fn Core.move_to(edit self, take state: State) {
+  proved require @decoder_input().can_resume(state)
+    and (state.failed_check() is none or @halt is none)
+
+  @place = state.place()
+  @state.replace_with(state)
+}
+
+// Readies another try of a word that was freed.
 fn Core.look_again(edit self) {
-  proved require @cursor.must_look_again and @waivable is none
-  claim identical(self, Core { ..old self, cursor: @cursor }) and not @cursor.must_look_again
+  proved require @state.stage is :freed(_)
+  claim identical(self, Core { ..old self, state: @state, place: @place }) and @state.is_ready()
   claim @machine() == (old self).machine().look_again(@rule_set())
 
-  address = @cursor.address
-  Position { lineup, turn, .. } = @cursor.expansion else never
-  @cursor = if @memory.load_le32(address) == lineup.word {
-    rule = @rule_for(lineup.word)
-    Cursor { address, expansion: Position { lineup: Lineup { ..lineup, rule }, turn } }
-  } else {
-    Cursor { address }
-  }
+  @move_to(@state.for_retry(@memory.load_le32(@state.address), word => @rule_for(word)))
 }
 
 // Runs the inner loop once, and deals with what ended it. Returns an outcome if that ends the run.
 fn Core.advance(edit self, edit steps_left: Int) -> Outcome? {
   proved require steps_left > 0 and @halt is none and not @machine().has_interrupt_to_take()
-  proved require @waivable is none and not @cursor.must_look_again
+  proved require @state.is_ready()
   claim identical(@rule_set(), (old self).rule_set()) and (result is not none or @halt is none)
-  claim result is not none or (steps_left < old steps_left and @waivable is none)
+  claim result is not none or (steps_left < old steps_left and @waivable() is none)
   claim Progress { machine: (old self).machine() }.go_on(@rule_set(), old steps_left)
-    == Progress { machine: @machine(), stopped: result, waivable: @waivable }.go_on(
+    == Progress { machine: @machine(), stopped: result, waivable: @waivable() }.go_on(
       @rule_set(),
       steps_left,
     )
 
-  first = @find_next_step() catch stop { return Outcome { stop, place: @cursor.place() } }
+  first = @find_next_step() catch stop { return Outcome { stop, place: @place } }
   ending = execute.run(
     edit @cache.micros,
     @cache.cursors,
@@ -391,25 +375,27 @@ fn Core.advance(edit self, edit steps_left: Int) -> Outcome? {
   }
 
   match event {
-    :paused => @cursor = cursor.settled()
+    :paused => @move_to(State.before(cursor))
     :faulted(stop) => {
-      @cursor = cursor.after_fault()
-      if stop is :check_failed(_) and cursor.is_in_probe() { @waivable = cursor }
-      return Outcome { stop, place: cursor.place() }
+      outcome = Outcome { stop, place: cursor.place() }
+      @move_to(State.after_fault(cursor, stop))
+      return outcome
     }
-    :jumped(address) => @cursor = Cursor { address }
-    :returned => @interrupts.leave(edit @cursor, edit @registers)
+    :jumped(address) => @move_to(State { address })
+    :returned => @move_to(@interrupts.leave(edit @registers))
     :wrote_code => {
-      @cursor = @cache.cursors[index + 1].settled()
+      next = State.before(@cache.cursors[index + 1])
       @cache.clear()
+      @move_to(next)
     }
     :trapped(code) => {
-      @cursor = @cache.cursors[index + 1].settled()
-      return Outcome { stop: :trap(code), place: cursor.place() }
+      outcome = Outcome { stop: :trap(code), place: cursor.place() }
+      @move_to(State.before(@cache.cursors[index + 1]))
+      return outcome
     }
     :halted(value) => {
-      @cursor = Cursor { address: cursor.address }
       @halt = Outcome { stop: :halted(value), place: cursor.place() }
+      @move_to(State { address: cursor.address })
       return @halt
     }
   }
@@ -420,19 +406,19 @@ fn Core.advance(edit self, edit steps_left: Int) -> Outcome? {
 // Returns the index of the next step's micro-op. A pattern is only tried here and in `look_again`,
 // and only on a word that was fetched from memory.
 fn Core.find_next_step(edit self) -> Size fails Stop {
-  proved require not @cursor.must_look_again
+  proved require @state.is_ready()
   claim identical(self, Core { ..old self, cache: @cache })
   claim if succeeds {
-    is_at(@cache.cursors, @cache.starts, result, @cursor) and @cache.micros[result].op is not none
+    is_at(@cache.cursors, @cache.starts, result, @state) and @cache.micros[result].op is not none
   }
 
   claim if fails stop {
-    @cursor.expansion is none and meaning.bad_access(@cursor.address, 4, @memory) == stop
+    @state.stage == :not_begun and meaning.bad_access(@state.address, 4, @memory) == stop
   }
 
-  address = @cursor.address
-  if @cursor.expansion is some(expansion) {
-    return @cache.resume(address, expansion, @catalog, proof_only(@decoder_input()))
+  address = @state.address
+  if @state.stage is :under_way(position) {
+    return @cache.resume(address, position, @catalog, proof_only(@decoder_input()))
   }
 
   if execute.access_fault(address, word_size, @memory.size) is some(stop) { fail stop }
@@ -466,10 +452,10 @@ spec fn Core.machine(self) -> Machine {
   Machine {
     memory: @memory,
     registers: values_of(@registers),
-    cursor: @cursor,
+    state: @state.without_waiver(),
     waiting: @interrupts.handlers.items(),
     suspended: if @interrupts.suspended is some(saved) {
-      some(Saved { cursor: saved.cursor, registers: values_of(saved.registers) })
+      some(Saved { state: saved.state, registers: values_of(saved.registers) })
     } else {
       none
     },
@@ -479,7 +465,7 @@ spec fn Core.machine(self) -> Machine {
   }
 }
 
-spec fn Core.shows_its_place(self) -> Bool { @place == @cursor.place() }
+spec fn Core.waivable(self) -> Cursor? { @state.failed_check() }
 
 spec fn Core.rule_set(self) -> Rules { Rules { patterns: @patterns, catalog: @catalog } }
 

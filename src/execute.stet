@@ -13,6 +13,7 @@ import ./meaning
 import ./model { Machine, Progress, Rules }
 import ./outcome { Outcome, Stop }
 import ./registers { Registers, values_of }
+import ./state { State }
 
 // Why the loop ended at a micro-op.
 pub type Event =
@@ -46,7 +47,7 @@ pub fn run(
   proved require are_right(micros, cursors, starts, DecoderInput { memory, rules })
   proved require machine.memory == memory and machine.registers == values_of(registers)
   proved require are_exact(cells, rules.catalog.entries, machine.history)
-  proved require is_at(cursors, starts, first, machine.cursor)
+  proved require is_at(cursors, starts, first, machine.state)
     and not machine.has_interrupt_to_take()
 
   // Only a store to code leaves the cache stale.
@@ -55,8 +56,7 @@ pub fn run(
     or are_right(micros, cursors, starts, DecoderInput { memory, rules })
 
   claim 0 < result.index < cursors.size
-    and DecoderInput { memory, rules }.can_resume(cursors[result.index].settled())
-    and not cursors[result.index].must_look_again
+    and DecoderInput { memory, rules }.can_resume(State.before(cursors[result.index]))
     and (cursors[result.index].expansion is none or rules.can_run_from(cursors[result.index]))
 
   // It makes progress, unless it starts at a link.
@@ -85,7 +85,8 @@ pub fn run(
   spec var history = machine.history
   while steps_left > 0 {
     invariant are_right(micros, cursors, starts, DecoderInput { memory, rules })
-    invariant 0 < index < cursors.size and is_at(cursors, starts, index, cursors[index].settled())
+    invariant 0 < index < cursors.size
+      and is_at(cursors, starts, index, State.before(cursors[index]))
     invariant steps_left < max_steps
       or (steps_left == max_steps
         and (index == first and micros[first].op is not none or (old micros)[first].op is none))
@@ -140,7 +141,7 @@ pub fn run(
     // The step had its instruction's effect on the registers, on memory and on the cursor.
     prove values_of(registers) == effect.on_registers(instruction, cursor.address, now.registers)
     prove memory == effect.on_memory(instruction, now.registers, now.memory)
-    prove is_at(cursors, starts, index, now.perform(cursor, rules).machine.cursor)
+    prove is_at(cursors, starts, index, now.perform(cursor, rules).machine.state)
 
     // So the loop and the plain processor are in the same state again.
     prove now.perform(cursor, rules)
@@ -158,7 +159,13 @@ spec fn moved(
   memory: [u8],
   history: [Cursor],
 ) -> Machine {
-  Machine { ..machine, cursor: cursor.settled(), registers: values_of(registers), memory, history }
+  Machine {
+    ..machine,
+    state: State.before(cursor),
+    registers: values_of(registers),
+    memory,
+    history,
+  }
 }
 
 // The rest of a run, from where the loop ended.
@@ -169,11 +176,11 @@ pub spec fn Ending.go_on(self, machine: Machine, cursor: Cursor, rules: Rules) -
 
 // What the core still has to do for the step that ended the loop.
 pub spec fn Event.finish(self, machine: Machine, cursor: Cursor, rules: Rules) -> Progress {
-  done = Machine { ..machine, cursor: rules.after(cursor), history: machine.history + [cursor] }
+  done = Machine { ..machine, state: rules.after(cursor), history: machine.history + [cursor] }
   match self {
     :paused => Progress { machine }
     :faulted(stop) => machine.fault(stop, cursor)
-    :jumped(address) => Progress { machine: Machine { ..done, cursor: Cursor { address } } }
+    :jumped(address) => Progress { machine: Machine { ..done, state: State { address } } }
     :returned => if machine.suspended is some(saved) {
       Progress { machine: done.return_to(saved) }
     } else {
@@ -183,7 +190,7 @@ pub spec fn Event.finish(self, machine: Machine, cursor: Cursor, rules: Rules) -
     :trapped(code) => done.stop(:trap(code), cursor)
     :halted(value) => {
       halt = Outcome { stop: :halted(value), place: cursor.place() }
-      Machine { ..done, cursor: Cursor { address: cursor.address }, halt }.stop(halt.stop, cursor)
+      Machine { ..done, state: State { address: cursor.address }, halt }.stop(halt.stop, cursor)
     }
   }
 }

@@ -2,11 +2,11 @@
 
 must only panic explicitly
 
-import ./cursor { Cursor }
 import ./registers { Registers, slot, slot_count }
+import ./state { State }
 
 // All that the interrupted code needs to go on, including its place inside an expansion.
-pub data Suspended { cursor: Cursor, registers: Registers }
+pub data Suspended { state: State, registers: Registers }
 
 pub type Interrupts {
   pub readonly handlers: Deque<u32> = Deque(),
@@ -25,31 +25,31 @@ pub fn Interrupts.pending(self) -> Size { @handlers.size }
 
 pub fn Interrupts.is_in_handler(self) -> Bool { @suspended is not none }
 
-// Moves to the next waiting handler, unless one is running. Returns whether it did.
-pub fn Interrupts.enter(edit self, edit cursor: Cursor, registers: Registers) -> Bool {
-  claim result == (old @suspended is none and old @handlers.size > 0)
-  claim if result {
-    @suspended == Suspended { cursor: old cursor, registers }
-      and cursor.expansion is none
-      and [cursor.address] + @handlers.items() == (old @handlers).items()
+// Suspends this state and returns the next waiting handler's address, unless a handler is running.
+pub fn Interrupts.enter(edit self, state: State, registers: Registers) -> u32? {
+  claim (result is not none) == (old @suspended is none and old @handlers.size > 0)
+  claim if result is some(handler) {
+    @suspended == Suspended { state, registers }
+      and [handler] + @handlers.items() == (old @handlers).items()
   } else {
-    identical(self, old self) and cursor == old cursor
+    identical(self, old self)
   }
 
-  if @is_in_handler() { return false }
-  address = @handlers.pop_front() else return false
-  @suspended = Suspended { cursor, registers }
-  cursor = Cursor { address }
-  true
+  if @is_in_handler() { return none }
+  handler = try @handlers.pop_front()
+  @suspended = Suspended { state, registers }
+  handler
 }
 
+// Returns the state that was interrupted.
+//
 // The handler's own instructions may be expanded, so the scratch registers have to be put back
 // along with the program's. The p registers aren't, or a counter would lose the handler's share.
-pub fn Interrupts.leave(edit self, edit cursor: Cursor, edit registers: Registers) {
+pub fn Interrupts.leave(edit self, edit registers: Registers) -> State {
   require @is_in_handler()
 
   claim @suspended is none and identical(@handlers, old @handlers)
-  claim old @suspended is some(saved) and cursor == saved.cursor and every i in 0..slot_count {
+  claim old @suspended is some(saved) and result == saved.state and every i in 0..slot_count {
     registers[i]
       == if slot(:p0) <= i <= slot(:p7) { (old registers)[i] } else { saved.registers[i] }
   }
@@ -57,5 +57,5 @@ pub fn Interrupts.leave(edit self, edit cursor: Cursor, edit registers: Register
   var saved = @suspended.take() else never
   saved.registers[slot(:p0)..slot(:t0)].copy_from(registers[slot(:p0)..slot(:t0)])
   registers = saved.registers
-  cursor = saved.cursor
+  take saved.state
 }

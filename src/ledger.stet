@@ -85,5 +85,6 @@ pub fn Ledger.add_up(self, entries: [Entry], interrupts: Int) -> Counts {
 fn Ledger.sum_of(self, row: Int) -> Int {
   claim result == in_row(@cells, row)
 
-  @cells[row_size * row..row_size * (row + 1)].sum()
+  start = row_size * row
+  @cells[start..start + row_size].sum()
 }

@@ -7,13 +7,15 @@ import ./meaning { RegisterValues, bad_access, word_at, wrapped }
 import ./outcome { Outcome, Stop }
 import ./pattern_table { PatternTable }
 import ./rule_id { RuleId }
+import ./state { Probed, State }
 import ./step { Step, bare }
 
 // All of a core that a run can change.
 pub spec data Machine {
   memory: List<u8>,
   registers: RegisterValues,
-  cursor: Cursor,
+  // A run never leaves this `at_failed_check`, since `Progress` says what can be waived.
+  state: State,
   // The handlers of the interrupts that haven't been taken, oldest first.
   waiting: List<u32>,
   suspended: Saved?,
@@ -23,13 +25,13 @@ pub spec data Machine {
   interrupts_taken: Int,
 }
 
-pub spec data Saved { cursor: Cursor, registers: RegisterValues }
+pub spec data Saved { state: State, registers: RegisterValues }
 
 pub spec fn Machine.loaded(memory: [u8]) -> Machine {
   Machine {
     memory,
     registers: [0; 28],
-    cursor: Cursor { address: 0 },
+    state: State { address: 0 },
     waiting: [],
     suspended: none,
     halt: none,
@@ -53,7 +55,7 @@ pub spec fn Progress.go_on(self, rules: Rules, max_steps: Int) -> Progress {
 }
 
 pub spec fn Progress.outcome(self) -> Outcome {
-  @stopped else Outcome { stop: :out_of_steps, place: @machine.cursor.place() }
+  @stopped else Outcome { stop: :out_of_steps, place: @machine.state.place() }
 }
 
 pub spec fn Machine.has_interrupt_to_take(self) -> Bool { @suspended is none and @waiting.size > 0 }
@@ -62,37 +64,36 @@ pub spec fn Machine.take_interrupt(self) -> Machine {
   if not @has_interrupt_to_take() { return self }
   Machine {
     ..self,
-    cursor: Cursor { address: @waiting[0] },
+    state: State { address: @waiting[0] },
     waiting: @waiting[1..],
-    suspended: Saved { cursor: @cursor, registers: @registers },
+    suspended: Saved { state: @state, registers: @registers },
     interrupts_taken: @interrupts_taken + 1,
   }
 }
 
 // After a word's own first step has faulted behind its probes, this is where the next try starts.
 pub spec fn Machine.look_again(self, rules: Rules) -> Machine {
-  // So no step is ever tried from a cursor that's still marked.
-  claim result == Machine { ..self, cursor: result.cursor } and not result.cursor.must_look_again
-  claim result.cursor.address == @cursor.address
+  // So no step is ever tried while its word is still freed.
+  claim result == Machine { ..self, state: result.state } and result.state.stage is not :freed(_)
+  claim result.state.address == @state.address
 
-  Cursor { address, must_look_again, expansion } = @cursor
-  if not must_look_again { return self }
-  word = word_at(@memory, address)
-  if expansion is some(Position { lineup, turn, .. }) and lineup.word == word {
-    position = Position { lineup: Lineup { ..lineup, rule: rules.rule_for(word) }, turn }
-    Machine { ..self, cursor: Cursor { address, expansion: position } }
-  } else {
-    Machine { ..self, cursor: Cursor { address } }
-  }
+  :freed(Probed { word, probes }) = @state.stage else return self
+  address = @state.address
+  if word_at(@memory, address) != word { return Machine { ..self, state: State { address } } }
+  lineup = Lineup { word, probe_list: probes, rule: rules.rule_for(word) }
+  position = Position { lineup, turn: lineup.probes().size }
+  Machine { ..self, state: State { address, stage: :under_way(position) } }
 }
 
 pub spec fn Machine.step(self, rules: Rules) -> Progress {
   opaque
-  if @cursor.expansion is not none { return @perform(@cursor, rules) }
+  address = @state.address
+  if @state.stage is :under_way(position) {
+    return @perform(Cursor { address, expansion: position }, rules)
+  }
 
   // The table is only asked about a word that's fetched from memory.
-  address = @cursor.address
-  if bad_access(address, 4, @memory) is some(stop) { return @stop(stop, @cursor) }
+  if bad_access(address, 4, @memory) is some(stop) { return @stop(stop, Cursor { address }) }
   @perform(rules.first_step(address, word_at(@memory, address)), rules)
 }
 
@@ -105,7 +106,7 @@ pub spec fn Machine.perform(self, cursor: Cursor, rules: Rules) -> Progress {
     ..self,
     registers: effect.on_registers(instruction, cursor.address, @registers),
     memory: effect.on_memory(instruction, @registers, @memory),
-    cursor: rules.after(cursor),
+    state: rules.after(cursor),
     history: @history + [cursor],
   }
 
@@ -113,12 +114,12 @@ pub spec fn Machine.perform(self, cursor: Cursor, rules: Rules) -> Progress {
     :nothing | :sets(_) | :stores(_) => Progress { machine: done }
     :branches(address) | :calls(address) => {
       skip = if instruction.op == :jalr { none } else { rules.skip_from(cursor) }
-      Progress { machine: Machine { ..done, cursor: skip else Cursor { address } } }
+      Progress { machine: Machine { ..done, state: skip else State { address } } }
     }
     :traps(code) => done.stop(:trap(code), cursor)
     :halts(value) => {
       halt = Outcome { stop: :halted(value), place: cursor.place() }
-      Machine { ..done, cursor: Cursor { address: cursor.address }, halt }.stop(halt.stop, cursor)
+      Machine { ..done, state: State { address: cursor.address }, halt }.stop(halt.stop, cursor)
     }
     :returns => if @suspended is some(saved) {
       Progress { machine: done.return_to(saved) }
@@ -131,8 +132,14 @@ pub spec fn Machine.perform(self, cursor: Cursor, rules: Rules) -> Progress {
 
 // A fault changes nothing, except that one just after a word's probes frees the word and its rule.
 pub spec fn Machine.fault(self, stop: Stop, cursor: Cursor) -> Progress {
-  if not cursor.is_just_after_probes() { return @stop(stop, cursor) }
-  Machine { ..self, cursor: Cursor { ..cursor, must_look_again: true } }.stop(stop, cursor)
+  if cursor.expansion is some(Position { lineup, turn, step: 0 })
+      and lineup.probe_list is some(probes)
+      and 0 < turn == probes.value.size {
+    state = State { address: cursor.address, stage: :freed(Probed { word: lineup.word, probes }) }
+    Machine { ..self, state }.stop(stop, cursor)
+  } else {
+    @stop(stop, cursor)
+  }
 }
 
 pub spec fn Machine.stop(self, stop: Stop, cursor: Cursor) -> Progress {
@@ -143,13 +150,13 @@ pub spec fn Machine.stop(self, stop: Stop, cursor: Cursor) -> Progress {
 // A waived check is a step that has run, and that skips to the end of its probe.
 pub spec fn Machine.waive(self, check: Cursor, rules: Rules) -> Machine {
   end = rules.steps_at(check).size
-  Machine { ..self, cursor: rules.onward(check, end), history: @history + [check] }
+  Machine { ..self, state: rules.onward(check, end), history: @history + [check] }
 }
 
 // All is put back but p0 to p7.
 pub spec fn Machine.return_to(self, saved: Saved) -> Machine {
   registers = saved.registers[..16] + @registers[16..24] + saved.registers[24..]
-  Machine { ..self, cursor: saved.cursor, registers, suspended: none }
+  Machine { ..self, state: saved.state, registers, suspended: none }
 }
 
 // The table of rules, and the catalog that has their steps and the probes.
@@ -171,8 +178,7 @@ pub spec fn Rules.rule_for(self, word: u32) -> RuleId? {
 pub spec fn Rules.first_step(self, address: u32, word: u32) -> Cursor {
   opaque
 
-  claim result.address == address and result.settled() == Cursor { address }
-  claim not result.must_look_again
+  claim result.address == address and State.before(result) == State { address }
 
   probes = @catalog.probes.filter(id => @is_watching(id, address, word))
   rule = @rule_for(word)
@@ -215,23 +221,24 @@ pub spec fn Rules.instruction_at(self, cursor: Cursor, memory: [u8]) -> Instruct
 
 // A later step of the same turn. If there's no such step, it's the next turn after a probe, and
 // otherwise the program's next word.
-pub spec fn Rules.onward(self, cursor: Cursor, step: Int) -> Cursor {
-  next_word = Cursor { address: wrapped(cursor.address + 4) }
+pub spec fn Rules.onward(self, cursor: Cursor, step: Int) -> State {
+  next_word = State { address: wrapped(cursor.address + 4) }
   position = cursor.expansion else return next_word
   if 0 <= step < @steps_at(cursor).size {
-    Cursor { ..cursor, expansion: Position { ..position, step } }
+    State { address: cursor.address, stage: :under_way(Position { ..position, step }) }
   } else if position.is_in_probe() {
-    Cursor { ..cursor, expansion: Position { ..position, turn: position.turn + 1, step: 0 } }
+    next_turn = Position { ..position, turn: position.turn + 1, step: 0 }
+    State { address: cursor.address, stage: :under_way(next_turn) }
   } else {
     next_word
   }
 }
 
-pub spec fn Rules.after(self, cursor: Cursor) -> Cursor {
+pub spec fn Rules.after(self, cursor: Cursor) -> State {
   @onward(cursor, (cursor.expansion?.step else 0) + 1)
 }
 
 // Where the step at a cursor goes if it's taken, when that's a label of its own rule or probe.
-pub spec fn Rules.skip_from(self, cursor: Cursor) -> Cursor? {
+pub spec fn Rules.skip_from(self, cursor: Cursor) -> State? {
   @onward(cursor, try @step_at(cursor)?.skips_to)
 }

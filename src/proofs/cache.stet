@@ -5,21 +5,22 @@ part of cache
 // What a cache's micro-ops are decoded from.
 pub spec data DecoderInput { memory: List<u8>, rules: Rules }
 
-// A core is only left inside an expansion once a step of that has run.
-pub spec fn DecoderInput.can_resume(self, cursor: Cursor) -> Bool {
-  if cursor.must_look_again and not cursor.is_just_after_probes() { return false }
-  if cursor.expansion is none { return true }
-  not cursor.is_first_step()
-    and @rules.can_run_from(cursor)
-    and is_word(cursor.address, @memory.size / 4)
-}
-
-// Whether this is a probe's step, in a word that can go on once it's waived.
-pub spec fn DecoderInput.can_waive(self, check: Cursor) -> Bool {
-  check.is_in_probe()
-    and @rules.can_run_from(check)
-    and is_word(check.address, @memory.size / 4)
-    and not check.must_look_again
+// Whether a core that's left in this state can go on, with a waiver if it allows one.
+pub spec fn DecoderInput.can_resume(self, state: State) -> Bool {
+  address = state.address
+  is_fetched = is_word(address, @memory.size / 4)
+  match state.stage {
+    :not_begun => true
+    :under_way(position) => is_fetched
+      and not position.is_first_step()
+      and @rules.can_run_from(Cursor { address, expansion: position })
+    :at_failed_check(position) => is_fetched
+      and position.is_in_probe()
+      and @rules.can_run_from(Cursor { address, expansion: position })
+    :freed(probed) => is_fetched
+      and not probed.probes.value.is_empty()
+      and every id in probed.probes.value { @rules.catalog.probe(id) is not none }
+  }
 }
 
 // Whether each micro-op is what this memory and these rules would be decoded to now.
@@ -81,12 +82,11 @@ pub spec fn is_right_at(
       and not is_start(starts, cursor.address, index)
   }
 
-  not cursor.must_look_again
-    and (if cursor.expansion is none {
-      is_start(starts, cursor.address, index)
-    } else {
-      rules.can_run_from(cursor) and is_word(cursor.address, starts.size)
-    })
+  (if cursor.expansion is none {
+    is_start(starts, cursor.address, index)
+  } else {
+    rules.can_run_from(cursor) and is_word(cursor.address, starts.size)
+  })
     and micro.performs(rules.instruction_at(cursor, input.memory), cursor.address)
     and micro.cell == cell_for(cursor.place())
     and is_at(cursors, starts, index + 1, rules.after(cursor))
@@ -97,12 +97,12 @@ pub spec fn is_right_at(
     }
 }
 
-// Whether going on from this index is going on from this cursor. The first step of a copy that
+// Whether going on from this index is going on from this state. The first step of a copy that
 // `resume` made isn't, since its word may have another lineup by now.
-pub spec fn is_at(cursors: [Cursor], starts: [u32], index: Int, cursor: Cursor) -> Bool {
+pub spec fn is_at(cursors: [Cursor], starts: [u32], index: Int, state: State) -> Bool {
   0 < index < cursors.size
-    and cursors[index].settled() == cursor
-    and (not cursors[index].is_first_step() or is_start(starts, cursor.address, index))
+    and State.before(cursors[index]) == state
+    and (not cursors[index].is_first_step() or is_start(starts, state.address, index))
 }
 
 pub spec fn is_start(starts: [u32], address: u32, index: Int) -> Bool {
@@ -157,7 +157,7 @@ spec fn Cache.extends(self, before: Cache, start: Int) -> Bool {
     })
     and (start == before.cursors.size
       or before.cursors[start].expansion is none
-        and is_at(@cursors, @starts, start, before.cursors[start]))
+        and is_at(@cursors, @starts, start, State.before(before.cursors[start])))
     and @starts.size == before.starts.size
     and every word in 0..@starts.size {
       @starts[word] == before.starts[word]
@@ -175,7 +175,13 @@ proof fn earlier_stay_right(before: Cache, after: Cache, start: Int, input: Deco
 // Where a word is once this many steps of one of its turns have run in order.
 spec fn after_steps(address: u32, lineup: Lineup, turn: Size, count: Int, rules: Rules) -> Cursor {
   if turn > lineup.probes().size { return Cursor { address: address +% 4 } }
-  rules.onward(Cursor { address, expansion: Position { lineup, turn } }, count)
+  stored_as(rules.onward(Cursor { address, expansion: Position { lineup, turn } }, count))
+}
+
+// The cursor that an expansion stores for a state that it leads to: one of its steps, or its link.
+spec fn stored_as(state: State) -> Cursor {
+  :under_way(position) = state.stage else return Cursor { address: state.address }
+  Cursor { address: state.address, expansion: position }
 }
 
 // Whether a cache ends with the steps of an expansion that come before `next`.
@@ -192,7 +198,7 @@ spec fn Cache.leads_to(
     and (@cursors.get(start) else next) == Cursor { address, expansion: Position { lineup } }
     and every index in start..@cursors.size {
       is_step(@micros[index], @cursors[index], index, address, lineup, rules)
-        and rules.after(@cursors[index]) == (@cursors.get(index + 1) else next)
+        and stored_as(rules.after(@cursors[index])) == (@cursors.get(index + 1) else next)
     }
 }
 
@@ -204,7 +210,7 @@ spec fn Cache.ends_with(self, start: Int, address: u32, lineup: Lineup, rules: R
     and @cursors[start] == Cursor { address, expansion: Position { lineup } }
     and (every index in start..link {
       is_step(@micros[index], @cursors[index], index, address, lineup, rules)
-        and rules.after(@cursors[index]) == @cursors[index + 1]
+        and stored_as(rules.after(@cursors[index])) == @cursors[index + 1]
     })
     and @micros[link] == Micro { imm: address +% 4 }
     and @cursors[link] == Cursor { address: address +% 4 }
@@ -232,7 +238,8 @@ spec fn is_step(
 spec fn are_in_order(cursors: [Cursor], start: Int, rules: Rules) -> Bool {
   start >= 0 and every index in start..cursors.size {
     cursors[index].expansion is none
-      or (index + 1 < cursors.size and cursors[index + 1].settled() == rules.after(cursors[index]))
+      or (index + 1 < cursors.size
+        and State.before(cursors[index + 1]) == rules.after(cursors[index]))
   }
 }
 
@@ -248,7 +255,7 @@ proof fn steps_follow(cursors: [Cursor], start: Int, rules: Rules, index: Int, c
     and position.step + count <= rules.steps_at(cursors[index]).size
   decreases count
   claim index + count < cursors.size
-    and cursors[index + count].settled()
+    and State.before(cursors[index + count])
       == rules.onward(cursors[index], (cursors[index].expansion?.step else 0) + count)
 
   if count > 1 { steps_follow(cursors, start, rules, index, count - 1) }
