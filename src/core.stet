@@ -42,7 +42,7 @@ pub type Core {
   pub readonly memory: List<u8>,
   // Where the next step is. It names a rule or a probe only while the word is tied to those.
   pub readonly place: Place = Place { address: 0 },
-  // Only `move_to` changes this and `place`.
+  // Every change goes through `move_to`, except that an interrupt swaps this out to save a copy.
   state: State = State { address: 0 },
   registers: Registers = [0; slot_count],
   halt: Outcome? = none,
@@ -60,6 +60,7 @@ pub type Core {
   claim @cache.is_right(@decoder_input())
   // No step is missing from the counts, or in them twice.
   claim are_exact(@ledger.cells, @catalog.entries, @ledger.history)
+  // The place that a caller sees is never stale.
   claim @place == @state.place()
   // An expansion that has begun can always go on.
   claim @decoder_input().can_resume(@state)
@@ -307,9 +308,9 @@ pub fn Core.run(edit self, max_steps: Size) -> Outcome {
     invariant @waivable() is none
 
     spec before = @machine()
-    if @interrupts.enter(@state, @registers) is some(handler) {
+    if @interrupts.enter(edit @state, @registers) {
       @interrupts_taken += 1
-      @move_to(State { address: handler })
+      @place = Place { address: @state.address }
     }
 
     prove @machine() == before.take_interrupt()

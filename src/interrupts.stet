@@ -25,20 +25,21 @@ pub fn Interrupts.pending(self) -> Size { @handlers.size }
 
 pub fn Interrupts.is_in_handler(self) -> Bool { @suspended is not none }
 
-// Suspends this state and returns the next waiting handler's address, unless a handler is running.
-pub fn Interrupts.enter(edit self, state: State, registers: Registers) -> u32? {
-  claim (result is not none) == (old @suspended is none and old @handlers.size > 0)
-  claim if result is some(handler) {
-    @suspended == Suspended { state, registers }
-      and [handler] + @handlers.items() == (old @handlers).items()
+// Moves to the next waiting handler, unless one is running. Returns whether it did.
+pub fn Interrupts.enter(edit self, edit state: State, registers: Registers) -> Bool {
+  claim result == (old @suspended is none and old @handlers.size > 0)
+  claim if result {
+    @suspended == Suspended { state: old state, registers }
+      and state.stage == :not_begun
+      and [state.address] + @handlers.items() == (old @handlers).items()
   } else {
-    identical(self, old self)
+    identical(self, old self) and state == old state
   }
 
-  if @is_in_handler() { return none }
-  handler = try @handlers.pop_front()
-  @suspended = Suspended { state, registers }
-  handler
+  if @is_in_handler() { return false }
+  address = @handlers.pop_front() else return false
+  @suspended = Suspended { state: replace(edit state, State { address }), registers }
+  true
 }
 
 // Returns the state that was interrupted.
