@@ -52,7 +52,6 @@ pub proof fn order_of_installing_is_ignored(one: Rules, other: Rules, address: u
 }
 
 // ## Ambiguity is refused
-
 // That isn't about a run, so its claims are on `Core.install` and `Core.remove`, in src/core.stet.
 
 // ## Steps aren't expanded again
@@ -219,6 +218,7 @@ pub proof fn faults_have_no_effect(machine: Machine, rules: Rules) {
 }
 
 // ## Every probe runs once
+// The next three sections add that no probe, waiver or retry passes over a probe or repeats one.
 
 // A fetched word is lined up with just the installed probes that match it and cover its address,
 // each once and oldest first, and it begins with the first step of the first.
@@ -346,6 +346,7 @@ pub proof fn waiver_passes_over_one_probe(machine: Machine, rules: Rules, check:
 }
 
 // ## Counters don't spoil a mend
+// These are about one fault. That a whole run stops in the same way is only tested.
 
 // Say that a word's own first step has faulted, and that memory, the rules and the probes have then
 // changed in any way, as they may in a handler. The next try runs what's in memory now, under the

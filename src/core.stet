@@ -157,7 +157,7 @@ pub fn Core.install(edit self, take rule: Rule) -> ignorable RuleId fails Refusa
   add_entry(:rule(rule), edit @catalog, edit @ledger, edit @cache)
 }
 
-// The probe applies from the next instruction that begins, after all that are installed already.
+// The probe applies to each word that hasn't begun, after all that are installed already.
 pub fn Core.install_probe(edit self, take probe: Probe) -> ignorable RuleId {
   claim @machine() == (old self).machine() and identical(@patterns, old @patterns)
   claim Int(result) == old @catalog.entries.size

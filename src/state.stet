@@ -105,6 +105,13 @@ pub fn State.failed_check(self) -> Cursor? {
 
 // What a caller sees. It names a rule or a probe only while the word is tied to those.
 pub fn State.place(self) -> Place {
+  claim result
+    == if @without_waiver().stage is :under_way(next) {
+      Cursor { address: @address, expansion: next }.place()
+    } else {
+      Place { address: @address }
+    }
+
   match @stage {
     :under_way(position) => position.place(@address)
     :at_failed_check(position) if not position.is_first_step() => position.place(@address)
