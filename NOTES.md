@@ -49,5 +49,5 @@ These are the ones that neither SPEC.md nor README.md gives.
 - Taking an interrupt costs no step, and a halted core leaves interrupts waiting.
 
 ### Counts
-- A probe's or a rule's match is counted when its own first step has run. A waived check is counted once, however often it had failed.
+- A probe's or a rule's match is counted when its own first step has run. A step that faults isn't counted, but a waived check is, once, however often it had failed.
 - A removed rule or probe keeps its id and its counts. `of_rule` gives zeros for an id that hadn't been given out when the counts were taken.
