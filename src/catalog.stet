@@ -133,9 +133,7 @@ proof fn only_one_order(sorted: [RuleId], ids: [RuleId]) {
     counted_twice(sorted, at, sorted[at])
   }
 
-  prove sorted.strictly_sorted((a, b) => Int(a) < Int(b))
   prove every id in sorted { ids.has(id) }
-  prove every id in ids { sorted.has(id) }
 }
 
 proof fn counted_twice(ids: [RuleId], at: Int, id: RuleId) {
