@@ -52,6 +52,9 @@ pub fn Ledger.record(edit self, cell: Int, step: Cursor, catalog: ProofOnly<Cata
   claim are_exact(@cells, catalog.entries, @history) and @history == old @history + [step]
 
   proof step_is_counted(@cells, catalog, @history, step)
+
+  // This is part of a run, and no index in a run may be out of range.
+  prove 0 <= cell < @cells.size
   @cells[cell] += 1
   @history = proof_only(@history + [step])
 }
