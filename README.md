@@ -38,6 +38,8 @@ fn main() {
 The module `stock` has ready-made probes, rules and patterns. demo/main.stet is a longer example, with rules and interrupts, which you can run with `stet run demo/main.stet`. NOTES.md has the finer points that this page leaves out.
 
 ## The core
+A `Core` is the processor and its memory. Each of the program's instructions is one *word*, and the steps that run for a word are its *expansion*. A word that has no rule runs *bare*, as one step.
+
 | Call | What it does |
 |-|-|
 | `Core.new(image, memory_size)` | Loads the image at address 0, and starts there. Memory can be up to 4 GiB. It fails with `OutsideMemory` if the bytes don't fit, as does `write`. |
@@ -59,7 +61,7 @@ A handler ends with `iret`, which puts back the place and the r and t registers.
 ## Probes
 Probes stack: they may overlap each other and any rule, and each can cover just one routine. A probe costs at least one step for each match, and can't see the instruction's result.
 
-This one totals the values that `sw` stores in the loop, which is at the addresses 8 to 16. To try it, import `Pattern` and `Probe`, and put it in place of the last two lines above.
+This one totals the values that `sw` stores in the loop, which is at the addresses 8 to 16. To try it, import `Pattern` and `Probe`, and put it in place of the two lines that print in the first example.
 
 ```stet
 total = core.install_probe(Probe.new(Pattern.for_op(:sw), "add p2, p2, $a", first: 8, last: 16))
